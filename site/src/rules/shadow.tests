@@ -1,0 +1,16 @@
+test "the outline is dark just where a bone stops the light" (pair: Pair) {
+  set_time_limit(120s)
+  (shade, solids) = (outline(pair), bones.of_pair(pair))
+  for cell in 0..shade.cells.size by 7 {
+    expect shade.cells[cell] == solids.any(bone => bone.covers(shade.center_of(cell)))
+  }
+}
+
+test "the outline leaves no bone out, and has light all around it" (pair: Pair) {
+  set_time_limit(120s)
+  shade = outline(pair)
+  box = bones.bounds(bones.of_pair(pair))
+  last = shade.center_of(shade.cells.size - 1)
+  expect shade.corner.x < box.left and shade.corner.y < box.top
+  expect last.x > box.right and last.y > box.bottom
+}

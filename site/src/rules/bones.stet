@@ -8,17 +8,17 @@ pub data Bone { from: Point, to: Point, from_radius: F64, to_radius: F64 }
 
 // Each finger's measurements, with the wrist at the origin and the hand pointing along x.
 table build(finger: Finger) -> Build {
-  :thumb  => Build { root: point(16.0, -10.0), lengths: [44.0, 32.0, 22.0], radius: 17.0 }
-  :index  => Build { root: point(84.0, -25.0), lengths: [44.0, 26.0, 17.0], radius: 12.0 }
-  :middle => Build { root: point(88.0, -8.0), lengths: [48.0, 29.0, 18.0], radius: 12.0 }
-  :ring   => Build { root: point(85.0, 9.0), lengths: [46.0, 28.0, 17.0], radius: 11.5 }
-  :little => Build { root: point(77.0, 25.0), lengths: [37.0, 22.0, 15.0], radius: 11.0 }
+  :thumb  => Build { root: point(16.0, -10.0), lengths: [42.0, 30.0, 20.0], radius: 18.0 }
+  :index  => Build { root: point(78.0, -25.0), lengths: [42.0, 25.0, 16.0], radius: 13.0 }
+  :middle => Build { root: point(83.0, -8.0), lengths: [46.0, 28.0, 18.0], radius: 13.0 }
+  :ring   => Build { root: point(80.0, 9.0), lengths: [44.0, 27.0, 17.0], radius: 13.0 }
+  :little => Build { root: point(72.0, 25.0), lengths: [37.0, 22.0, 15.0], radius: 12.0 }
 }
 
 data Build { root: Point, lengths: [F64; 3], radius: F64 }
 
-const wrist_radius = 26.0
-const fingertip_radius = 8.0
+const wrist_radius = 30.0
+const fingertip_radius = 9.5
 
 // Moves a point from the hand's own frame to the frame that the two hands share.
 pub fn place(hand: Hand, local: Point) -> Point {
@@ -69,12 +69,12 @@ pub fn palm_bones(hand: Hand) -> List<Bone> {
   var palm = List<Bone>()
   for finger in Finger.all[1..] {
     knuckle = place(hand, build(finger).root)
-    palm.push(Bone { from: wrist, to: knuckle, from_radius: wrist_radius, to_radius: 13.0 })
+    palm.push(Bone { from: wrist, to: knuckle, from_radius: wrist_radius, to_radius: 15.0 })
   }
 
   thumb_joint = joints(hand, :thumb, hand.thumb)[1]
   middle = place(hand, point(46.0, -8.0))
-  palm.push(Bone { from: middle, to: thumb_joint, from_radius: 22.0, to_radius: 13.0 })
+  palm.push(Bone { from: middle, to: thumb_joint, from_radius: 24.0, to_radius: 15.0 })
   palm
 }
 

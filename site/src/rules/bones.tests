@@ -15,13 +15,13 @@ const flat = Hand {
 fn is_at(found: Point, x: F64, y: F64) -> Bool { found.distance(point(x, y)) < 0.01 }
 
 test "a fingertip is where its joints put it" {
-  // The middle finger's knuckle is at (88, -8), and the finger is 95 long.
-  expect is_at(fingertip(flat, :middle), 183.0, -8.0)
-  expect is_at(fingertip(flat.moved(:knuckle(:middle), 90), :middle), 88.0, -103.0)
-  expect is_at(fingertip(flat.moved(:curl(:middle), 90), :middle), 120.41, -46.0)
-  expect is_at(fingertip(flat.moved(:turn, -90), :middle), -8.0, -183.0)
-  expect is_at(fingertip(flat.moved(:reach, -50).moved(:shift, 20), :middle), 133.0, 12.0)
-  expect is_at(fingertip(Hand { ..flat, is_flipped: true }, :middle), 183.0, 8.0)
+  // The middle finger's knuckle is at (83, -8), and the finger is 92 long.
+  expect is_at(fingertip(flat, :middle), 175.0, -8.0)
+  expect is_at(fingertip(flat.moved(:knuckle(:middle), 90), :middle), 83.0, -100.0)
+  expect is_at(fingertip(flat.moved(:curl(:middle), 90), :middle), 113.41, -45.0)
+  expect is_at(fingertip(flat.moved(:turn, -90), :middle), -8.0, -175.0)
+  expect is_at(fingertip(flat.moved(:reach, -50).moved(:shift, 20), :middle), 125.0, 12.0)
+  expect is_at(fingertip(Hand { ..flat, is_flipped: true }, :middle), 175.0, 8.0)
 }
 
 test "no pose stretches a finger or parts it from the palm" (hand: Hand, finger: Finger) {

@@ -24,7 +24,7 @@ pub data Limits { low: Int, high: Int }
 
 pub table limits(joint: Joint) -> Limits {
   :turn            => Limits { low: -180, high: 180 }
-  :reach           => Limits { low: -85, high: 15 }
+  :reach           => Limits { low: -75, high: 15 }
   :shift           => Limits { low: -20, high: 20 }
   :knuckle(:thumb) => Limits { low: 0, high: 85 }
   :curl(:thumb)    => Limits { low: -15, high: 60 }

@@ -1,0 +1,111 @@
+// The animals on the wall, and how each one came by its hands.
+import json { Json }
+import ./hand { Hand, Joint, Pair, Side }
+
+// The furthest that a joint may move at birth, in degrees or millimeters.
+pub const largest_change = 12
+
+// An animal's place in the family's list. Nobody is ever removed, so it doesn't change.
+pub type Id = Int
+
+// One joint of one hand, before and after.
+pub data Change { side: Side, joint: Joint, from: Int, to: Int }
+
+pub data Birth { left_from: Id, right_from: Id, change: Change? }
+
+// An animal that was posed by hand has no birth.
+pub data Creature { name: Text, hands: Pair, birth: Birth? = none }
+
+// A nudge that chance gives to one of a baby's joints.
+pub data Nudge {
+  side: Side,
+  joint: Joint,
+  amount: Int where -largest_change <= it <= largest_change,
+}
+
+pub type Refusal = unknown_parent | same_parent
+
+pub type Family { pub readonly members: List<Creature> }
+  claim @members.size >= 1
+  claim every id in 0..@members.size { has_true_pedigree(@members, id) }
+
+pub Family is Json
+
+// A baby has two different parents that are older than it is, and one hand from each of them.
+fn has_true_pedigree(members: [Creature], id: Id) -> Bool {
+  birth = members[id].birth else return true
+  hands = members[id].hands
+  0 <= birth.left_from < id
+    and 0 <= birth.right_from < id
+    and birth.left_from != birth.right_from
+    and is_inherited(hands.left, members[birth.left_from].hands.left, :left, birth.change)
+    and is_inherited(hands.right, members[birth.right_from].hands.right, :right, birth.change)
+}
+
+// The hand is the parent's own, apart from just the change that was recorded, which is a small one.
+fn is_inherited(baby: Hand, parent: Hand, side: Side, recorded: Change?) -> Bool {
+  change = recorded else return baby == parent
+  if change.side != side { return baby == parent }
+  parent.at(change.joint) == change.from
+    and baby.at(change.joint) == change.to
+    and 1 <= (change.to - change.from).abs() <= largest_change
+    and baby == parent.moved(change.joint, change.to)
+}
+
+pub fn Family.new(name: Str, hands: Pair) -> Family {
+  Family { members: [Creature { name, hands }] }
+}
+
+pub fn Family.introduce(edit self, name: Str, hands: Pair) -> Id {
+  claim result == old @members.size
+  claim @members == old @members + [Creature { name, hands }]
+
+  @members.push(Creature { name, hands })
+  @members.size - 1
+}
+
+pub fn Family.breed(edit self, name: Str, left_from: Id, right_from: Id, nudge: Nudge?) -> Id {
+  spec count = old @members.size
+  claim succeeds == (0 <= left_from < count and 0 <= right_from < count and left_from != right_from)
+  claim if fails { identical(self, old self) }
+  claim if succeeds { result == count and @members.size == count + 1 }
+  claim every id in 0..count { @members[id] == (old @members)[id] }
+  claim if succeeds {
+    @members[result].birth is some(birth)
+      and birth.left_from == left_from
+      and birth.right_from == right_from
+  }
+
+  left_parent = @members.get(left_from) else fail Refusal.unknown_parent
+  right_parent = @members.get(right_from) else fail Refusal.unknown_parent
+  if left_from == right_from { fail Refusal.same_parent }
+
+  inherited = Pair { left: left_parent.hands.left, right: right_parent.hands.right }
+  (hands, change) = nudged(inherited, nudge)
+  @members.push(Creature { name, hands, birth: Birth { left_from, right_from, change } })
+  @members.size - 1
+}
+
+// A nudge against a joint's limit moves nothing, and so leaves no record.
+fn nudged(hands: Pair, chance: Nudge?) -> (Pair, Change?) {
+  Nudge { side, joint, amount } = chance else return (hands, none)
+  from = hands.hand(side).at(joint)
+  moved = hands.hand(side).moved(joint, from + amount)
+  to = moved.at(joint)
+  if to == from { return (hands, none) }
+  (hands.with_hand(side, moved), Change { side, joint, from, to })
+}
+
+// This says the same thing joint by joint, without the helpers above: wherever a baby differs from
+// the parent that gave it that hand, its birth records that very difference.
+pub proof fn nothing_changes_unrecorded(family: Family, id: Id, side: Side, joint: Joint) {
+  require 0 <= id < family.members.size
+  claim if family.members[id].birth is some(birth) {
+    parent = family.members[if side == :left { birth.left_from } else { birth.right_from }]
+    (before, after) = (parent.hands.hand(side), family.members[id].hands.hand(side))
+    (from, to) = (before.at(joint), after.at(joint))
+    before.is_flipped == after.is_flipped
+      and -12 <= to - from <= 12
+      and (from == to or birth.change == Change { side, joint, from, to })
+  }
+}

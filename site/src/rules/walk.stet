@@ -1,0 +1,143 @@
+// One animal's walk along one wall, as it follows the lamp.
+import ./anatomy { Feature }
+import ./lamp { Lamp, Zoom, projected }
+import ./look { Look }
+import ./walls { Crumb, Hazard, Obstacle, Wall }
+
+const start_x = 150
+const start_zoom = 300
+
+// An animal notices a crumb or a bed from this far along the wall.
+const nibbling_distance = 45
+const bed_distance = 20
+
+// An animal stops with its nose at an obstacle, though a very long one may lean over it.
+const longest_nose = 100
+
+// All that a wall knows about an animal. Its size is in millimeters, at life size.
+pub data Body { features: List<Feature>, width: u16, height: u16, is_baby: Bool }
+
+pub fn body_of(look: Look, is_baby: Bool) -> Body {
+  (width, height) = (millimeters(look.bounds.width()), millimeters(look.bounds.height()))
+  Body { features: look.species.features, width, height, is_baby }
+}
+
+fn millimeters(length: F64) -> u16 {
+  u16(length.ceil().to_int() else panic("a hand has a finite size"))
+}
+
+pub type Walk {
+  pub readonly wall: Wall,
+  pub readonly body: Body,
+  pub readonly x: Int = start_x,
+  pub readonly zoom: Zoom = start_zoom,
+  pub readonly crumbs_left: List<Crumb>,
+}
+  claim every obstacle in @wall.obstacles {
+    match obstacle.barrier {
+      // An animal whose middle is in a doorway fits under it.
+      :doorway(height) => (@x - obstacle.x).abs() >= obstacle.half_width()
+        or Int(@body.height) * @zoom <= height * 500
+
+      // An animal never gets into a hazard, or past it, without the feature that it takes.
+      :hazard(hazard) => @body.features.has(hazard.needs) or @x <= obstacle.x - hazard.half_width
+    }
+  }
+
+pub fn Walk.new(wall: Wall, body: Body) -> Walk { Walk { wall, body, crumbs_left: wall.crumbs } }
+
+pub fn Walk.height(self) -> Int { projected(@body.height, @zoom) }
+
+fn Walk.is_barred_by(self, obstacle: Obstacle, zoom: Zoom) -> Bool {
+  match obstacle.barrier {
+    :doorway(height) => projected(@body.height, zoom) > height
+    :hazard(hazard) => not @body.features.has(hazard.needs)
+  }
+}
+
+// Moves the lamp in or out. It stops early if the animal would outgrow a doorway that it's in.
+pub fn Walk.resize(edit self, wanted: Zoom) {
+  claim identical(self, Walk { ..old self, zoom: @zoom })
+  claim if wanted <= old @zoom { @zoom == wanted } else { old @zoom <= @zoom <= wanted }
+
+  if wanted <= @zoom { @zoom = wanted }
+  while @zoom < wanted and @has_room_for(@zoom + 1) { @zoom += 1 }
+}
+
+fn Walk.has_room_for(self, zoom: Zoom) -> Bool {
+  @wall.obstacles.all(it => (@x - it.x).abs() >= it.half_width() or not @is_barred_by(it, zoom))
+}
+
+// Takes one step of one unit toward the lamp, unless something is in the way.
+pub fn Walk.step_toward(edit self, lamp_x: Int) {
+  claim identical(self, Walk { ..old self, x: @x })
+  claim (@x - old @x).abs() <= 1 and (@x - lamp_x).abs() <= (old @x - lamp_x).abs()
+
+  if lamp_x != @x and @obstacle_toward(lamp_x) is none {
+    @x += if lamp_x > @x { 1 } else { -1 }
+  }
+}
+
+fn Walk.obstacle_toward(self, lamp_x: Int) -> Obstacle? {
+  nose = min(projected(@body.width, @zoom) / 2, longest_nose)
+  @wall.obstacles.first_where(obstacle => {
+    is_ahead = (lamp_x > @x and obstacle.x > @x) or (lamp_x < @x and obstacle.x < @x)
+    is_near = (@x - obstacle.x).abs() <= obstacle.half_width() + nose
+    is_ahead and is_near and @is_barred_by(obstacle, @zoom)
+  })
+}
+
+// An animal can eat from a little below its middle to a little below its top.
+fn is_too_high(crumb: Crumb, height: Int) -> Bool { crumb.height * 100 > height * 85 }
+fn is_too_low(crumb: Crumb, height: Int) -> Bool { crumb.height * 100 < height * 35 }
+
+pub fn Walk.nibble(edit self) {
+  (x, height) = (@x, @height())
+  @crumbs_left.retain(crumb => {
+    (crumb.x - x).abs() > nibbling_distance
+      or is_too_high(crumb, height)
+      or is_too_low(crumb, height)
+  })
+}
+
+pub fn Walk.follow(edit self, aim: Lamp, steps: Int) {
+  if @is_over() { return }
+  @resize(aim.zoom)
+  @nibble()
+  for _ in 0..steps {
+    @step_toward(min(aim.x, @wall.bed_x))
+    @nibble()
+  }
+}
+
+fn Walk.is_at_bed(self) -> Bool { @x >= @wall.bed_x - bed_distance }
+pub fn Walk.suits_bed(self) -> Bool { @wall.bed == :slipper or @body.is_baby }
+pub fn Walk.is_over(self) -> Bool { @is_at_bed() and @suits_bed() and @crumbs_left.is_empty() }
+
+pub type Trouble =
+  | too_tall_for_doorway
+  | held_by_doorway
+  | stopped_by(Hazard)
+  | crumb_too_high
+  | crumb_too_low
+  | crumb_out_of_reach
+  | not_a_baby
+  | still_hungry
+
+// Why the animal isn't doing what the player may expect.
+pub fn Walk.trouble(self, aim: Lamp) -> Trouble? {
+  if @obstacle_toward(aim.x) is some(obstacle) {
+    :hazard(hazard) = obstacle.barrier else return :too_tall_for_doorway
+    return :stopped_by(hazard)
+  }
+
+  if not @has_room_for(aim.zoom) { return :held_by_doorway }
+  if @is_at_bed() and not @suits_bed() { return :not_a_baby }
+  if @is_at_bed() and not @crumbs_left.is_empty() { return :still_hungry }
+
+  crumb = try @crumbs_left.first_where(it => (it.x - @x).abs() <= 2 * nibbling_distance)
+  if is_too_high(crumb, projected(@body.height, lamp.greatest_zoom)) { return :crumb_out_of_reach }
+  if is_too_low(crumb, projected(@body.height, lamp.least_zoom)) { return :crumb_out_of_reach }
+  if is_too_high(crumb, @height()) { return :crumb_too_high }
+  if is_too_low(crumb, @height()) { :crumb_too_low } else { none }
+}

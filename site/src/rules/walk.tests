@@ -1,0 +1,100 @@
+import ./hand { Pair }
+import ./patterns { Pattern }
+
+// At a zoom of 250, this animal is 150 tall and 100 wide.
+const block = Body { features: [:ears], width: 200, height: 300, is_baby: false }
+
+fn walk_past(obstacles: List<Obstacle>, crumbs: List<Crumb> = []) -> Walk {
+  Walk(Wall { ..walls.all[0], obstacles, crumbs, bed_x: 1000 }, block)
+}
+
+fn Walk.lead(edit self, x: Int, zoom: Zoom) -> Trouble? {
+  @follow(Lamp { x, zoom }, 3000)
+  @trouble(Lamp { x, zoom })
+}
+
+test "a doorway stops an animal that's the least bit too tall, from either side" {
+  var walk = walk_past([Obstacle { x: 500, barrier: :doorway(150) }])
+  expect walk.lead(800, 251) == :too_tall_for_doorway and walk.x == 380
+  expect walk.lead(800, 250) is none and walk.x == 800
+  expect walk.lead(200, 251) == :too_tall_for_doorway and walk.x == 620
+}
+
+test "an animal can't be made to outgrow the doorway that it's in" {
+  var walk = walk_past([Obstacle { x: 500, barrier: :doorway(150) }])
+  _ = walk.lead(500, 200)
+  expect walk.lead(500, 600) == :held_by_doorway and walk.zoom == 250
+  _ = walk.lead(700, 600)
+  expect walk.lead(700, 600) is none and walk.zoom == 600
+}
+
+test "each hazard gives way to its own feature, and to no other" {
+  pairs: [(Hazard, Feature)] = [
+    (:cat, :ears), (:dark, :eye), (:ribbon, :jaws), (:milk, :legs), (:tower, :wing),
+  ]
+  for (hazard, key) in pairs {
+    wall = walk_past([Obstacle { x: 500, barrier: :hazard(hazard) }]).wall
+    var able = Walk(wall, Body { ..block, features: [key] })
+    var unable = Walk(wall, Body { ..block, features: Feature.all.filter(it => it != key) })
+    expect able.lead(900, 250) is none and able.x == 900
+    expect unable.lead(900, 250) == :stopped_by(hazard)
+  }
+}
+
+test "a crumb is eaten only by an animal that's beside it and the right size" {
+  var walk = walk_past([], crumbs: [Crumb { x: 500, height: 102 }])
+  expect walk.lead(454, 250) is none and walk.crumbs_left.size == 1
+  expect walk.lead(500, 198) == :crumb_too_high
+  expect walk.lead(500, 486) == :crumb_too_low
+  expect walk.lead(500, 200) is none and walk.crumbs_left.is_empty()
+}
+
+test "a crumb that no size would suit is said to be out of reach" {
+  for height in [10, 400] {
+    var walk = walk_past([], crumbs: [Crumb { x: 500, height }])
+    expect walk.lead(500, 250) == :crumb_out_of_reach
+  }
+}
+
+test "a walk is over once the animal is fed, and in a bed that suits it" {
+  var hungry = walk_past([], crumbs: [Crumb { x: 500, height: 300 }])
+  expect hungry.lead(2000, 250) == :still_hungry and hungry.x == 1000 and not hungry.is_over()
+
+  nursery = Wall { ..walk_past([]).wall, bed: :cradle }
+  var grown = Walk(nursery, block), baby = Walk(nursery, Body { ..block, is_baby: true })
+  expect grown.lead(1000, 250) == :not_a_baby and not grown.is_over()
+  expect baby.lead(1000, 250) is none and baby.is_over()
+}
+
+// Goes to each crumb as small as possible, and grows there until it's eaten.
+fn can_finish(wall: Wall, left: Pattern, right: Pattern) -> Bool {
+  hands = Pair { left: left.hands().left, right: right.hands().right }
+  var walk = Walk(wall, body_of(look.of(hands), left != right))
+  for crumb in wall.crumbs {
+    for zoom in 120..=600 by 20 { _ = walk.lead(crumb.x, zoom) }
+  }
+
+  _ = walk.lead(wall.bed_x, 120)
+  walk.is_over()
+}
+
+test "every wall can be finished by the animal that its hint describes" {
+  answers: [(Pattern, Pattern)] = [
+    (:rabbit, :rabbit),
+    (:rabbit, :rabbit),
+    (:rabbit, :crocodile),
+    (:rabbit, :spider),
+    (:rabbit, :dove),
+    (:goose, :spider),
+    (:spider, :dove),
+  ]
+
+  for i, wall in walls.all { expect can_finish(wall, answers[i].0, answers[i].1) }
+}
+
+test "each wall has a hazard that the one before it lacks" {
+  for i in 1..walls.all.size {
+    (before, now) = (walls.all[i - 1].hazards(), walls.all[i].hazards())
+    expect now.any(hazard => not before.has(hazard))
+  }
+}

@@ -1,0 +1,38 @@
+import test_tabs { BrowserTab, css, open_blank_tab, wait }
+
+pub const canvas = "#stage"
+
+// With less motion asked for, nothing sways, so a picture depends only on what the test does.
+pub fn open_bedroom() -> BrowserTab {
+  tab = open_blank_tab()
+  tab.resize(1280, 800)
+  tab.set_reduced_motion(true)
+  tab.set_frame_rate(5)
+  tab.visit("/")
+  wait(500ms)
+  tab
+}
+
+// Tests give places in the picture's units, in which the stage is 960 wide.
+fn pixels_per_unit(tab: BrowserTab) -> F64 { tab.bounding_box(css(canvas)).width / 960.0 }
+
+pub fn point_at(tab: BrowserTab, x: F64, y: F64) {
+  tab.point_at(css(canvas), x * pixels_per_unit(tab), y * pixels_per_unit(tab))
+}
+
+pub fn press_at(tab: BrowserTab, x: F64, y: F64) {
+  point_at(tab, x, y)
+  tab.pointer_down()
+  tab.pointer_up()
+}
+
+pub fn is_shadow(tab: BrowserTab, x: F64, y: F64) -> Bool {
+  color = tab.color_at(css(canvas), x * pixels_per_unit(tab), y * pixels_per_unit(tab))
+  color.a == 255 and color.r < 40 and color.g < 32 and color.b < 60
+}
+
+pub fn hold(tab: BrowserTab, key: Str, time: Duration) {
+  tab.key_down(key)
+  wait(time)
+  tab.key_up(key)
+}

@@ -1,0 +1,113 @@
+// The walk that's under way, and the player's hold on the lamp.
+import ./paint/room
+import ./rules/lamp { Lamp, greatest_zoom, least_zoom }
+import ./rules/look
+import ./rules/patterns { Pattern }
+import ./rules/point { Point }
+import ./rules/walk { Walk, body_of }
+import ./rules/walls
+import ./stage
+
+// These are in units a second.
+const walking_speed = 240.0
+const lamp_speed = 300.0
+const zoom_speed = 320.0
+
+// The lamp stays this far inside the picture.
+const lamp_margin = 40.0
+
+pub live hands = Pattern.rabbit.hands()
+pub live appearance = look.of(@hands)
+
+pub var trip = Walk(walls.all[0], body_of(@appearance, false))
+
+// Where the player wants the lamp. A doorway may hold its zoom back.
+pub var aim = Lamp { x: @trip.x, zoom: @trip.zoom }
+
+pub var faces_left = false
+pub var is_moving = false
+
+// The part of a step that's owed from the frames before.
+var step_owed = 0.0
+
+// The left edge of the view, which keeps the animal a little behind the middle.
+pub live camera =
+  (F64(@trip.x) - stage.width * 0.42).clamp(0.0, F64(@trip.wall.length()) - stage.width)
+
+// A pointer that's dragging the lamp. `reach` is how far below it the lamp is.
+data Grip { pointer: Int, at: Point, reach: F64 }
+
+var grip: Grip? = none
+var held_keys = Set<Text>()
+
+// A press on the floor fetches the lamp, and one on the wall only calls the animal over.
+pub fn grab(event: PointerEvent) {
+  if @grip is not none or event.button != 0 { return }
+  at = stage.locate(event)
+  reach = if at.y < room.floor_y { room.lamp_y(@trip.zoom) - at.y } else { 0.0 }
+  @grip = Grip { pointer: event.id, at, reach }
+  follow_grip()
+}
+
+pub fn drag(event: PointerEvent) {
+  if @grip is some(grip) and grip.pointer == event.id {
+    @grip = Grip { ..grip, at: stage.locate(event) }
+    follow_grip()
+  }
+}
+
+pub fn release(event: PointerEvent) {
+  if @grip?.pointer == event.id { @grip = none }
+}
+
+pub fn hold_key(key: Str) { @held_keys.add(key) }
+pub fn release_key(key: Str) { _ = @held_keys.swap_remove(key) }
+
+pub fn let_go() {
+  @grip = none
+  @held_keys = Set<Text>()
+}
+
+// A key that's let go in another window is never reported.
+task let_go_on_leaving {
+  loop {
+    await Window.wait_for(["blur"])
+    let_go()
+  }
+}
+
+fn follow_grip() {
+  held = @grip else return
+  @aim = Lamp { x: in_view(@camera + held.at.x), zoom: room.zoom_at(held.at.y + held.reach) }
+}
+
+fn follow_keys(seconds: F64) {
+  slide = axis("ArrowLeft", "ArrowRight") * lamp_speed * seconds
+  push = axis("ArrowDown", "ArrowUp") * zoom_speed * seconds
+  @aim.x = in_view(F64(@aim.x) + slide)
+  if push != 0.0 {
+    @aim.zoom = (F64(@trip.zoom) + push).round().to_int_clamped(least_zoom, greatest_zoom)
+  }
+}
+
+fn axis(less: Str, more: Str) -> F64 {
+  (if @held_keys.has(more) { 1.0 } else { 0.0 }) - (if @held_keys.has(less) { 1.0 } else { 0.0 })
+}
+
+fn in_view(x: F64) -> Int {
+  x.clamp(@camera + lamp_margin, @camera + stage.width - lamp_margin).round().to_int_clamped()
+}
+
+pub fn advance(seconds: F64) {
+  // The view slides under a pointer that's held still, so the animal keeps walking.
+  follow_grip()
+  follow_keys(seconds)
+
+  @step_owed += walking_speed * seconds
+  steps = @step_owed.floor()
+  @step_owed -= steps
+  before = @trip.x
+  @trip.follow(@aim, steps.to_int_clamped())
+  @is_moving = @trip.x != before
+  if @is_moving { @faces_left = @trip.x < before }
+}

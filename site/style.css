@@ -4,6 +4,7 @@
 
 :root {
   --font-heading: "Iowan Old Style", "Palatino Linotype", Palatino, Georgia, serif;
+  --font-size: 15px;
   --radius: 10px;
   --night: #15112a;
   --dusk: #221c3f;
@@ -14,7 +15,7 @@
   --ink: #1d1630;
 }
 
-body { background: var(--night) }
+html, body { background: var(--night) }
 
 .bedroom {
   --background: var(--night);
@@ -33,7 +34,8 @@ body { background: var(--night) }
   background: var(--night);
 }
 
-h1, h2, h3 { font-weight: 500 }
+h1, h2, h3 { margin: 0; font-family: var(--font-heading); font-weight: 500 }
+p { margin: 0 }
 
 .masthead { display: flex; flex-wrap: wrap; align-items: center; gap: 0.25rem 1.5rem }
 .masthead h1 { margin-inline-end: auto; font-size: 1.6rem; font-style: italic; color: var(--lamplight) }
@@ -64,9 +66,25 @@ h1, h2, h3 { font-weight: 500 }
 .panel > * { flex: none }
 .panel h2 { font-size: 1.45rem }
 
+.caption {
+  position: absolute;
+  inset: auto 0 0.3rem;
+  padding-inline: 1rem;
+  font: italic 1.1rem/1.25 var(--font-heading);
+  text-align: center;
+  text-shadow: 0 1px 4px #000, 0 0 10px #000;
+  pointer-events: none;
+}
+
+.tasks { display: grid; gap: 0.35rem; margin: 0; padding: 0; list-style: none }
+.tasks li { display: flex; align-items: center; gap: 0.5rem; margin: 0 }
+.tasks li > span { display: flex; color: var(--hushed) }
+.tasks .met, .tasks .met > span { color: #a9dfa8 }
+
 @media (max-width: 58rem) {
   .bedroom { padding-inline: 0.6rem }
   .masthead h1 { font-size: 1.3rem }
   .screen { grid-template-columns: minmax(0, 1fr); gap: 0.6rem }
   .panel { contain: none }
+  .caption { position: static; min-height: 2.9em; padding-top: 0.4rem; font-size: 1rem }
 }

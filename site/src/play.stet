@@ -5,7 +5,7 @@ import ./rules/look
 import ./rules/patterns { Pattern }
 import ./rules/point { Point }
 import ./rules/walk { Walk, body_of }
-import ./rules/walls
+import ./rules/walls { Crumb }
 import ./stage
 
 // These are in units a second.
@@ -23,6 +23,14 @@ pub var trip = Walk(walls.all[0], body_of(@appearance, false))
 
 // Where the player wants the lamp. A doorway may hold its zoom back.
 pub var aim = Lamp { x: @trip.x, zoom: @trip.zoom }
+
+pub live trouble = @trip.trouble(@aim)
+
+// A ribbon stays bitten through, even if the animal goes back.
+pub var furthest_x = 0
+
+// The crumb that was eaten last, and how many seconds ago.
+pub var last_bite: (Crumb, F64)? = none
 
 pub var faces_left = false
 pub var is_moving = false
@@ -106,8 +114,13 @@ pub fn advance(seconds: F64) {
   @step_owed += walking_speed * seconds
   steps = @step_owed.floor()
   @step_owed -= steps
-  before = @trip.x
+  (before, crumbs_before) = (@trip.x, copy @trip.crumbs_left)
   @trip.follow(@aim, steps.to_int_clamped())
+  @furthest_x = max(@furthest_x, @trip.x)
   @is_moving = @trip.x != before
   if @is_moving { @faces_left = @trip.x < before }
+
+  if edit @last_bite is some(bite) { bite.1 += seconds }
+  eaten = crumbs_before.first_where(crumb => not @trip.crumbs_left.has(crumb)) else return
+  @last_bite = (eaten, 0.0)
 }

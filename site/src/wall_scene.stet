@@ -1,12 +1,15 @@
 // The picture of the wall at night.
 import ./paint/brush { Pen }
 import ./paint/figure { Stance }
+import ./paint/furniture
+import ./paint/hazards
 import ./paint/room
 import ./play
 import ./rules/bones
 import ./rules/fidget { fidget }
 import ./rules/lamp
-import ./rules/point { point }
+import ./rules/point { Point, point }
+import ./rules/walls { Crumb }
 import ./stage { Frame }
 
 pub fn paint(frame: Frame) {
@@ -14,17 +17,76 @@ pub fn paint(frame: Frame) {
   lamp_x = F64(play.aim.x)
   brush.within(pen, point(-left, 0.0), () => {
     room.backdrop(pen, left, frame.width)
+    behind_the_shadow(pen)
     walker(pen, frame.sway)
+    in_front_of_the_shadow(pen, frame.sway)
 
     // The further back the lamp is, the more of the wall it lights.
     radius = 720.0 - F64(play.trip.zoom) * 0.3
     room.nightfall(pen, left, frame.width, point(lamp_x, 320.0), radius)
+    glimmers(pen, frame.sway)
     room.night_light(pen, lamp_x, play.trip.zoom)
   })
 }
 
+fn on_ground(x: Int) -> Point { point(F64(x), room.ground_y) }
+fn place_of(crumb: Crumb) -> Point { point(F64(crumb.x), room.ground_y - F64(crumb.height)) }
+
+fn behind_the_shadow(pen: Pen) {
+  wall = play.trip.wall
+  brush.within(pen, point(70.0, 175.0), () => furniture.clock(pen, wall.clock))
+  for crumb in wall.crumbs {
+    brush.within(pen, place_of(crumb), () => furniture.shelf(pen))
+  }
+}
+
+fn in_front_of_the_shadow(pen: Pen, sway: F64) {
+  wall = play.trip.wall
+  for obstacle in wall.obstacles {
+    brush.within(pen, on_ground(obstacle.x), () => match obstacle.barrier {
+      :doorway(height) => furniture.dolls_house(pen, F64(height))
+      :hazard(hazard) => hazards.paint(pen, hazard, sway, play.furthest_x > obstacle.x - 60)
+    })
+  }
+
+  brush.within(pen, on_ground(wall.bed_x), () => furniture.bed(pen, wall.bed))
+}
+
+// These shine by themselves, so the night doesn't dim them.
+fn glimmers(pen: Pen, sway: F64) {
+  brush.within(pen, point(F64(play.trip.wall.bed_x) + 90.0, 190.0), () => furniture.porthole(pen))
+  for crumb in play.trip.crumbs_left {
+    brush.within(pen, place_of(crumb), () => furniture.crumb(pen, sway + F64(crumb.x)))
+  }
+
+  if play.last_bite is some((crumb, age)) {
+    brush.within(pen, place_of(crumb), () => furniture.sparks(pen, age))
+  }
+
+  if is_in_the_dark() { shining_eyes(pen, sway) }
+  if play.trip.is_over() {
+    head = on_ground(play.trip.x + 40) - point(0.0, F64(play.trip.height()) * 0.8)
+    brush.within(pen, head, () => hazards.snores(pen, sway))
+  }
+}
+
+fn is_in_the_dark() -> Bool {
+  play.trip.wall.obstacles.any(obstacle => {
+    obstacle.barrier == :hazard(:dark) and (obstacle.x - play.trip.x).abs() < obstacle.half_width()
+  })
+}
+
+fn shining_eyes(pen: Pen, sway: F64) {
+  figure.posed(pen, play.appearance, stance(sway), () => {
+    for eye in play.appearance.marks.filter(mark => mark.feature == :eye) {
+      brush.glow(pen, "255 226 160", 0.4, eye.at, 260.0)
+      brush.glow(pen, "255 244 200", 1.0, eye.at, 30.0)
+    }
+  })
+}
+
 fn walker(pen: Pen, sway: F64) {
-  hands = fidget(play.hands, play.appearance.marks, sway, play.is_moving)
+  hands = fidget(play.hands, play.appearance.marks, sway, play.is_moving or altitude() > 0.0)
   figure.posed(pen, play.appearance, stance(sway), () => {
     figure.shadow(pen, bones.path(bones.of_pair(hands)))
   })
@@ -43,9 +105,18 @@ fn stance(sway: F64) -> Stance {
 
   hop = (sway * 8.0).sin().abs() * bounce * (6.0 + 22.0 * scale)
   Stance {
-    feet: point(F64(play.trip.x), room.ground_y + 1.0 - hop),
+    feet: point(F64(play.trip.x), room.ground_y + 1.0 - hop - altitude()),
     scale,
     faces_left: play.faces_left,
     lean: (sway * 16.0).sin() * bounce * -0.05,
   }
+}
+
+// An animal with a wing rises as it nears a tower, and comes down on the far side.
+fn altitude() -> F64 {
+  if not play.trip.body.features.has(:wing) { return 0.0 }
+  towers = play.trip.wall.obstacles.filter(obstacle => obstacle.barrier == :hazard(:tower))
+  distance = towers.map(tower => (tower.x - play.trip.x).abs()).min() else return 0.0
+  rise = ((200.0 - F64(distance)) / 120.0).clamp(0.0, 1.0)
+  (hazards.tower_height + 10.0) * rise * rise * (3.0 - 2.0 * rise)
 }

@@ -1,7 +1,10 @@
 // The wall, where an animal is led to bed with the lamp.
+import icons { Icon }
 import ./play
+import ./rules/walls { Hazard }
 import ./stage { Stage }
 import ./wall_scene
+import ./words
 
 pub view WallScreen() {
   <div class="screen">
@@ -18,10 +21,43 @@ pub view WallScreen() {
         on.pointerup={play.release(event)}
         on.pointercancel={play.release(event)}
       />
+      <p class="caption" role="status">{words.narration("Rabbit", play.trip, play.trouble)}</p>
     </div>
     <aside class="panel">
       <h2>{play.trip.wall.hour}</h2>
       <p>{play.trip.wall.story}</p>
+      <Tasks/>
+      <details key={play.trip.wall.hour}>
+        <summary>"A hint"</summary>
+        <p>{play.trip.wall.hint}</p>
+      </details>
     </aside>
   </div>
+}
+
+// What this wall asks for, and how much of it the animal has.
+view Tasks() {
+  live wall = play.trip.wall
+  live eaten = @wall.crumbs.size - play.trip.crumbs_left.size
+
+  <ul class="tasks">
+    <Task is_met={play.trip.crumbs_left.is_empty()}>
+      "{@eaten} of {@wall.crumbs.size} crumbs eaten"
+    </Task>
+    for hazard in Hazard.all.filter(it => @wall.hazards().has(it)) {
+      <Task is_met={play.trip.body.features.has(hazard.needs)}>{words.requirement(hazard)}</Task>
+    }
+    if @wall.bed == :cradle {
+      <Task is_met={play.trip.suits_bed()}>"A baby, for the cradle"</Task>
+    }
+  </ul>
+}
+
+view Task(is_met: Bool, children: view()) {
+  <li class.met={is_met}>
+    <span role="img" aria-label={if is_met { "Yes:" } else { "Not yet:" }}>
+      <Icon name={if is_met { icons.circle_check } else { icons.circle_dashed }}/>
+    </span>
+    children()
+  </li>
 }

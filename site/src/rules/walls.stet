@@ -29,6 +29,7 @@ pub type Bed = slipper | cradle
 
 pub data Wall {
   hour: Text,
+  clock: Int,
   story: Text,
   hint: Text,
   obstacles: List<Obstacle>,
@@ -50,6 +51,7 @@ fn crumb(x: Int, height: Int) -> Crumb { Crumb { x, height } }
 pub const all: List<Wall> = [
   Wall {
     hour: "Seven o’clock",
+    clock: 7,
     story: "The hands went to sleep, but their rabbit slipped away. She is hungry, and she follows the lamp.",
     hint: "Push the lamp toward the wall and she grows. Pull it back and she shrinks.",
     obstacles: [doorway(840, 130)],
@@ -59,6 +61,7 @@ pub const all: List<Wall> = [
   },
   Wall {
     hour: "Eight o’clock",
+    clock: 8,
     story: "A shadow can do whatever its outline can. The rabbit has two good ears and one bright eye.",
     hint: "The rabbit can manage this alone. Turn on the light to see what she’s made of.",
     obstacles: [hazard(560, :cat), hazard(1130, :dark), doorway(1640, 110)],
@@ -68,6 +71,7 @@ pub const all: List<Wall> = [
   },
   Wall {
     hour: "Nine o’clock",
+    clock: 9,
     story: "Someone has tied a ribbon across the way, and the rabbit has no jaws. Perhaps her child could have.",
     hint: "Pose a crocodile. In the nursery, give a baby the rabbit’s left hand and the crocodile’s right.",
     obstacles: [hazard(470, :ribbon), doorway(960, 120), hazard(1400, :cat)],
@@ -77,6 +81,7 @@ pub const all: List<Wall> = [
   },
   Wall {
     hour: "Ten o’clock",
+    clock: 10,
     story: "The bedtime milk has gone over. It will take a long-legged child to wade through it.",
     hint: "A spider has legs to spare, and the rabbit’s left hand has her ears and her eye.",
     obstacles: [hazard(520, :milk), hazard(1010, :cat), doorway(1440, 115), hazard(1930, :dark)],
@@ -86,6 +91,7 @@ pub const all: List<Wall> = [
   },
   Wall {
     hour: "Eleven o’clock",
+    clock: 11,
     story: "The toy blocks have been stacked very high. The only way on is over the top.",
     hint: "A dove could spare a wing. Keep the rabbit’s head, for the dark.",
     obstacles: [hazard(520, :tower), doorway(980, 105), hazard(1500, :dark), hazard(2020, :tower)],
@@ -95,6 +101,7 @@ pub const all: List<Wall> = [
   },
   Wall {
     hour: "Midnight",
+    clock: 12,
     story: "The house is at its quietest. This wall needs a child who can see, bite and wade.",
     hint: "A goose keeps both her eye and her beak in her left hand.",
     obstacles: [hazard(500, :dark), hazard(980, :milk), doorway(1480, 110), hazard(1940, :ribbon)],
@@ -104,6 +111,7 @@ pub const all: List<Wall> = [
   },
   Wall {
     hour: "Just before dawn",
+    clock: 5,
     story: "One wall is left. Sometimes a baby has something that neither of its parents had.",
     hint: "The dove’s head is two thumbs together. One thumb alone would look just like an ear.",
     obstacles: [hazard(480, :cat), hazard(940, :milk), doorway(1420, 115), hazard(1880, :tower)],

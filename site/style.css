@@ -81,6 +81,65 @@ p { margin: 0 }
 .tasks li > span { display: flex; color: var(--hushed) }
 .tasks .met, .tasks .met > span { color: #a9dfa8 }
 
+.hours { display: flex; justify-content: space-between }
+.hours button { width: 2.1rem; height: 2.1rem; border: 1px solid var(--edge); border-radius: 50%; text-align: center }
+.hours button:disabled { opacity: 0.4 }
+.hours .done { border-color: var(--lamplight); color: var(--lamplight) }
+.hours [aria-pressed="true"] { background: var(--lamplight); color: var(--ink); font-weight: 600 }
+
+.goodnight {
+  position: absolute;
+  inset: 8% 0 auto;
+  display: grid;
+  justify-items: center;
+  gap: 0.7rem;
+  width: fit-content;
+  max-width: 90%;
+  margin-inline: auto;
+  padding: 1.1rem 2rem;
+  border-radius: 14px;
+  background: rgb(21 17 42 / 0.88);
+  text-align: center;
+}
+
+/* A portrait is a small shadow in its own pool of light. */
+.portrait {
+  box-sizing: border-box;
+  display: block;
+  width: 4.4rem;
+  height: 4.4rem;
+  padding: 0.45rem;
+  border-radius: 10px;
+  background: radial-gradient(circle, #ffe9b4 20%, #f0b878);
+  fill: var(--ink);
+}
+
+.nameplate { display: grid; grid-template-columns: auto 1fr; align-items: center; gap: 0.75rem }
+.nameplate h3 { margin-bottom: 0.3rem; font-size: 1.15rem }
+
+.features { display: flex; flex-wrap: wrap; gap: 0.25rem; margin: 0; padding: 0; list-style: none }
+.features li { display: flex; align-items: center; gap: 0.25rem; margin: 0; padding: 0.05rem 0.5rem; border-radius: 1rem; background: var(--edge); font-size: 0.85rem }
+
+.shelf { display: flex; gap: 0.3rem; padding: 2px; overflow-x: auto }
+
+.tile {
+  display: grid;
+  flex: none;
+  justify-items: center;
+  align-content: start;
+  gap: 0;
+  width: auto;
+  min-width: 5.4rem;
+  padding: 0.4rem 0.4rem 0.25rem;
+  border-radius: 14px;
+  line-height: 1.25;
+}
+
+.tile .portrait { margin-bottom: 0.2rem }
+.tile small { color: var(--hushed); font-size: 0.75rem }
+.tile:hover { background: var(--dusk) }
+.tile[aria-pressed="true"] { background: var(--edge); box-shadow: inset 0 0 0 2px var(--lamplight) }
+
 @media (max-width: 58rem) {
   .bedroom { padding-inline: 0.6rem }
   .masthead h1 { font-size: 1.3rem }

@@ -1,4 +1,5 @@
 import ./play
+import ./portrait { Shelf }
 import ./wall_screen { WallScreen }
 
 fn press(event: KeyEvent) {
@@ -14,5 +15,6 @@ view Page() {
       <h1>"The Shadow Rabbit’s Children"</h1>
     </header>
     <WallScreen/>
+    <Shelf/>
   </main>
 }

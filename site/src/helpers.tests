@@ -1,13 +1,19 @@
+import json
 import test_tabs { BrowserTab, css, open_blank_tab, wait }
+import ./rules/family { Family }
+import ./rules/names { name_for }
+import ./rules/patterns { Pattern }
 
 pub const canvas = "#stage"
 
 // With less motion asked for, nothing sways, so a picture depends only on what the test does.
-pub fn open_bedroom() -> BrowserTab {
+pub fn open_bedroom(family: Family? = none, walls_done: Int = 0) -> BrowserTab {
   tab = open_blank_tab()
   tab.resize(1280, 800)
   tab.set_reduced_motion(true)
   tab.set_frame_rate(5)
+  if family is some(saved) { tab.store(:local, "family", json.encode(saved)) }
+  tab.store(:local, "walls_done", "{walls_done}")
   tab.visit("/")
   wait(500ms)
   tab
@@ -35,4 +41,12 @@ pub fn hold(tab: BrowserTab, key: Str, time: Duration) {
   tab.key_down(key)
   wait(time)
   tab.key_up(key)
+}
+
+// The rabbit is Clover, and her first two friends are Barnaby and Pip.
+pub fn rabbit_with(friends: [Pattern]) -> Family {
+  var family = Family(name_for(0), Pattern.rabbit.hands())
+  for i, friend in friends { _ = family.introduce(name_for(i + 1), friend.hands()) }
+
+  family
 }

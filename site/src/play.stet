@@ -1,8 +1,7 @@
 // The walk that's under way, and the player's hold on the lamp.
+import ./home
 import ./paint/room
 import ./rules/lamp { Lamp, greatest_zoom, least_zoom }
-import ./rules/look
-import ./rules/patterns { Pattern }
 import ./rules/point { Point }
 import ./rules/walk { Walk, body_of }
 import ./rules/walls { Crumb }
@@ -16,10 +15,8 @@ const zoom_speed = 320.0
 // The lamp stays this far inside the picture.
 const lamp_margin = 40.0
 
-pub live hands = Pattern.rabbit.hands()
-pub live appearance = look.of(@hands)
-
-pub var trip = Walk(walls.all[0], body_of(@appearance, false))
+pub var wall_number = min(home.walls_done, walls.all.size - 1)
+pub var trip = new_trip()
 
 // Where the player wants the lamp. A doorway may hold its zoom back.
 pub var aim = Lamp { x: @trip.x, zoom: @trip.zoom }
@@ -47,6 +44,33 @@ data Grip { pointer: Int, at: Point, reach: F64 }
 
 var grip: Grip? = none
 var held_keys = Set<Text>()
+
+fn new_trip() -> Walk {
+  Walk(walls.all[@wall_number], body_of(home.chosen.look, home.chosen.birth is not none))
+}
+
+pub fn start(number: Int) {
+  @wall_number = number
+  @trip = new_trip()
+  @aim = Lamp { x: @trip.x, zoom: @trip.zoom }
+  @furthest_x = 0
+  @last_bite = none
+  @faces_left = false
+  let_go()
+}
+
+// Each animal has to go the whole way by itself.
+task start_over_with_another_animal {
+  restart on home.chosen
+
+  start(@wall_number)
+}
+
+task record_success {
+  run while @trip.is_over()
+
+  home.finish_wall(@wall_number)
+}
 
 // A press on the floor fetches the lamp, and one on the wall only calls the animal over.
 pub fn grab(event: PointerEvent) {

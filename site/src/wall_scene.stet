@@ -1,4 +1,5 @@
 // The picture of the wall at night.
+import ./home
 import ./paint/brush { Pen }
 import ./paint/figure { Stance }
 import ./paint/furniture
@@ -18,6 +19,7 @@ pub fn paint(frame: Frame) {
   brush.within(pen, point(-left, 0.0), () => {
     room.backdrop(pen, left, frame.width)
     behind_the_shadow(pen)
+    relatives(pen, frame.sway)
     walker(pen, frame.sway)
     in_front_of_the_shadow(pen, frame.sway)
 
@@ -38,6 +40,31 @@ fn behind_the_shadow(pen: Pen) {
   for crumb in wall.crumbs {
     brush.within(pen, place_of(crumb), () => furniture.shelf(pen))
   }
+}
+
+// The youngest of the others watch from the picture rail, as many as there's room for.
+fn relatives(pen: Pen, sway: F64) {
+  var x = 60
+  for animal in reverse home.animals {
+    if animal.id == home.chosen.id { continue }
+    x = next_perch(x)
+    if x > play.trip.wall.length() - 60 { return }
+    hop = max((sway * 1.3 + F64(animal.id) * 2.0).sin() - 0.9, 0.0) * 90.0
+    perch = Stance {
+      feet: point(F64(x), room.rail_y - hop),
+      scale: 0.21,
+      faces_left: x > play.trip.x,
+    }
+
+    figure.posed(pen, animal.look, perch, () => brush.shape(pen, "#4a3a52", animal.look.path))
+  }
+}
+
+fn next_perch(after: Int) -> Int {
+  var x = after + 110
+  while play.trip.wall.obstacles.any(it => (it.x - x).abs() < 90) { x += 30 }
+
+  x
 }
 
 fn in_front_of_the_shadow(pen: Pen, sway: F64) {
@@ -77,8 +104,8 @@ fn is_in_the_dark() -> Bool {
 }
 
 fn shining_eyes(pen: Pen, sway: F64) {
-  figure.posed(pen, play.appearance, stance(sway), () => {
-    for eye in play.appearance.marks.filter(mark => mark.feature == :eye) {
+  figure.posed(pen, home.chosen.look, stance(sway), () => {
+    for eye in home.chosen.look.marks.filter(mark => mark.feature == :eye) {
       brush.glow(pen, "255 226 160", 0.4, eye.at, 260.0)
       brush.glow(pen, "255 244 200", 1.0, eye.at, 30.0)
     }
@@ -86,8 +113,9 @@ fn shining_eyes(pen: Pen, sway: F64) {
 }
 
 fn walker(pen: Pen, sway: F64) {
-  hands = fidget(play.hands, play.appearance.marks, sway, play.is_moving or altitude() > 0.0)
-  figure.posed(pen, play.appearance, stance(sway), () => {
+  hands =
+    fidget(home.chosen.hands, home.chosen.look.marks, sway, play.is_moving or altitude() > 0.0)
+  figure.posed(pen, home.chosen.look, stance(sway), () => {
     figure.shadow(pen, bones.path(bones.of_pair(hands)))
   })
 }

@@ -1,6 +1,8 @@
 // The wall, where an animal is led to bed with the lamp.
 import icons { Icon }
+import ./home
 import ./play
+import ./portrait { Nameplate }
 import ./rules/walls { Hazard }
 import ./stage { Stage }
 import ./wall_scene
@@ -21,17 +23,56 @@ pub view WallScreen() {
         on.pointerup={play.release(event)}
         on.pointercancel={play.release(event)}
       />
-      <p class="caption" role="status">{words.narration("Rabbit", play.trip, play.trouble)}</p>
+      <p class="caption" role="status">
+        {words.narration(home.chosen.name, play.trip, play.trouble)}
+      </p>
+      if play.trip.is_over() { <Goodnight/> }
     </div>
     <aside class="panel">
+      <Hours/>
       <h2>{play.trip.wall.hour}</h2>
       <p>{play.trip.wall.story}</p>
+      <Nameplate animal={home.chosen}/>
       <Tasks/>
       <details key={play.trip.wall.hour}>
         <summary>"A hint"</summary>
         <p>{play.trip.wall.hint}</p>
       </details>
     </aside>
+  </div>
+}
+
+fn visit(number: Int) {
+  play.start(number)
+  Window.focus("stage")
+}
+
+// A button for each wall, as far as the night has got.
+view Hours() {
+  <div class="hours" role="group" aria-label="The hours of the night">
+    for number, wall in walls.all key number {
+      <button
+        class="plain"
+        class.done={number < home.walls_done}
+        aria-label={wall.hour}
+        aria-pressed={number == play.wall_number}
+        disabled={number > home.walls_done}
+        on.click={visit(number)}
+      >
+        "{wall.clock}"
+      </button>
+    }
+  </div>
+}
+
+view Goodnight() {
+  <div class="goodnight">
+    <h2>"Goodnight, {home.chosen.name}"</h2>
+    if walls.all.get(play.wall_number + 1) is some(next) {
+      <button class="primary" autofocus on.click={visit(play.wall_number + 1)}>
+        "On to {next.hour.lower_ascii()}"
+      </button>
+    }
   </div>
 }
 

@@ -1,5 +1,5 @@
 import test_tabs { BrowserTab, css, wait }
-import ./helpers { hold, is_shadow, open_bedroom, point_at, press_at }
+import ./helpers { hold, is_shadow, open_bedroom, point_at, press_at, rabbit_with }
 
 with test_tabs
 
@@ -37,16 +37,55 @@ test "the page says what's wrong at each crumb and doorway, and counts what's ea
   hold(tab, "up", 1s)
   expect tab.texts(css(".tasks li")) == ["2 of 3 crumbs eaten"]
   hold(tab, "right", 2s)
-  expect caption(tab).starts_with("Rabbit is too tall for this doorway.")
+  expect caption(tab).starts_with("Clover is too tall for this doorway.")
   hold(tab, "down", 2s)
   hold(tab, "right", 4s)
-  expect caption(tab) == "Rabbit is fed and fast asleep."
+  expect caption(tab) == "Clover is fed and fast asleep."
   expect tab.texts(css(".tasks li.met")) == ["3 of 3 crumbs eaten"]
+  tab.click("On to eight o’clock")
+  expect tab.texts(css("h2")) == ["Eight o’clock"] and tab.is_disabled("Nine o’clock")
+  tab.reload()
+  expect tab.texts(css("h2")) == ["Eight o’clock"] and tab.is_disabled("Nine o’clock")
 }
 
 test "the rabbit won't sleep until she has eaten everything" {
   tab = open_bedroom()
   hold(tab, "down", 1s)
   hold(tab, "right", 7s)
-  expect caption(tab) == "Rabbit won’t sleep with 2 crumbs left behind."
+  expect caption(tab) == "Clover won’t sleep with 2 crumbs left behind."
+  expect tab.is_disabled("Eight o’clock")
+}
+
+test "a hazard stops just the animals that the list says it will" {
+  tab = open_bedroom(family: rabbit_with([:crocodile]), walls_done: 2)
+  expect tab.texts(css(".tasks li.met")) == ["Ears, to hear when the cat’s asleep"]
+  hold(tab, "right", 2s)
+  expect caption(tab) == "Clover has no jaws to bite through the ribbon."
+
+  tab.click("Barnaby the Crocodile")
+  expect tab.texts(css(".tasks li.met")) == ["Jaws, to bite through the ribbon"]
+  hold(tab, "right", 7s)
+  expect caption(tab) == "Barnaby has no ears, and can’t tell if the cat is really asleep."
+}
+
+test "choosing another animal starts the wall again, but choosing the same one doesn't" {
+  tab = open_bedroom(family: rabbit_with([:goose]))
+  hold(tab, "right", 1500ms)
+  tab.click("Clover the Rabbit")
+  expect tab.texts(css(".tasks li")) == ["1 of 3 crumbs eaten"]
+  tab.click("Barnaby the Goose")
+  expect tab.texts(css(".tasks li")) == ["0 of 3 crumbs eaten"]
+}
+
+test "a drag that the browser interrupts lets go of the lamp" {
+  tab = open_bedroom()
+  tab.finger_down(css("#stage"), 400.0, 100.0)
+  tab.cancel_touch()
+  wait(4s)
+
+  // A lamp that was still held would have kept ahead of the rabbit, as far as the doorway.
+  expect caption(tab).starts_with("Drag the lamp")
+  tab.finger_down(css("#stage"), 500.0, 100.0)
+  wait(3s)
+  expect caption(tab).starts_with("Clover is too tall")
 }

@@ -1,0 +1,38 @@
+// What the browser remembers: the family, and how much of the night has gone by.
+import storage
+import ./rules/family { Birth, Family, Id }
+import ./rules/hand { Pair }
+import ./rules/look { Look }
+import ./rules/names { name_for }
+import ./rules/patterns { Pattern }
+import ./rules/walls
+
+// A member of the family, with what can be seen in its shadow. The look is never saved.
+pub data Animal { key id: Id, name: Text, hands: Pair, birth: Birth?, look: Look }
+
+fn first_family() -> Family { Family(name_for(0), Pattern.rabbit.hands()) }
+
+live saved_family = storage.slot("family", first_family())
+live saved_progress = storage.slot("walls_done", 0)
+
+pub live animals = List.filled_by(@saved_family.value.members.size, id => {
+  member = @saved_family.value.members[id]
+  Animal {
+    id,
+    name: member.name,
+    hands: member.hands,
+    birth: member.birth,
+    look: look.of(member.hands),
+  }
+})
+
+pub live walls_done = @saved_progress.value.clamp(0, walls.all.size)
+
+var chosen_id: Id = 0
+
+// Another tab may have started the night again, and the rabbit is the one who's always there.
+pub live chosen = @animals.get(@chosen_id) else @animals[0]
+
+pub fn choose(id: Id) { @chosen_id = id }
+
+pub fn finish_wall(number: Int) { @saved_progress.change(done => done = max(done, number + 1)) }

@@ -1,0 +1,62 @@
+// Small pictures of animals, and the shelf on which the family waits.
+import icons { Icon }
+import ./home { Animal }
+import ./rules/anatomy { Feature }
+import ./rules/look { Look }
+
+pub view Portrait(look: Look) {
+  live box = look.bounds
+
+  <svg
+    class="portrait"
+    viewBox="{@box.left} {@box.top} {@box.width()} {@box.height()}"
+    aria-hidden="true"
+  >
+    <path d={look.path}/>
+  </svg>
+}
+
+table icon_of(feature: Feature) -> icons.Drawing {
+  :ears => icons.ear
+  :eye  => icons.eye
+  :jaws => icons.chevron_left
+  :legs => icons.footprints
+  :wing => icons.feather
+}
+
+pub view Features(features: [Feature]) {
+  <ul class="features" aria-label="Features">
+    for feature in features {
+      <li><Icon name={icon_of(feature)}/>{feature.name}</li>
+    }
+    if features.is_empty() { <li>"no features"</li> }
+  </ul>
+}
+
+// An animal's picture, name, species and features.
+pub view Nameplate(animal: Animal) {
+  <div class="nameplate">
+    <Portrait look={animal.look}/>
+    <div>
+      <h3>"{animal.name} the {animal.look.species.title}"</h3>
+      <Features features={animal.look.species.features}/>
+    </div>
+  </div>
+}
+
+pub view Shelf() {
+  <div class="shelf" role="group" aria-label="The family">
+    for animal in home.animals {
+      <button
+        class="plain tile"
+        aria-label="{animal.name} the {animal.look.species.title}"
+        aria-pressed={animal.id == home.chosen.id}
+        on.click={home.choose(animal.id)}
+      >
+        <Portrait look={animal.look}/>
+        <span>{animal.name}</span>
+        <small>{animal.look.species.title}</small>
+      </button>
+    }
+  </div>
+}

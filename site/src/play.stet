@@ -9,11 +9,14 @@ import ./stage
 
 // These are in units a second.
 const walking_speed = 240.0
-const lamp_speed = 300.0
+const lamp_speed = 280.0
 const zoom_speed = 320.0
 
 // The lamp stays this far inside the picture.
 const lamp_margin = 40.0
+
+// The keys keep the lamp this close to the animal, so that it stops soon after they're let go.
+const leash = 50.0
 
 pub var wall_number = min(home.walls_done, walls.all.size - 1)
 pub var trip = new_trip()
@@ -116,7 +119,10 @@ fn follow_grip() {
 fn follow_keys(seconds: F64) {
   slide = axis("ArrowLeft", "ArrowRight") * lamp_speed * seconds
   push = axis("ArrowDown", "ArrowUp") * zoom_speed * seconds
-  @aim.x = in_view(F64(@aim.x) + slide)
+  if slide != 0.0 {
+    @aim.x = in_view((F64(@aim.x) + slide).clamp(F64(@trip.x) - leash, F64(@trip.x) + leash))
+  }
+
   if push != 0.0 {
     @aim.zoom = (F64(@trip.zoom) + push).round().to_int_clamped(least_zoom, greatest_zoom)
   }

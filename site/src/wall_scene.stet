@@ -10,7 +10,7 @@ import ./rules/bones
 import ./rules/fidget { fidget }
 import ./rules/lamp
 import ./rules/point { Point, point }
-import ./rules/walls { Crumb }
+import ./rules/walls { Crumb, Hazard }
 import ./stage { Frame }
 
 pub fn paint(frame: Frame) {
@@ -44,10 +44,11 @@ fn behind_the_shadow(pen: Pen) {
 
 // The youngest of the others watch from the picture rail, as many as there's room for.
 fn relatives(pen: Pen, sway: F64) {
-  var x = 60
+  spacing = (play.trip.wall.length() / home.animals.size).clamp(110, 260)
+  var x = 0
   for animal in reverse home.animals {
     if animal.id == home.chosen.id { continue }
-    x = next_perch(x)
+    x = clear_perch(x + spacing)
     if x > play.trip.wall.length() - 60 { return }
     hop = max((sway * 1.3 + F64(animal.id) * 2.0).sin() - 0.9, 0.0) * 90.0
     perch = Stance {
@@ -60,8 +61,8 @@ fn relatives(pen: Pen, sway: F64) {
   }
 }
 
-fn next_perch(after: Int) -> Int {
-  var x = after + 110
+fn clear_perch(from: Int) -> Int {
+  var x = from
   while play.trip.wall.obstacles.any(it => (it.x - x).abs() < 90) { x += 30 }
 
   x
@@ -140,11 +141,16 @@ fn stance(sway: F64) -> Stance {
   }
 }
 
-// An animal with a wing rises as it nears a tower, and comes down on the far side.
+// An animal rises to clear a tower, and steps down into the milk.
 fn altitude() -> F64 {
-  if not play.trip.body.features.has(:wing) { return 0.0 }
-  towers = play.trip.wall.obstacles.filter(obstacle => obstacle.barrier == :hazard(:tower))
-  distance = towers.map(tower => (tower.x - play.trip.x).abs()).min() else return 0.0
-  rise = ((200.0 - F64(distance)) / 120.0).clamp(0.0, 1.0)
-  (hazards.tower_height + 10.0) * rise * rise * (3.0 - 2.0 * rise)
+  (hazards.tower_height + 10.0) * nearness_to(:tower, 200.0) - 30.0 * nearness_to(:milk, 170.0)
+}
+
+// Eases from 0 at `reach` to 1 over a hazard, for an animal that can cross it.
+fn nearness_to(hazard: Hazard, reach: F64) -> F64 {
+  if not play.trip.body.features.has(hazard.needs) { return 0.0 }
+  found = play.trip.wall.obstacles.filter(obstacle => obstacle.barrier == :hazard(hazard))
+  distance = found.map(obstacle => (obstacle.x - play.trip.x).abs()).min() else return 0.0
+  share = ((reach - F64(distance)) / (reach - 90.0)).clamp(0.0, 1.0)
+  share * share * (3.0 - 2.0 * share)
 }

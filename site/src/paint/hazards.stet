@@ -96,23 +96,17 @@ fn ribbon(pen: Pen, sway: F64, is_bitten: Bool) {
 }
 
 fn milk(pen: Pen, sway: F64) {
+  for pool in [(0.0, 34.0, 128.0, 17.0), (-34.0, 52.0, 70.0, 14.0), (62.0, 58.0, 44.0, 12.0)] {
+    oval(pen, "#fffdf6", pool.0, pool.1, pool.2, pool.3)
+  }
+
+  oval(pen, "#fffdf6", -124.0, 62.0, 13.0, 4.0)
   ripple = (sway * 2.0).sin() * 4.0
-  shape(
-    pen,
-    "#fffdf6",
-    "M-124 30Q-126-8-96-10Q-66 {-18.0 + ripple} -36-10T24-10T84-10Q124-14 124 30"
-      + "Q160 48 96 56Q60 76 0 62Q-70 74-96 54Q-150 48-124 30Z",
-  )
-  line(
-    pen,
-    "#d5dcec",
-    2.5,
-    "M{ripple - 80.0} 12q16 6 32 0M{-ripple} 34q18 6 36 0M{ripple + 40.0} 8q14 5 28 0",
-  )
-  shape(pen, "#a9c9e4", "M74 32L146 42Q154 60 142 76L68 78Z")
-  oval(pen, "#d8e9f6", 71.0, 55.0, 11.0, 23.0)
-  oval(pen, "#fffdf6", 70.0, 60.0, 7.0, 16.0)
-  line(pen, "#eef6fc", 3.0, "M94 44l40 5")
+  line(pen, "#d5dcec", 2.0, "M{ripple - 90.0} 32q20 6 40 0M{-20.0 - ripple} 46q22 6 44 0")
+  shape(pen, "#a9c9e4", "M92 16L168 28Q176 46 164 64L88 66Z")
+  oval(pen, "#d8e9f6", 90.0, 41.0, 12.0, 25.0)
+  shape(pen, "#fffdf6", "M99 44Q99 62 88 66L66 62Q82 54 82 44Z")
+  line(pen, "#eef6fc", 3.0, "M114 29l40 6")
 }
 
 fn tower(pen: Pen) {

@@ -140,10 +140,22 @@ p { margin: 0 }
 .tile:hover { background: var(--dusk) }
 .tile[aria-pressed="true"] { background: var(--edge); box-shadow: inset 0 0 0 2px var(--lamplight) }
 
+.light-switch { min-width: 11.5rem; border: 1px solid var(--lamplight); color: var(--lamplight); background: none }
+.light-switch.on { color: var(--ink); background: var(--lamplight) }
+
+.bright .caption { color: var(--ink); text-shadow: none }
+.hand { display: block; width: 3.2rem; height: 3.2rem; stroke-width: 5; paint-order: stroke }
+
+.recipe { display: grid; grid-template-columns: auto 1fr; align-items: center; gap: 0.25rem 0.7rem }
+.recipe h3 { color: var(--lamplight); font-size: 1.15rem }
+.recipe ul { grid-column: 1 / -1; margin: 0; padding: 0; list-style: none; font-size: 0.85rem; line-height: 1.45 }
+.recipe li { margin: 0 }
+.record { padding: 0.5rem 0.7rem; border-radius: 10px; background: var(--edge); font-size: 0.9rem }
+
 @media (max-width: 58rem) {
   .bedroom { padding-inline: 0.6rem }
   .masthead h1 { font-size: 1.3rem }
   .screen { grid-template-columns: minmax(0, 1fr); gap: 0.6rem }
   .panel { contain: none }
-  .caption { position: static; min-height: 2.9em; padding-top: 0.4rem; font-size: 1rem }
+  .stage .caption { position: static; color: var(--cream); min-height: 2.9em; padding-top: 0.4rem; font-size: 1rem }
 }

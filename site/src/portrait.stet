@@ -1,7 +1,10 @@
 // Small pictures of animals, and the shelf on which the family waits.
 import icons { Icon }
 import ./home { Animal }
+import ./paint/hands
 import ./rules/anatomy { Feature }
+import ./rules/bones
+import ./rules/hand { Hand, Side }
 import ./rules/look { Look }
 
 pub view Portrait(look: Look) {
@@ -13,6 +16,20 @@ pub view Portrait(look: Look) {
     aria-hidden="true"
   >
     <path d={look.path}/>
+  </svg>
+}
+
+pub view HandPicture(hand: Hand, side: Side) {
+  live box = bones.bounds(bones.of_hand(hand))
+
+  <svg
+    class="hand"
+    viewBox="{@box.left - 3.0} {@box.top - 3.0} {@box.width() + 6.0} {@box.height() + 6.0}"
+    fill={hands.skin(side).fill}
+    stroke={hands.skin(side).crease}
+    aria-hidden="true"
+  >
+    for i, layer in hands.layers(hand) key i { <path d={layer}/> }
   </svg>
 }
 

@@ -9,6 +9,9 @@ import ./wall_scene
 import ./words
 
 pub view WallScreen() {
+  // A drag that was under way when this screen last went never heard its own end.
+  task forget_old_gestures { play.let_go() }
+
   <div class="screen">
     <div class="stage">
       <Stage

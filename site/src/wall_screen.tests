@@ -1,5 +1,7 @@
 import test_tabs { BrowserTab, css, wait }
 import ./helpers { hold, is_shadow, open_bedroom, point_at, press_at, rabbit_with }
+import ./rules/bones
+import ./rules/point { Point, point }
 
 with test_tabs
 
@@ -88,4 +90,32 @@ test "a drag that the browser interrupts lets go of the lamp" {
   tab.finger_down(css("#stage"), 500.0, 100.0)
   wait(3s)
   expect caption(tab).starts_with("Clover is too tall")
+}
+
+test "the shadow on the wall is dark just where the bones of its hands stop the lamp's light" {
+  set_time_limit(120s)
+  var family = rabbit_with([:spider])
+  baby = family.breed("Pip", 1, 0, none)
+  tab = open_bedroom(family: family)
+  tab.click("Pip the Peeper Crab")
+  hold(tab, "up", 2s)
+
+  // At the greatest zoom of 600%, a millimeter of hand is 1.2 units of wall.
+  solids = bones.of_pair(family.members[baby].hands)
+  box = bones.bounds(solids)
+  var dark = 0, light = 0
+  for x in 10..300 by 17 {
+    for y in 225..430 by 17 {
+      spot = point(F64(x - 150), F64(y - 433)) / 1.2 + point(box.center().x, box.bottom)
+      nearby = [point(-3.0, -3.0), point(-3.0, 3.0), point(3.0, -3.0), point(3.0, 3.0), Point {}]
+      covered = nearby.count(step => solids.any(bone => bone.covers(spot + step)))
+
+      // The soft edge itself is neither dark nor light.
+      if 0 < covered < nearby.size { continue }
+      expect is_shadow(tab, F64(x), F64(y)) == (covered > 0)
+      if covered > 0 { dark += 1 } else { light += 1 }
+    }
+  }
+
+  expect dark > 40 and light > 40
 }

@@ -28,10 +28,7 @@ pub fn zoom_at(y: F64) -> Zoom {
 
 // Paints the stretch of the room that starts at `left`, as it looks in full light.
 pub fn backdrop(pen: Pen, left: F64, width: F64) {
-  box(pen, "#f8ecd2", left, 0.0, width, floor_y)
-  first = (left / 80.0).floor().to_int_clamped()
-  for strip in first..=first + (width / 80.0).to_int_clamped() + 1 { wallpaper(pen, strip) }
-
+  wallpaper(pen, left, width)
   box(pen, "#fdf5e3", left, 0.0, width, rail_y)
   box(pen, "#e2c9a0", left, rail_y, width, 8.0)
   box(pen, "#c9aa7c", left, rail_y + 8.0, width, 2.0)
@@ -40,11 +37,17 @@ pub fn backdrop(pen: Pen, left: F64, width: F64) {
   floorboards(pen, left, width)
 }
 
-fn wallpaper(pen: Pen, strip: Int) {
+pub fn wallpaper(pen: Pen, left: F64, width: F64) {
+  box(pen, "#f8ecd2", left, 0.0, width, stage.height)
+  first = (left / 80.0).floor().to_int_clamped()
+  for strip in first..=first + (width / 80.0).to_int_clamped() + 1 { stripe(pen, strip) }
+}
+
+fn stripe(pen: Pen, strip: Int) {
   x = F64(strip) * 80.0
-  box(pen, "#f3e3c3", x, 0.0, 40.0, floor_y)
-  for row in 0..3 {
-    at = point(x + 60.0, 150.0 + F64(row) * 100.0 + F64(strip.floor_mod(2)) * 50.0)
+  box(pen, "#f3e3c3", x, 0.0, 40.0, stage.height)
+  for row in 0..6 {
+    at = point(x + 60.0, 50.0 + F64(row) * 100.0 + F64(strip.floor_mod(2)) * 50.0)
     within(pen, at, () => shape(pen, "#ead2a4", "M0-7Q1-1 7 0Q1 1 0 7Q-1 1-7 0Q-1-1 0-7"))
   }
 }
@@ -83,7 +86,9 @@ pub fn night_light(pen: Pen, x: F64, zoom: Zoom) {
   within(pen, bulb, scale: size, draw: () => {
     oval(pen, "rgb(255 214 140 / 0.16)", 0.0, 34.0, 120.0, 22.0)
     oval(pen, "rgb(255 214 140 / 0.2)", 0.0, 34.0, 66.0, 12.0)
-    glow(pen, "255 222 150", 0.95, Point {}, 95.0)
+
+    // The halo stops short of the wall, where it would wash out a shadow's feet.
+    glow(pen, "255 222 150", 0.95, Point {}, min((bulb.y - ground_y) / size, 95.0))
     shape(pen, "#8c5a22", "M-9 14H9L11 24Q25 27 25 35Q0 42-25 35Q-25 27-11 24Z")
     box(pen, "#e0ab4f", -12.0, 14.0, 24.0, 8.0, radius: 3.0)
     disc(pen, "#ffe9ad", point(0.0, -3.0), 20.0)

@@ -12,6 +12,10 @@ pub table Finger | label: Str {
 
 pub type Side = left | right
 
+pub fn Side.other(self) -> Side {
+  if self == :left { :right } else { :left }
+}
+
 // Angles are in degrees. A finger leans toward the palm at its knuckle, and its other two joints
 // curl together, as real ones do. For the thumb, the knuckle is how far it opens from the palm.
 pub data Bend { knuckle: Int, curl: Int }

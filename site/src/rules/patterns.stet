@@ -1,5 +1,6 @@
 // The classic poses, which a player can copy.
-import ./hand { Bend, Hand, Pair }
+import ./hand { Bend, Finger, Hand, Pair, Side }
+import ./posing
 
 pub type Pattern = rabbit | crocodile | spider | goose | dove | wolf
 
@@ -29,6 +30,30 @@ pub fn Pattern.hands(self) -> Pair {
       left: posed(-12, -15, -12, false, [(85, 10), (-12, 0), (-5, 0), (0, 0), (8, 0)]),
       right: posed(25, -20, 10, false, [(0, 10), (0, 0), (0, 0), (5, 0), (5, 0)]),
     }
+  }
+}
+
+// The pattern with a few fingers out of place, for the player to finish.
+pub fn Pattern.unfinished(self) -> Pair {
+  var pair = @hands()
+  for (side, finger, knuckle, curl) in @loose_fingers() {
+    pair = pair.with_hand(side, posing.bent(pair.hand(side), finger, Bend { knuckle, curl }))
+  }
+
+  pair
+}
+
+fn Pattern.loose_fingers(self) -> List<(Side, Finger, Int, Int)> {
+  match self {
+    :rabbit => [(:left, :index, 35, 10), (:left, :middle, 10, 45), (:left, :thumb, 85, -10)]
+    :crocodile => [(:right, :index, 60, 10), (:right, :ring, 0, 0), (:right, :little, 8, 0)]
+    :spider => [(:left, :index, 20, 60), (:right, :index, 20, 60), (:right, :little, -35, 0)]
+    :goose => [(:left, :index, -10, 0), (:left, :middle, 50, 0), (:left, :ring, -30, 0)]
+    :dove => [
+      (:left, :index, 60, 40), (:right, :index, 60, 40), (:right, :thumb, 15, 0),
+      (:left, :little, -10, 60),
+    ]
+    :wolf => [(:left, :thumb, 30, 0), (:left, :little, -30, 0), (:right, :index, 35, 0)]
   }
 }
 

@@ -1,0 +1,76 @@
+// The room with the light on, which shows the hands behind the chosen animal.
+import ./home { Animal }
+import ./paint/brush
+import ./paint/hands
+import ./paint/room
+import ./portrait { HandPicture }
+import ./rules/family { Birth }
+import ./rules/hand { Side }
+import ./rules/recipe
+import ./stage { Frame, Stage }
+
+// The hands take this many seconds to come out from behind their shadow.
+const unveiling_time = 0.9
+
+pub view LightScreen() {
+  var seconds_shown = 0.0
+
+  live title = "{home.chosen.name} the {home.chosen.look.species.title}"
+
+  <div class="screen bright">
+    <div class="stage">
+      <Stage
+        aria-label="The two hands that make {@title}, beside their shadow"
+        on.frame={
+          @seconds_shown += value.elapsed
+          paint(value, if stage.is_motion_reduced { 1.0 } else { @seconds_shown / unveiling_time })
+        }
+      />
+      <p class="caption">"It was two hands all along. Try it on your own wall!"</p>
+    </div>
+    <aside class="panel" tabindex="0">
+      <h2>"How to make {@title}"</h2>
+      for side in Side.all { <Recipe animal={home.chosen} side={side}/> }
+      if home.chosen.birth is some(birth) { <BirthRecord birth={birth}/> }
+    </aside>
+  </div>
+}
+
+fn paint(frame: Frame, progress: F64) {
+  pen = frame.pen
+  room.wallpaper(pen, 0.0, frame.width)
+  (from, to) = (hands.shadow_placement(frame.width), hands.hands_placement(frame.width))
+  hands.paint_shadow(pen, home.chosen.look, from)
+
+  share = 1.0 - (1.0 - min(progress, 1.0)).powi(3)
+  origin = from.origin + (to.origin - from.origin) * share
+  scale = from.scale + (to.scale - from.scale) * share
+  brush.within(
+    pen,
+    origin,
+    scale: scale,
+    draw: () => hands.paint_pair(pen, home.chosen.hands, :left),
+  )
+}
+
+view Recipe(animal: Animal, side: Side) {
+  <div class="recipe {side.name}">
+    <HandPicture hand={animal.hands.hand(side)} side={side}/>
+    <h3>"{recipe.capitalized(side.name)} hand"</h3>
+    <ul>
+      for step in recipe.steps(animal.hands.hand(side)) { <li>{step}</li> }
+    </ul>
+  </div>
+}
+
+pub view BirthRecord(birth: Birth) {
+  <p class="record">
+    "Left hand from {home.animals[birth.left_from].name}, and right hand from "
+    "{home.animals[birth.right_from].name}. "
+    if birth.change is some(change) {
+      {recipe.describe(change)}
+    } else {
+      "Nothing changed at birth."
+    }
+  </p>
+}

@@ -1,0 +1,45 @@
+import test_tabs { css, wait }
+import ./helpers { hold, open_bedroom, rabbit_with }
+import ./rules/family { Nudge }
+
+with test_tabs
+
+test "the light shows how to pose the chosen animal" {
+  tab = open_bedroom()
+  tab.click("Turn on the light")
+  expect tab.texts(css("h2")) == ["How to make Clover the Rabbit"]
+  expect tab.texts(css(".recipe.left li")) == [
+    "Point it up, with the thumb on the right.",
+    "Thumb: half open and straight.",
+    "Index: hooked, folded at the knuckle.",
+    "Middle: straight.",
+    "Ring: straight, spread away from the thumb.",
+    "Little: hooked, leaning toward the thumb.",
+  ]
+
+  expect tab.texts(css(".recipe.right li"))[0]
+    == "Point it down and to the left, with the thumb on the right."
+  expect tab.count(css(".record")) == 0
+}
+
+test "the light shows a baby's parents, and what changed" {
+  var family = rabbit_with([:crocodile])
+  _ = family.breed("Pip", 0, 1, Nudge { side: :right, joint: :curl(:ring), amount: 5 })
+  tab = open_bedroom(family: family)
+  tab.click("Turn on the light")
+  tab.click("Pip the Snaphare")
+  expect tab.texts(css(".record")) == [
+    "Left hand from Clover, and right hand from Barnaby. The right ring finger’s curl went from 3° to 8°.",
+  ]
+}
+
+test "the walk waits while the light is on" {
+  tab = open_bedroom()
+  hold(tab, "right", 1500ms)
+  tab.click("Turn on the light")
+  hold(tab, "right", 3s)
+  tab.click("Turn off the light")
+  wait(1s)
+  expect tab.texts(css(".tasks li")) == ["1 of 3 crumbs eaten"]
+  expect not tab.has_text(css(".caption"), "doorway")
+}

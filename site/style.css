@@ -22,6 +22,9 @@ html, body { background: var(--night) }
   --foreground: var(--cream);
   --card: var(--dusk);
   --popover: var(--dusk);
+  --secondary: var(--edge);
+  --muted: var(--edge);
+  --accent: var(--edge);
   --border: var(--edge);
   --muted-foreground: var(--hushed);
   display: grid;
@@ -63,7 +66,7 @@ p { margin: 0 }
   overflow-y: auto;
 }
 
-.panel > * { flex: none }
+.panel > * { flex: none; margin-block: 0 }
 .panel h2 { font-size: 1.45rem }
 
 .caption {
@@ -151,6 +154,18 @@ p { margin: 0 }
 .recipe ul { grid-column: 1 / -1; margin: 0; padding: 0; list-style: none; font-size: 0.85rem; line-height: 1.45 }
 .recipe li { margin: 0 }
 .record { padding: 0.5rem 0.7rem; border-radius: 10px; background: var(--edge); font-size: 0.9rem }
+
+[role="tabpanel"] { margin: 0; padding: 0 }
+[role="tablist"] { margin: 0 }
+
+.patterns { display: grid; grid-template-columns: repeat(3, 1fr); gap: 0.15rem }
+.patterns .tile { min-width: 0; font-size: 0.85rem }
+.patterns .portrait { width: 3.8rem; height: 3.4rem }
+.verdict h3 { margin-bottom: 0.3rem; font-size: 1.15rem }
+
+.joints { display: grid; gap: 0.4rem }
+.joints label { display: flex; justify-content: space-between; align-items: center; margin: 0 }
+.joints input { width: 72% }
 
 @media (max-width: 58rem) {
   .bedroom { padding-inline: 0.6rem }

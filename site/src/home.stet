@@ -35,4 +35,8 @@ pub live chosen = @animals.get(@chosen_id) else @animals[0]
 
 pub fn choose(id: Id) { @chosen_id = id }
 
+pub fn introduce(hands: Pair) -> Id {
+  @saved_family.change(it => it.introduce(name_for(it.members.size), hands))
+}
+
 pub fn finish_wall(number: Int) { @saved_progress.change(done => done = max(done, number + 1)) }

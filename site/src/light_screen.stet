@@ -40,7 +40,7 @@ fn paint(frame: Frame, progress: F64) {
   pen = frame.pen
   room.wallpaper(pen, 0.0, frame.width)
   (from, to) = (hands.shadow_placement(frame.width), hands.hands_placement(frame.width))
-  hands.paint_shadow(pen, home.chosen.look, from)
+  hands.paint_shadow(pen, home.chosen.look, frame.width)
 
   share = 1.0 - (1.0 - min(progress, 1.0)).powi(3)
   origin = from.origin + (to.origin - from.origin) * share

@@ -4,6 +4,7 @@ import ./home { Animal }
 import ./paint/hands
 import ./rules/anatomy { Feature }
 import ./rules/bones
+import ./rules/family { Id }
 import ./rules/hand { Hand, Side }
 import ./rules/look { Look }
 
@@ -61,14 +62,14 @@ pub view Nameplate(animal: Animal) {
   </div>
 }
 
-pub view Shelf() {
+pub view Shelf(picked: [Id], on.pick: Id) {
   <div class="shelf" role="group" aria-label="The family">
     for animal in home.animals {
       <button
         class="plain tile"
         aria-label="{animal.name} the {animal.look.species.title}"
-        aria-pressed={animal.id == home.chosen.id}
-        on.click={home.choose(animal.id)}
+        aria-pressed={picked.has(animal.id)}
+        on.click={on.pick(animal.id)}
       >
         <Portrait look={animal.look}/>
         <span>{animal.name}</span>

@@ -35,7 +35,7 @@ pub fn shadow_placement(width: F64) -> Placement {
     return Placement { origin: point(525.0, 135.0), scale: 0.52 }
   }
 
-  Placement { origin: point(725.0, 300.0), scale: 1.05 }
+  Placement { origin: point(715.0, 300.0), scale: 1.05 }
 }
 
 // The palm and then the fingers, as paths from back to front.
@@ -74,7 +74,8 @@ fn flesh(pen: Pen, path: Str, tone: Skin) {
 }
 
 // The shadow, with a dot at each place where a feature was found, and one label for each feature.
-pub fn paint_shadow(pen: Pen, seen: Look, placement: Placement) {
+pub fn paint_shadow(pen: Pen, seen: Look, width: F64) {
+  placement = shadow_placement(width)
   brush.within(
     pen,
     placement.origin,
@@ -96,7 +97,12 @@ pub fn paint_shadow(pen: Pen, seen: Look, placement: Placement) {
       :jaws => point(48.0, 0.0)
     }
 
-    label(pen, feature.name, at, at + offset)
+    label(
+      pen,
+      feature.name,
+      at,
+      point(min(at.x + offset.x, width - 32.0), max(at.y + offset.y, 18.0)),
+    )
   }
 }
 

@@ -46,7 +46,7 @@ pub fn Pattern.unfinished(self) -> Pair {
 fn Pattern.loose_fingers(self) -> List<(Side, Finger, Int, Int)> {
   match self {
     :rabbit => [(:left, :index, 35, 10), (:left, :middle, 10, 45), (:left, :thumb, 85, -10)]
-    :crocodile => [(:right, :index, 60, 10), (:right, :ring, 0, 0), (:right, :little, 8, 0)]
+    :crocodile => [(:right, :middle, 0, 0), (:right, :ring, 0, 0), (:right, :little, 8, 0)]
     :spider => [(:left, :index, 20, 60), (:right, :index, 20, 60), (:right, :little, -35, 0)]
     :goose => [(:left, :index, -10, 0), (:left, :middle, 50, 0), (:left, :ring, -30, 0)]
     :dove => [

@@ -41,3 +41,9 @@ pub fn with_features(features: [Feature]) -> Species {
   Species.all.first_where(species => species.features == features)
     else panic("every set of features has a species")
 }
+
+pub fn Species.with_article(self) -> Text {
+  if "AEIOU".has(@title[0]) { "an {@title}" } else { "a {@title}" }
+}
+
+expect Species.owlet.with_article() == "an Owlet" and Species.bat.with_article() == "a Bat"

@@ -1,0 +1,81 @@
+import test_tabs { BrowserTab, css, wait }
+import ./helpers { is_shadow, open_bedroom, point_at, rabbit_with }
+import ./rules/bones
+import ./rules/hand { Finger }
+import ./rules/patterns { Pattern }
+import ./rules/point { Point, point }
+
+with test_tabs
+
+fn point_at_hands(tab: BrowserTab, spot: Point) {
+  point_at(tab, 255.0 + spot.x * 1.15, 300.0 + spot.y * 1.15)
+}
+
+fn pull(tab: BrowserTab, from: Point, to: Point) {
+  point_at_hands(tab, from)
+  tab.pointer_down()
+  point_at_hands(tab, to)
+  tab.pointer_up()
+}
+
+fn verdict(tab: BrowserTab) -> List<Text> { tab.texts(css(".verdict :is(h3, li)")) }
+
+test "dragging the fingertips into their rings makes a crocodile, who then joins the family" {
+  tab = open_bedroom()
+  tab.click("Pose")
+  expect verdict(tab)[0] != "This shadow is a Crocodile"
+  (start, goal) = (Pattern.crocodile.unfinished().right, Pattern.crocodile.hands().right)
+  for done, finger in [Finger.middle, Finger.little, Finger.ring] {
+    expect tab.is_visible("Drag the green fingertips into their rings: {3 - done} to go.")
+    pull(tab, bones.fingertip(start, finger), bones.fingertip(goal, finger) + point(4.0, 4.0))
+  }
+
+  expect verdict(tab) == ["This shadow is a Crocodile", "jaws"]
+  expect not tab.is_visible("Finish the pose for me")
+  tab.click("Introduce the Crocodile")
+  tab.reload()
+  expect tab.texts(css(".shelf button")) == ["Clover Rabbit", "Barnaby Crocodile"]
+}
+
+test "the sliders bend one joint, and the shadow and its verdict follow" {
+  tab = open_bedroom()
+  tab.click("Pose")
+  tab.click("Wolf")
+  tab.click("Finish the pose for me")
+  wait(500ms)
+  ear = point(715.0, 300.0)
+    + bones.fingertip(Pattern.wolf.hands().left, :thumb) * 1.05
+    + point(0.0, 16.0)
+  expect verdict(tab) == ["This shadow is a Wolf", "ears", "jaws"] and is_shadow(tab, ear.x, ear.y)
+
+  tab.click("Move one joint at a time")
+  tab.click("Left")
+  expect tab.value("Knuckle") == "85"
+  tab.type("Knuckle", "0")
+  wait(500ms)
+  expect verdict(tab) == ["This shadow is a Crocodile", "jaws"] and not is_shadow(tab, ear.x, ear.y)
+  tab.type("Finger", "index")
+  expect tab.value("Knuckle") == "-12"
+}
+
+test "a finger that's pulled too far stops at its limits" {
+  tab = open_bedroom()
+  tab.click("Pose")
+  tab.click("Wolf")
+  tab.click("Finish the pose for me")
+  pull(tab, bones.fingertip(Pattern.wolf.hands().left, :thumb), point(-200.0, -60.0))
+  tab.click("Move one joint at a time")
+  expect (tab.value("Knuckle"), tab.value("Curl")) == ("84", "-15")
+}
+
+test "a half-made pose survives a visit elsewhere, and an animal on the shelf can be copied" {
+  tab = open_bedroom(family: rabbit_with([:goose]))
+  tab.click("Pose")
+  tab.click("Spider")
+  tab.click("Finish the pose for me")
+  tab.click("Wall")
+  tab.click("Pose")
+  expect verdict(tab) == ["This shadow is a Spider", "legs"]
+  tab.click("Barnaby the Goose")
+  expect verdict(tab) == ["This shadow is a Goose", "eye", "jaws"]
+}

@@ -167,6 +167,11 @@ p { margin: 0 }
 .joints label { display: flex; justify-content: space-between; align-items: center; margin: 0 }
 .joints input { width: 72% }
 
+.wanted small { display: block; margin-bottom: 0.2rem; color: var(--hushed) }
+.parent { display: grid; grid-template-columns: auto minmax(0, 1fr); align-items: center; gap: 0.7rem }
+.parent label { gap: 0.15rem }
+.buttons { display: grid; grid-template-columns: auto 1fr; gap: 0.5rem }
+
 @media (max-width: 58rem) {
   .bedroom { padding-inline: 0.6rem }
   .masthead h1 { font-size: 1.3rem }

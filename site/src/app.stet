@@ -2,9 +2,12 @@ import icons { Icon }
 import widgets/tabs
 import ./home
 import ./light_screen { LightScreen }
+import ./nursery
+import ./nursery_screen { NurseryScreen }
 import ./play
 import ./portrait { Shelf }
 import ./rules/family { Id }
+import ./rules/hand { Side }
 import ./studio
 import ./studio_screen { StudioScreen }
 import ./wall_screen { WallScreen }
@@ -12,6 +15,7 @@ import ./wall_screen { WallScreen }
 table Screen | title: Str | icon: icons.Drawing {
   wall       | "Wall"     | icons.lamp
   studio     | "Pose"     | icons.hand
+  nursery    | "Nursery"  | icons.baby
 }
 
 var screen = Screen.wall
@@ -22,18 +26,41 @@ fn show(next: Screen) {
   @is_light_on = false
 }
 
-fn introduce() {
-  home.choose(home.introduce(studio.draft))
+// In the nursery, the light is for looking at the new baby.
+fn switch_light() {
+  @is_light_on = not @is_light_on
+  if @is_light_on and @screen == :nursery and nursery.baby is some(baby) { home.choose(baby.id) }
+}
+
+fn go_walking() {
   show(:wall)
+  Window.focus("stage")
 }
 
-// What a press on the shelf means depends on the screen.
+// A new friend is taken to meet the rabbit.
+fn introduce() {
+  friend = home.introduce(studio.draft)
+  home.choose(friend)
+  nursery.pair_up(0, friend)
+  show(:nursery)
+}
+
+// What the shelf is for depends on the screen.
 fn pick(id: Id) {
-  if @screen == :studio and not @is_light_on { return studio.begin_copy(home.animals[id].hands) }
-  home.choose(id)
+  match @screen {
+    :studio if not @is_light_on => studio.begin_copy(home.animals[id].hands)
+    :nursery if not @is_light_on => nursery.choose_next(id)
+    else => home.choose(id)
+  }
 }
 
-live picked: List<Id> = if @screen == :studio and not @is_light_on { [] } else { [home.chosen.id] }
+fn picked() -> List<Id> {
+  match @screen {
+    :studio if not @is_light_on => []
+    :nursery if not @is_light_on => Side.all.filter_map(side => nursery.parents?.giver(side).id)
+    else => [home.chosen.id]
+  }
+}
 
 fn press(event: KeyEvent) {
   if @screen != :wall or @is_light_on { return }
@@ -66,14 +93,15 @@ view Page() {
         _ if @is_light_on => <LightScreen/>
         :wall => <WallScreen/>
         :studio => <StudioScreen on.introduce={introduce()}/>
+        :nursery => <NurseryScreen on.pose={show(:studio)} on.walk={go_walking()}/>
       }
     </tabs.Panel>
-    <Shelf picked={@picked} on.pick={pick(value)}/>
+    <Shelf picked={picked()} hidden={nursery.arriving} on.pick={pick(value)}/>
   </main>
 }
 
 view LightSwitch() {
-  <button class="light-switch" class.on={@is_light_on} on.click={@is_light_on = not @is_light_on}>
+  <button class="light-switch" class.on={@is_light_on} on.click={switch_light()}>
     <Icon name={icons.lightbulb}/>
     if @is_light_on { "Turn off the light" } else { "Turn on the light" }
   </button>

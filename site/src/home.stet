@@ -1,10 +1,11 @@
 // What the browser remembers: the family, and how much of the night has gone by.
 import storage
-import ./rules/family { Birth, Family, Id }
+import ./rules/family { Birth, Family, Id, Nudge }
 import ./rules/hand { Pair }
 import ./rules/look { Look }
 import ./rules/names { name_for }
 import ./rules/patterns { Pattern }
+import ./rules/species { Species }
 import ./rules/walls
 
 // A member of the family, with what can be seen in its shadow. The look is never saved.
@@ -37,6 +38,19 @@ pub fn choose(id: Id) { @chosen_id = id }
 
 pub fn introduce(hands: Pair) -> Id {
   @saved_family.change(it => it.introduce(name_for(it.members.size), hands))
+}
+
+// This is none if a parent has gone, because another tab has just started the night again.
+pub fn breed(left_from: Id, right_from: Id, nudge: Nudge?) -> Id? {
+  @saved_family.change(
+    it => it.breed(name_for(it.members.size), left_from, right_from, nudge)
+  ) catch _ {
+    return none
+  }
+}
+
+pub fn first_of(kind: Species) -> Animal? {
+  @animals.first_where(animal => animal.look.species == kind)
 }
 
 pub fn finish_wall(number: Int) { @saved_progress.change(done => done = max(done, number + 1)) }

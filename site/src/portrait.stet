@@ -62,9 +62,10 @@ pub view Nameplate(animal: Animal) {
   </div>
 }
 
-pub view Shelf(picked: [Id], on.pick: Id) {
+pub view Shelf(picked: [Id], hidden: Id?, on.pick: Id) {
   <div class="shelf" role="group" aria-label="The family">
     for animal in home.animals {
+      if animal.id == hidden { continue }
       <button
         class="plain tile"
         aria-label="{animal.name} the {animal.look.species.title}"

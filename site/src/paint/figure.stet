@@ -20,6 +20,12 @@ pub fn posed(pen: Pen, look: Look, stance: Stance, draw: fn()) {
   })
 }
 
+// Where the origin that the two hands share is drawn, for a shadow that isn't leaning.
+pub fn origin(look: Look, stance: Stance) -> Point {
+  across = if stance.faces_left { look.bounds.center().x } else { -look.bounds.center().x }
+  stance.feet + point(across, -look.bounds.bottom) * stance.scale
+}
+
 // A bulb isn't quite a point, so the edge is a little soft.
 pub fn shadow(pen: Pen, path: Str) {
   pen.save()

@@ -1,0 +1,118 @@
+// Where two animals each give a hand to a baby.
+import icons { Icon }
+import ./home { Animal }
+import ./light_screen { BirthRecord }
+import ./nursery { Parents }
+import ./nursery_scene
+import ./play
+import ./portrait { Features, HandPicture, Nameplate }
+import ./rules/anatomy { Feature }
+import ./rules/hand { Side }
+import ./rules/recipe { capitalized }
+import ./stage { Stage }
+
+// A baby that was born on an earlier visit is shown as if this many seconds had gone by.
+const long_ago = 60.0
+
+pub view NurseryScreen(on.pose, on.walk) {
+  var age = long_ago
+
+  live newborn = if nursery.give_birth.running { none } else { nursery.baby }
+
+  fn make_baby() {
+    if nursery.give_birth.running { return }
+    @age = if stage.is_motion_reduced { long_ago } else { 0.0 }
+    nursery.give_birth()
+  }
+
+  <div class="screen">
+    <div class="stage">
+      <Stage
+        aria-label="The parents, on either side of a cradle"
+        on.frame={
+          @age += value.elapsed
+          nursery_scene.paint(value, @age)
+        }
+      />
+      <p class="caption" role="status">{caption(@newborn)}</p>
+    </div>
+    <aside class="panel">
+      <h2>"The nursery"</h2>
+      <Wanted/>
+      if nursery.parents is some(parents) {
+        for side in Side.all { <ParentChoice parents={parents} side={side}/> }
+        <div class="buttons">
+          <button on.click={nursery.swap()}><Icon name={icons.arrow_up_down}/>"Swap"</button>
+          <button
+            class.primary={@newborn is none}
+            aria-disabled={nursery.give_birth.running}
+            on.click={make_baby()}
+          >
+            "Make a baby"
+          </button>
+        </div>
+        if @newborn is some(baby) {
+          <Newborn baby={baby} on.walk={on.walk()}/>
+        } else {
+          <p class="muted">
+            "Ears, eyes and jaws belong to the outline, and not to either hand. They can appear where two hands meet, or vanish where one covers the other."
+          </p>
+        }
+      } else {
+        <p>
+          "A baby takes one hand from each of two parents, and {home.animals[0].name} is all alone."
+        </p>
+        <button class="primary" on.click={on.pose()}>"Pose a friend"</button>
+      }
+    </aside>
+  </div>
+}
+
+fn caption(newborn: Animal?) -> Text {
+  if nursery.parents is none { return "It takes two." }
+  baby = newborn else return "What will these two hands make together?"
+  species = baby.look.species
+  if home.first_of(species)?.id != baby.id { return "It’s {species.with_article()}!" }
+  "It’s {species.with_article()}, a new species! Turn on the light to see how it’s posed."
+}
+
+// What the wall that's being walked asks of an animal.
+view Wanted() {
+  live needs =
+    Feature.all.filter(feature => play.trip.wall.hazards().any(it => it.needs == feature))
+
+  if not @needs.is_empty() {
+    <div class="wanted">
+      <small>"Wanted for {play.trip.wall.hour.lower_ascii()}"</small>
+      <Features features={@needs}/>
+    </div>
+  }
+}
+
+view ParentChoice(parents: Parents, side: Side) {
+  <div class="parent">
+    <HandPicture hand={parents.giver(side).hands.hand(side)} side={side}/>
+    <label>
+      "{capitalized(side.name)} hand from"
+      <select value={parents.giver(side).id} on.change={nursery.choose(side, value)}>
+        for animal in home.animals {
+          <option value={animal.id}>"{animal.name} the {animal.look.species.title}"</option>
+        }
+      </select>
+    </label>
+  </div>
+}
+
+view Newborn(baby: Animal, on.walk) {
+  <Nameplate animal={baby}/>
+  if baby.birth is some(birth) { <BirthRecord birth={birth}/> }
+  <button
+    class="primary"
+    on.click={
+      home.choose(baby.id)
+      on.walk()
+    }
+  >
+    "Take {baby.name} to the wall"
+  </button>
+}

@@ -1,0 +1,124 @@
+import json
+import test_tabs { BrowserTab, css, wait }
+import ./helpers { open_bedroom, rabbit_with }
+import ./rules/family { Change, Family }
+import ./rules/hand { Side, all_joints }
+import ./rules/recipe
+
+with test_tabs
+
+fn saved_family(tab: BrowserTab) -> Family {
+  json.decode<Family>(tab.stored(:local, "family") else panic("no family has been saved"))
+}
+
+fn parents(tab: BrowserTab) -> (Text, Text) {
+  (tab.value("Left hand from"), tab.value("Right hand from"))
+}
+
+fn open_nursery() -> BrowserTab {
+  tab = open_bedroom(family: rabbit_with([:crocodile, :spider]))
+  tab.click("Nursery")
+  tab
+}
+
+test "the rabbit is sent to find a friend, and then meets that friend in the nursery" {
+  tab = open_bedroom()
+  tab.click("Nursery")
+  expect not tab.is_visible("Make a baby")
+  tab.click("Pose a friend")
+  tab.click("Finish the pose for me")
+  tab.click("Introduce the Crocodile")
+  expect parents(tab) == ("0", "1") and tab.is_visible("Make a baby")
+}
+
+test "each baby has the hands that were chosen, and the page tells of any difference" {
+  set_time_limit(120s)
+  tab = open_nursery()
+  tab.type("Left hand from", "2")
+  var changed = 0
+  for _ in 0..9 {
+    tab.click("Make a baby")
+    wait(2s)
+    members = saved_family(tab).members
+    baby = members[members.size - 1]
+    var differences = List<Text>()
+    for (side, parent) in [(Side.left, members[2]), (Side.right, members[1])] {
+      for joint in all_joints() {
+        (from, to) = (parent.hands.hand(side).at(joint), baby.hands.hand(side).at(joint))
+        if from != to {
+          differences.push(recipe.describe(Change { side, joint, from, to }))
+        }
+      }
+    }
+
+    changed += differences.size
+    news = if differences.is_empty() { "Nothing changed at birth." } else { differences.join(" ") }
+    expect tab.texts(css(".record")) == ["Left hand from Pip, and right hand from Barnaby. {news}"]
+  }
+
+  expect 0 < changed < 9
+}
+
+test "only the first of a species is called new" {
+  tab = open_nursery()
+  tab.click("Make a baby")
+  wait(2s)
+  expect tab.has_text(css(".caption"), "It’s a Snaphare, a new species!")
+  tab.click("Make a baby")
+  wait(2s)
+  expect tab.texts(css(".caption")) == ["It’s a Snaphare!"]
+  tab.click("Take Soot to the wall")
+  expect tab.texts(css(".nameplate :is(h3, li)")) == ["Soot the Snaphare", "ears", "eye", "jaws"]
+}
+
+test "one animal can't be made both parents" {
+  tab = open_nursery()
+  tab.type("Left hand from", "1")
+  expect parents(tab) == ("1", "0")
+  tab.click("Swap")
+  expect parents(tab) == ("0", "1")
+  tab.click(css(".shelf button", showing: "Pip"))
+  expect parents(tab) == ("0", "2")
+  tab.click(css(".shelf button", showing: "Pip"))
+  expect parents(tab) == ("2", "0")
+}
+
+test "a double click makes one baby, which is kept even if the page is reloaded at once" {
+  tab = open_nursery()
+  tab.double_click("Make a baby")
+  tab.reload()
+  expect tab.count(css(".shelf button")) == 4
+}
+
+test "two tabs add to one family" {
+  first = open_nursery()
+  second = open_nursery()
+  first.click("Make a baby")
+  second.click("Swap")
+  second.click("Make a baby")
+  wait(2s)
+  expect saved_family(first).members.map(member => member.birth?.left_from)
+    == [none, none, none, 0, 1]
+  expect first.is_visible("Take Tansy to the wall") and second.is_visible("Take Soot to the wall")
+}
+
+test "the nursery says what the wall needs, and keeps the baby a surprise until it has arrived" {
+  tab = open_bedroom(family: rabbit_with([:spider]), walls_done: 3)
+  tab.click("Nursery")
+  expect tab.texts(css(".wanted li")) == ["ears", "eye", "legs"]
+  tab.click("Make a baby")
+  expect tab.count(css(".shelf button")) == 2
+  wait(2s)
+  expect tab.count(css(".shelf button")) == 3
+}
+
+test "the light shows the baby in the cradle, whoever was walking" {
+  tab = open_nursery()
+  tab.click("Make a baby")
+  wait(2s)
+  tab.click("Wall")
+  tab.click("Clover the Rabbit")
+  tab.click("Nursery")
+  tab.click("Turn on the light")
+  expect tab.texts(css("h2")) == ["How to make Tansy the Snaphare"]
+}

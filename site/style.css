@@ -97,7 +97,7 @@ p { margin: 0 }
   justify-items: center;
   gap: 0.7rem;
   width: fit-content;
-  max-width: 90%;
+  max-width: min(90%, 26rem);
   margin-inline: auto;
   padding: 1.1rem 2rem;
   border-radius: 14px;
@@ -171,6 +171,16 @@ p { margin: 0 }
 .parent { display: grid; grid-template-columns: auto minmax(0, 1fr); align-items: center; gap: 0.7rem }
 .parent label { gap: 0.15rem }
 .buttons { display: grid; grid-template-columns: auto 1fr; gap: 0.5rem }
+
+.album { padding: 1rem 1.15rem; border-radius: 14px; background: var(--dusk) }
+.album header { display: flex; flex-wrap: wrap; align-items: start; justify-content: space-between; gap: 0.5rem }
+.album h2 { font-size: 1.45rem }
+.album ul { display: grid; grid-template-columns: repeat(auto-fill, minmax(8.6rem, 1fr)); gap: 0.5rem 0.25rem; margin: 0.75rem 0 0; padding: 0; list-style: none }
+.album li { margin: 0 }
+.album .tile { width: 100%; text-align: center }
+.album button.tile:hover { background: var(--edge) }
+.album .portrait { width: 6rem; height: 5.4rem }
+.unknown .portrait { display: grid; place-items: center; border: 1px dashed #5a5090; color: #8378b5; background: none; font: italic 2rem var(--font-heading) }
 
 @media (max-width: 58rem) {
   .bedroom { padding-inline: 0.6rem }

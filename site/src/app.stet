@@ -1,5 +1,7 @@
 import icons { Icon }
+import widgets/dialog
 import widgets/tabs
+import ./album_screen { AlbumScreen }
 import ./home
 import ./light_screen { LightScreen }
 import ./nursery
@@ -16,6 +18,7 @@ table Screen | title: Str | icon: icons.Drawing {
   wall       | "Wall"     | icons.lamp
   studio     | "Pose"     | icons.hand
   nursery    | "Nursery"  | icons.baby
+  album      | "Album"    | icons.book_open
 }
 
 var screen = Screen.wall
@@ -43,6 +46,18 @@ fn introduce() {
   home.choose(friend)
   nursery.pair_up(0, friend)
   show(:nursery)
+}
+
+fn reveal_hands(id: Id) {
+  home.choose(id)
+  @is_light_on = true
+}
+
+fn start_again() {
+  home.start_again()
+  nursery.pair_up(0, 1)
+  play.start(0)
+  go_walking()
 }
 
 // What the shelf is for depends on the screen.
@@ -91,12 +106,16 @@ view Page() {
     <tabs.Panel id="screens">
       match @screen {
         _ if @is_light_on => <LightScreen/>
-        :wall => <WallScreen/>
+        :wall => <WallScreen on.finish={show(:album)}/>
         :studio => <StudioScreen on.introduce={introduce()}/>
         :nursery => <NurseryScreen on.pose={show(:studio)} on.walk={go_walking()}/>
+        :album => <AlbumScreen on.open={reveal_hands(value)} on.start_again={start_again()}/>
       }
     </tabs.Panel>
-    <Shelf picked={picked()} hidden={nursery.arriving} on.pick={pick(value)}/>
+    if @screen != :album or @is_light_on {
+      <Shelf picked={picked()} hidden={nursery.arriving} on.pick={pick(value)}/>
+    }
+    <dialog.ConfirmDialog/>
   </main>
 }
 

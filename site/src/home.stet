@@ -27,6 +27,7 @@ pub live animals = List.filled_by(@saved_family.value.members.size, id => {
   }
 })
 
+pub live species_found = Set.of(@animals.map(animal => animal.look.species)).size
 pub live walls_done = @saved_progress.value.clamp(0, walls.all.size)
 
 var chosen_id: Id = 0
@@ -54,3 +55,9 @@ pub fn first_of(kind: Species) -> Animal? {
 }
 
 pub fn finish_wall(number: Int) { @saved_progress.change(done => done = max(done, number + 1)) }
+
+pub fn start_again() {
+  @saved_family.set(first_family())
+  @saved_progress.set(0)
+  @chosen_id = 0
+}

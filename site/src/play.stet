@@ -24,6 +24,8 @@ pub var trip = new_trip()
 // Where the player wants the lamp. A doorway may hold its zoom back.
 pub var aim = Lamp { x: @trip.x, zoom: @trip.zoom }
 
+live is_locked = @wall_number > home.walls_done
+pub live is_morning = @trip.is_over() and @wall_number == walls.all.size - 1
 pub live trouble = @trip.trouble(@aim)
 
 // A ribbon stays bitten through, even if the animal goes back.
@@ -62,11 +64,12 @@ pub fn start(number: Int) {
   let_go()
 }
 
-// Each animal has to go the whole way by itself.
-task start_over_with_another_animal {
-  restart on home.chosen
+// Each animal has to go the whole way by itself. A wall is locked again if another tab starts a new
+// night.
+task start_over {
+  restart on home.chosen, @is_locked
 
-  start(@wall_number)
+  start(min(@wall_number, home.walls_done))
 }
 
 task record_success {

@@ -25,7 +25,12 @@ pub fn paint(frame: Frame) {
 
     // The further back the lamp is, the more of the wall it lights.
     radius = 720.0 - F64(play.trip.zoom) * 0.3
-    room.nightfall(pen, left, frame.width, point(lamp_x, 320.0), radius)
+    if play.is_morning {
+      room.daybreak(pen, left, frame.width)
+    } else {
+      room.nightfall(pen, left, frame.width, point(lamp_x, 320.0), radius)
+    }
+
     glimmers(pen, frame.sway)
     room.night_light(pen, lamp_x, play.trip.zoom)
   })
@@ -50,7 +55,15 @@ fn relatives(pen: Pen, sway: F64) {
     if animal.id == home.chosen.id { continue }
     x = clear_perch(x + spacing)
     if x > play.trip.wall.length() - 60 { return }
-    hop = max((sway * 1.3 + F64(animal.id) * 2.0).sin() - 0.9, 0.0) * 90.0
+
+    // They hop now and then, and all the time once the walker is safe in bed.
+    phase = F64(animal.id) * 2.0
+    hop = if play.trip.is_over() {
+      (sway * 5.0 + phase).sin().abs() * 12.0
+    } else {
+      max((sway * 1.3 + phase).sin() - 0.9, 0.0) * 90.0
+    }
+
     perch = Stance {
       feet: point(F64(x), room.rail_y - hop),
       scale: 0.21,
@@ -82,7 +95,11 @@ fn in_front_of_the_shadow(pen: Pen, sway: F64) {
 
 // These shine by themselves, so the night doesn't dim them.
 fn glimmers(pen: Pen, sway: F64) {
-  brush.within(pen, point(F64(play.trip.wall.bed_x) + 90.0, 190.0), () => furniture.porthole(pen))
+  brush.within(
+    pen,
+    point(F64(play.trip.wall.bed_x) + 90.0, 190.0),
+    () => furniture.porthole(pen, play.is_morning),
+  )
   for crumb in play.trip.crumbs_left {
     brush.within(pen, place_of(crumb), () => furniture.crumb(pen, sway + F64(crumb.x)))
   }

@@ -8,7 +8,7 @@ import ./stage { Stage }
 import ./wall_scene
 import ./words
 
-pub view WallScreen() {
+pub view WallScreen(on.finish) {
   // A drag that was under way when this screen last went never heard its own end.
   task forget_old_gestures { play.let_go() }
 
@@ -29,7 +29,11 @@ pub view WallScreen() {
       <p class="caption" role="status">
         {words.narration(home.chosen.name, play.trip, play.trouble)}
       </p>
-      if play.trip.is_over() { <Goodnight/> }
+      if play.is_morning {
+        <Morning on.finish={on.finish()}/>
+      } else if play.trip.is_over() {
+        <Goodnight/>
+      }
     </div>
     <aside class="panel">
       <Hours/>
@@ -76,6 +80,19 @@ view Goodnight() {
         "On to {next.hour.lower_ascii()}"
       </button>
     }
+  </div>
+}
+
+view Morning(on.finish) {
+  live babies = home.animals.count(animal => animal.birth is not none)
+
+  <div class="goodnight">
+    <h2>"Good morning"</h2>
+    <p>
+      "One rabbit slipped away last night. Now there are {home.animals.size} shadows on the wall, "
+      "with {@babies.with_noun("baby", "babies")} among them, and every one is just two hands."
+    </p>
+    <button class="primary" autofocus on.click={on.finish()}>"Open the album"</button>
   </div>
 }
 

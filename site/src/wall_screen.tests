@@ -119,3 +119,26 @@ test "the shadow on the wall is dark just where the bones of its hands stop the 
 
   expect dark > 40 and light > 40
 }
+
+test "the last wall ends in the morning" {
+  set_time_limit(120s)
+  var family = rabbit_with([:spider, :dove])
+  _ = family.breed("Tansy", 1, 2, none)
+  tab = open_bedroom(family: family, walls_done: 6)
+  tab.click("Tansy the Cricket")
+
+  // These are the crumbs' places in the sliding view. At each, the lamp goes in and then back.
+  for x in [690.0, 903.0, 863.0] {
+    press_at(tab, x, 200.0)
+    wait(3s)
+    hold(tab, "up", 2s)
+    hold(tab, "down", 2s)
+  }
+
+  hold(tab, "right", 4s)
+  expect tab.has_text(css(".goodnight"), "there are 4 shadows on the wall, with 1 baby among them")
+  tab.click("Open the album")
+  expect tab.texts(css("h2")) == ["4 of 32 species found"]
+  tab.reload()
+  expect tab.count(css(".hours .done")) == 7
+}

@@ -86,15 +86,24 @@ pub fn clock(pen: Pen, hour: Int) {
   line(pen, "#6b4630", 3.0, "M0-22V0L{tip.x} {tip.y}")
 }
 
-// A round window, with the moon in it.
-pub fn porthole(pen: Pen) {
-  glow(pen, "170 190 255", 0.3, Point {}, 130.0)
+// A round window, with the moon or the sun in it.
+pub fn porthole(pen: Pen, is_morning: Bool) {
   disc(pen, "#8f84a8", Point {}, 58.0)
+  if is_morning { morning_sky(pen) } else { night_sky(pen) }
+  line(pen, "#8f84a8", 4.0, "M-52 0H52M0-52V52")
+}
+
+fn morning_sky(pen: Pen) {
+  disc(pen, "#ffb98f", Point {}, 51.0)
+  disc(pen, "#fff3b0", point(8.0, 20.0), 26.0)
+  glow(pen, "255 240 170", 0.7, point(8.0, 20.0), 170.0)
+}
+
+fn night_sky(pen: Pen) {
   disc(pen, "#27336e", Point {}, 51.0)
   shape(pen, "#fdf3cf", "M22-36A22 22 0 1 0 36-6A18 18 0 0 1 22-36Z")
+  glow(pen, "170 190 255", 0.25, point(14.0, -16.0), 130.0)
   for star in [point(-28.0, -18.0), point(-16.0, 26.0), point(24.0, 24.0), point(-36.0, 12.0)] {
     disc(pen, "#dfe6ff", star, 1.6)
   }
-
-  line(pen, "#8f84a8", 4.0, "M-52 0H52M0-52V52")
 }

@@ -72,9 +72,21 @@ pub fn nightfall(pen: Pen, left: F64, width: F64, center: Point, radius: F64) {
   pool.add_color_stop(0.35, "#ffd596")
   pool.add_color_stop(0.7, "#ad7f85")
   pool.add_color_stop(1, "#4b4580")
+  tint(pen, pool, left, width)
+}
+
+pub fn daybreak(pen: Pen, left: F64, width: F64) {
+  sunrise = pen.create_linear_gradient(left + width, 0, left, stage.height)
+  sunrise.add_color_stop(0, "#fffbe8")
+  sunrise.add_color_stop(0.5, "#ffd9c4")
+  sunrise.add_color_stop(1, "#c9b4e0")
+  tint(pen, sunrise, left, width)
+}
+
+fn tint(pen: Pen, light: CanvasGradient, left: F64, width: F64) {
   pen.save()
   pen.global_composite_operation = :multiply
-  pen.fill_style = pool
+  pen.fill_style = light
   pen.fill_rect(left, 0, width, stage.height)
   pen.restore()
 }

@@ -1,0 +1,57 @@
+// A page for every species, filled in as each is found.
+import widgets/dialog
+import ./home
+import ./portrait { Portrait }
+import ./rules/family { Id }
+import ./rules/species { Species }
+
+pub view AlbumScreen(on.open: Id, on.start_again) {
+  fn ask_to_start_again() {
+    is_sure = await dialog.confirm(
+      "Start a new night?",
+      detail: "Every animal but the rabbit will fade away, and the album will be emptied.",
+      accept: "Start again",
+      is_destructive: true,
+    )
+
+    if is_sure { await on.start_again() }
+  }
+
+  <div class="album">
+    <header>
+      <hgroup>
+        <h2>"{home.species_found} of {Species.all.size} species found"</h2>
+        <p>
+          "Each mix of features is a species. Choose one that you’ve found to see how it’s posed."
+        </p>
+      </hgroup>
+      <button class="ghost" on.click={await ask_to_start_again()}>"Start a new night"</button>
+    </header>
+    <ul>
+      for species in Species.all {
+        <li><Entry species={species} on.open={on.open(value)}/></li>
+      }
+    </ul>
+  </div>
+}
+
+view Entry(species: Species, on.open: Id) {
+  live features = if species.features.is_empty() {
+    "no features"
+  } else {
+    species.features.map(it => it.name).join(", ")
+  }
+
+  if home.first_of(species) is some(animal) {
+    <button class="plain tile" on.click={on.open(animal.id)}>
+      <Portrait look={animal.look}/>
+      <span>{species.title}</span>
+      <small>{@features}</small>
+    </button>
+  } else {
+    <div class="tile unknown">
+      <span class="portrait" role="img" aria-label="Not found yet">"?"</span>
+      <small>{@features}</small>
+    </div>
+  }
+}

@@ -40,8 +40,8 @@ html, body { background: var(--night) }
 h1, h2, h3 { margin: 0; font-family: var(--font-heading); font-weight: 500 }
 p { margin: 0 }
 
-.masthead { display: flex; flex-wrap: wrap; align-items: center; gap: 0.25rem 1.5rem }
-.masthead h1 { margin-inline-end: auto; font-size: 1.6rem; font-style: italic; color: var(--lamplight) }
+#masthead { display: flex; flex-wrap: wrap; align-items: center; gap: 0.25rem 1.5rem }
+#masthead h1 { margin-inline-end: auto; font-size: 1.6rem; font-style: italic; color: var(--lamplight) }
 
 /* A screen has a stage, and a panel beside it. The stage shrinks to fit a short window. */
 .screen {
@@ -92,7 +92,7 @@ p { margin: 0 }
 
 .goodnight {
   position: absolute;
-  inset: 8% 0 auto;
+  inset: 17% 0 auto;
   display: grid;
   justify-items: center;
   gap: 0.7rem;
@@ -104,6 +104,8 @@ p { margin: 0 }
   background: rgb(21 17 42 / 0.88);
   text-align: center;
 }
+
+.goodnight h2 { color: var(--lamplight); font-size: 1.6rem }
 
 /* A portrait is a small shadow in its own pool of light. */
 .portrait {
@@ -123,7 +125,7 @@ p { margin: 0 }
 .features { display: flex; flex-wrap: wrap; gap: 0.25rem; margin: 0; padding: 0; list-style: none }
 .features li { display: flex; align-items: center; gap: 0.25rem; margin: 0; padding: 0.05rem 0.5rem; border-radius: 1rem; background: var(--edge); font-size: 0.85rem }
 
-.shelf { display: flex; gap: 0.3rem; padding: 2px; overflow-x: auto }
+.shelf { display: flex; flex-wrap: wrap; gap: 0.3rem }
 
 .tile {
   display: grid;
@@ -184,8 +186,18 @@ p { margin: 0 }
 
 @media (max-width: 58rem) {
   .bedroom { padding-inline: 0.6rem }
-  .masthead h1 { font-size: 1.3rem }
+  #masthead h1 { font-size: 1.3rem }
   .screen { grid-template-columns: minmax(0, 1fr); gap: 0.6rem }
   .panel { contain: none }
   .stage .caption { position: static; color: var(--cream); min-height: 2.9em; padding-top: 0.4rem; font-size: 1rem }
+}
+
+@media (max-width: 44rem) {
+  #masthead { display: grid; grid-template-columns: 1fr auto; gap: 0.25rem 0.5rem }
+  #masthead nav { grid-area: 2 / 1 / auto / -1 }
+  #masthead [role="tablist"] { justify-content: space-around }
+  .light-switch { min-width: 0 }
+  .light-switch span { position: absolute; width: 1px; height: 1px; overflow: hidden; clip-path: inset(50%) }
+  .album ul { grid-template-columns: repeat(3, minmax(0, 1fr)) }
+  .album .portrait { width: 5rem; height: 4.6rem }
 }

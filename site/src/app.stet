@@ -27,6 +27,7 @@ var is_light_on = false
 fn show(next: Screen) {
   @screen = next
   @is_light_on = false
+  Window.scroll_into_view("masthead")
 }
 
 // In the nursery, the light is for looking at the new baby.
@@ -51,6 +52,7 @@ fn introduce() {
 fn reveal_hands(id: Id) {
   home.choose(id)
   @is_light_on = true
+  Window.scroll_into_view("masthead")
 }
 
 fn start_again() {
@@ -87,7 +89,7 @@ fn press(event: KeyEvent) {
 
 view Page() {
   <main class="bedroom dark" on.keydown={press(event)} on.keyup={play.release_key(event.key)}>
-    <header class="masthead">
+    <header id="masthead">
       <h1>"The Shadow Rabbit’s Children"</h1>
       // The arrow keys belong to the tabs while one has the focus.
       <nav on.keydown={event.stop_propagation()}>
@@ -106,7 +108,11 @@ view Page() {
     <tabs.Panel id="screens">
       match @screen {
         _ if @is_light_on => <LightScreen/>
-        :wall => <WallScreen on.finish={show(:album)}/>
+        :wall => <WallScreen
+          on.pose={show(:studio)}
+          on.breed={show(:nursery)}
+          on.finish={show(:album)}
+        />
         :studio => <StudioScreen on.introduce={introduce()}/>
         :nursery => <NurseryScreen on.pose={show(:studio)} on.walk={go_walking()}/>
         :album => <AlbumScreen on.open={reveal_hands(value)} on.start_again={start_again()}/>
@@ -122,6 +128,8 @@ view Page() {
 view LightSwitch() {
   <button class="light-switch" class.on={@is_light_on} on.click={switch_light()}>
     <Icon name={icons.lightbulb}/>
-    if @is_light_on { "Turn off the light" } else { "Turn on the light" }
+    <span>
+      if @is_light_on { "Turn off the light" } else { "Turn on the light" }
+    </span>
   </button>
 }

@@ -23,6 +23,7 @@ pub view NurseryScreen(on.pose, on.walk) {
     if nursery.give_birth.running { return }
     @age = if stage.is_motion_reduced { long_ago } else { 0.0 }
     nursery.give_birth()
+    Window.scroll_into_view("stage")
   }
 
   <div class="screen">

@@ -10,7 +10,7 @@ import ./rules/bones
 import ./rules/fidget { fidget }
 import ./rules/lamp
 import ./rules/point { Point, point }
-import ./rules/walls { Crumb, Hazard }
+import ./rules/walls { Barrier, Crumb, Hazard }
 import ./stage { Frame }
 
 pub fn paint(frame: Frame) {
@@ -33,6 +33,7 @@ pub fn paint(frame: Frame) {
 
     glimmers(pen, frame.sway)
     room.night_light(pen, lamp_x, play.trip.zoom)
+    if play.wall_number == 0 { room.lamp_signs(pen, lamp_x, play.trip.zoom) }
   })
 }
 
@@ -108,17 +109,17 @@ fn glimmers(pen: Pen, sway: F64) {
     brush.within(pen, place_of(crumb), () => furniture.sparks(pen, age))
   }
 
-  if is_in_the_dark() { shining_eyes(pen, sway) }
+  if is_within(barrier => barrier == :hazard(:dark)) { shining_eyes(pen, sway) }
   if play.trip.is_over() {
     head = on_ground(play.trip.x + 40) - point(0.0, F64(play.trip.height()) * 0.8)
     brush.within(pen, head, () => hazards.snores(pen, sway))
   }
 }
 
-fn is_in_the_dark() -> Bool {
-  play.trip.wall.obstacles.any(obstacle => {
-    obstacle.barrier == :hazard(:dark) and (obstacle.x - play.trip.x).abs() < obstacle.half_width()
-  })
+fn is_within(is_wanted: fn(Barrier) -> Bool) -> Bool {
+  play.trip.wall.obstacles.any(
+    it => is_wanted(it.barrier) and (it.x - play.trip.x).abs() < it.half_width()
+  )
 }
 
 fn shining_eyes(pen: Pen, sway: F64) {
@@ -131,17 +132,21 @@ fn shining_eyes(pen: Pen, sway: F64) {
 }
 
 fn walker(pen: Pen, sway: F64) {
-  hands =
-    fidget(home.chosen.hands, home.chosen.look.marks, sway, play.is_moving or altitude() > 0.0)
+  hands = fidget(
+    home.chosen.hands,
+    home.chosen.look.marks,
+    sway,
+    play.is_moving or nearness_to(:tower, 200.0) > 0.0,
+  )
   figure.posed(pen, home.chosen.look, stance(sway), () => {
     figure.shadow(pen, bones.path(bones.of_pair(hands)))
   })
 }
 
-// An animal with legs scuttles, and any other hops.
+// An animal with legs scuttles, and any other hops, unless there's a doorway overhead.
 fn stance(sway: F64) -> Stance {
   scale = lamp.scale(play.trip.zoom)
-  bounce = if not play.is_moving {
+  bounce = if not play.is_moving or is_within(barrier => barrier is :doorway(_)) {
     0.0
   } else if play.trip.body.features.has(:legs) {
     0.2
@@ -158,9 +163,12 @@ fn stance(sway: F64) -> Stance {
   }
 }
 
-// An animal rises to clear a tower, and steps down into the milk.
+// An animal rises to clear a tower, steps down into the milk, and climbs into bed.
 fn altitude() -> F64 {
-  (hazards.tower_height + 10.0) * nearness_to(:tower, 200.0) - 30.0 * nearness_to(:milk, 170.0)
+  climb = (1.0 - F64(play.trip.wall.bed_x - play.trip.x) / 140.0).clamp(0.0, 0.5) * 36.0
+  (hazards.tower_height + 10.0) * nearness_to(:tower, 200.0)
+    - 30.0 * nearness_to(:milk, 170.0)
+    + climb
 }
 
 // Eases from 0 at `reach` to 1 over a hazard, for an animal that can cross it.

@@ -8,7 +8,7 @@ import ./stage { Stage }
 import ./wall_scene
 import ./words
 
-pub view WallScreen(on.finish) {
+pub view WallScreen(on.pose, on.breed, on.finish) {
   // A drag that was under way when this screen last went never heard its own end.
   task forget_old_gestures { play.let_go() }
 
@@ -41,6 +41,16 @@ pub view WallScreen(on.finish) {
       <p>{play.trip.wall.story}</p>
       <Nameplate animal={home.chosen}/>
       <Tasks/>
+      if not play.trip.is_equipped() {
+        <div class="buttons">
+          <button class.primary={home.animals.size == 1} on.click={on.pose()}>
+            "Pose a friend"
+          </button>
+          <button disabled={home.animals.size == 1} on.click={on.breed()}>
+            "Visit the nursery"
+          </button>
+        </div>
+      }
       <details key={play.trip.wall.hour}>
         <summary>"A hint"</summary>
         <p>{play.trip.wall.hint}</p>

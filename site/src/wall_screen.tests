@@ -142,3 +142,17 @@ test "the last wall ends in the morning" {
   tab.reload()
   expect tab.count(css(".hours .done")) == 7
 }
+
+test "an animal that can't finish a wall is pointed to the nursery" {
+  tab = open_bedroom(family: rabbit_with([:wolf]), walls_done: 2)
+
+  // The wolf has both features that this wall asks for, but wasn't born here.
+  tab.click("Barnaby the Wolf")
+  expect tab.texts(css(".tasks li:not(.met)")) == ["0 of 3 crumbs eaten", "A baby, for the cradle"]
+  tab.click("Visit the nursery")
+  tab.click("Make a baby")
+  wait(2s)
+  tab.click("Take Pip to the wall")
+  expect tab.texts(css(".tasks li:not(.met)")) == ["0 of 3 crumbs eaten"]
+  expect not tab.is_visible("Visit the nursery") and tab.is_focused(css("#stage"))
+}

@@ -3,7 +3,7 @@ import browser
 import ../rules/lamp { Zoom, greatest_zoom, least_zoom }
 import ../rules/point { Point, point }
 import ../stage
-import ./brush { Pen, box, disc, glow, line, oval, shape, within }
+import ./brush { Pen, box, disc, glow, line, oval, shape, within, words }
 
 pub const rail_y = 96.0
 
@@ -105,5 +105,15 @@ pub fn night_light(pen: Pen, x: F64, zoom: Zoom) {
     box(pen, "#e0ab4f", -12.0, 14.0, 24.0, 8.0, radius: 3.0)
     disc(pen, "#ffe9ad", point(0.0, -3.0), 20.0)
     disc(pen, "#fffdf2", point(0.0, -3.0), 14.0)
+  })
+}
+
+// Shows a new player what pushing and pulling the lamp will do.
+pub fn lamp_signs(pen: Pen, x: F64, zoom: Zoom) {
+  color = "rgb(255 240 205 / 0.85)"
+  within(pen, point(x + 52.0, lamp_y(zoom).clamp(495.0, 550.0)), () => {
+    line(pen, color, 2.0, "M0-24V24M-6-17L0-24L6-17M-6 17L0 24L6 17")
+    words(pen, color, "bigger", point(40.0, -17.0), size: 18)
+    words(pen, color, "smaller", point(44.0, 17.0), size: 18)
   })
 }

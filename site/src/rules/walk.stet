@@ -114,6 +114,11 @@ fn Walk.is_at_bed(self) -> Bool { @x >= @wall.bed_x - bed_distance }
 pub fn Walk.suits_bed(self) -> Bool { @wall.bed == :slipper or @body.is_baby }
 pub fn Walk.is_over(self) -> Bool { @is_at_bed() and @suits_bed() and @crumbs_left.is_empty() }
 
+// Whether the animal has what this wall's hazards and its bed ask for.
+pub fn Walk.is_equipped(self) -> Bool {
+  @suits_bed() and @wall.hazards().all(hazard => @body.features.has(hazard.needs))
+}
+
 pub type Trouble =
   | too_tall_for_doorway
   | held_by_doorway

@@ -1,0 +1,39 @@
+import test_tabs { css, wait }
+import ./helpers { open_bedroom, rabbit_with }
+
+with test_tabs
+
+test "every screen fits a phone" {
+  tab = open_bedroom(
+    family: rabbit_with([:goose, :dove, :wolf, :spider, :crocodile]),
+    walls_done: 3,
+  )
+  tab.resize(360, 740)
+  for button in ["Wall", "Pose", "Nursery", "Album", "Turn on the light"] {
+    tab.click(button)
+    wait(400ms)
+    expect not tab.overflows_horizontally(css("html"))
+  }
+}
+
+test "a saved family that can't be read leaves the rabbit" {
+  tab = open_bedroom()
+  tab.store(:local, "family", `{"members":[{"name":"Nobody"}]}`)
+  tab.store(:local, "walls_done", "-4")
+  tab.reload()
+  expect tab.texts(css(".panel :is(h2, h3)")) == ["Seven o’clock", "Clover the Rabbit"]
+}
+
+test "the page goes on when the browser has no room to save" {
+  tab = open_bedroom(family: rabbit_with([:goose]))
+  tab.set_storage_full(true)
+  tab.click("Nursery")
+  tab.click("Make a baby")
+  wait(2s)
+  expect tab.is_visible("Take Pip to the wall")
+}
+
+test "nothing breaks under random use" {
+  set_time_limit(120s)
+  open_bedroom(family: rabbit_with([:goose, :dove]), walls_done: 4).run_random_steps(120)
+}

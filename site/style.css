@@ -145,6 +145,7 @@ p { margin: 0 }
 .tile:hover { background: var(--dusk) }
 .tile[aria-pressed="true"] { background: var(--edge); box-shadow: inset 0 0 0 2px var(--lamplight) }
 
+.switches { display: flex; gap: 0.4rem }
 .light-switch { min-width: 11.5rem; border: 1px solid var(--lamplight); color: var(--lamplight); background: none }
 .light-switch.on { color: var(--ink); background: var(--lamplight) }
 
@@ -192,7 +193,8 @@ p { margin: 0 }
   .stage .caption { position: static; color: var(--cream); min-height: 2.9em; padding-top: 0.4rem; font-size: 1rem }
 }
 
-@media (max-width: 44rem) {
+@media (max-width: 50rem) {
+  #masthead h1 { font-size: 1.2rem }
   #masthead { display: grid; grid-template-columns: 1fr auto; gap: 0.25rem 0.5rem }
   #masthead nav { grid-area: 2 / 1 / auto / -1 }
   #masthead [role="tablist"] { justify-content: space-around }

@@ -2,6 +2,7 @@ import icons { Icon }
 import widgets/dialog
 import widgets/tabs
 import ./album_screen { AlbumScreen }
+import ./chimes
 import ./home
 import ./light_screen { LightScreen }
 import ./nursery
@@ -103,7 +104,7 @@ view Page() {
           view label(tab) { <Icon name={tab.icon}/>{tab.title} }
         </tabs.Tabs>
       </nav>
-      <LightSwitch/>
+      <div class="switches"><SoundSwitch/><LightSwitch/></div>
     </header>
     <tabs.Panel id="screens">
       match @screen {
@@ -131,5 +132,16 @@ view LightSwitch() {
     <span>
       if @is_light_on { "Turn off the light" } else { "Turn on the light" }
     </span>
+  </button>
+}
+
+view SoundSwitch() {
+  <button
+    class="ghost icon"
+    aria-label="Mute"
+    aria-pressed={chimes.is_muted}
+    on.click={chimes.toggle()}
+  >
+    <Icon name={if chimes.is_muted { icons.volume_x } else { icons.volume_2 }}/>
   </button>
 }

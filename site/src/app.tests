@@ -33,6 +33,16 @@ test "the page goes on when the browser has no room to save" {
   expect tab.is_visible("Take Pip to the wall")
 }
 
+test "the music box can be muted in the middle of a tune, and stays muted" {
+  tab = open_bedroom(family: rabbit_with([:goose]))
+  tab.click("Nursery")
+  tab.click("Make a baby")
+  expect tab.attribute("Mute", "aria-pressed") == "false"
+  tab.click("Mute")
+  tab.reload()
+  expect tab.attribute("Mute", "aria-pressed") == "true"
+}
+
 test "nothing breaks under random use" {
   set_time_limit(120s)
   open_bedroom(family: rabbit_with([:goose, :dove]), walls_done: 4).run_random_steps(120)

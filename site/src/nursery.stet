@@ -1,4 +1,5 @@
 // The choice of parents, and the birth that's under way.
+import ./chimes
 import ./home { Animal }
 import ./rules/family { Id, Nudge, largest_change }
 import ./rules/hand { Side, all_joints }
@@ -73,6 +74,7 @@ pub action give_birth() {
   id = home.breed(now.left.id, now.right.id, roll_nudge()) else return
   @baby_id = id
   home.choose(id)
+  chimes.play(:birth)
   await sleep(birth_time)
 }
 

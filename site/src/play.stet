@@ -1,4 +1,5 @@
 // The walk that's under way, and the player's hold on the lamp.
+import ./chimes
 import ./home
 import ./paint/room
 import ./rules/lamp { Lamp, greatest_zoom, least_zoom }
@@ -76,6 +77,7 @@ task record_success {
   run while @trip.is_over()
 
   home.finish_wall(@wall_number)
+  chimes.play(:lullaby)
 }
 
 // A press on the floor fetches the lamp, and one on the wall only calls the animal over.
@@ -156,4 +158,5 @@ pub fn advance(seconds: F64) {
   if edit @last_bite is some(bite) { bite.1 += seconds }
   eaten = crumbs_before.first_where(crumb => not @trip.crumbs_left.has(crumb)) else return
   @last_bite = (eaten, 0.0)
+  chimes.play(:crumb)
 }

@@ -18,6 +18,8 @@ const longest_nose = 100
 pub data Body { features: List<Feature>, width: u16, height: u16, is_baby: Bool }
 
 pub fn body_of(look: Look, is_baby: Bool) -> Body {
+  claim result.features == look.species.features
+
   (width, height) = (millimeters(look.bounds.width()), millimeters(look.bounds.height()))
   Body { features: look.species.features, width, height, is_baby }
 }

@@ -32,9 +32,15 @@ pub fn press_at(tab: BrowserTab, x: F64, y: F64) {
   tab.pointer_up()
 }
 
-pub fn is_shadow(tab: BrowserTab, x: F64, y: F64) -> Bool {
+pub fn color_at(tab: BrowserTab, x: F64, y: F64) -> (Int, Int, Int) {
   color = tab.color_at(css(canvas), x * pixels_per_unit(tab), y * pixels_per_unit(tab))
-  color.a == 255 and color.r < 40 and color.g < 32 and color.b < 60
+  if color.a < 255 { panic("nothing has been painted there") }
+  (color.r, color.g, color.b)
+}
+
+pub fn is_shadow(tab: BrowserTab, x: F64, y: F64) -> Bool {
+  (red, green, blue) = color_at(tab, x, y)
+  red < 40 and green < 32 and blue < 60
 }
 
 pub fn hold(tab: BrowserTab, key: Str, time: Duration) {

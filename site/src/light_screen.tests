@@ -1,6 +1,9 @@
 import test_tabs { css, wait }
-import ./helpers { hold, open_bedroom, rabbit_with }
+import ./helpers { color_at, hold, open_bedroom, point_at, rabbit_with }
+import ./rules/bones
 import ./rules/family { Nudge }
+import ./rules/patterns { Pattern }
+import ./rules/point { point }
 
 with test_tabs
 
@@ -42,4 +45,27 @@ test "the walk waits while the light is on" {
   wait(1s)
   expect tab.texts(css(".tasks li")) == ["1 of 3 crumbs eaten"]
   expect not tab.has_text(css(".caption"), "doorway")
+}
+
+test "the light shows the chosen animal's own hands, each in its own tone" {
+  tab = open_bedroom(family: rabbit_with([:spider]))
+  tab.click("Barnaby the Spider")
+  tab.click("Turn on the light")
+  wait(500ms)
+  pair = Pattern.spider.hands()
+  for (hand, nail) in [(pair.left, (253, 231, 216)), (pair.right, (227, 184, 151))] {
+    tip = point(255.0, 300.0) + bones.fingertip(hand, :middle) * 1.15
+    expect color_at(tab, tip.x, tip.y) == nail
+  }
+}
+
+test "a drag that the light interrupts doesn't go on afterward" {
+  tab = open_bedroom()
+  point_at(tab, 590.0, 200.0)
+  tab.pointer_down()
+  tab.press_in("Turn on the light", "enter")
+  tab.pointer_up()
+  tab.click("Turn off the light")
+  wait(5s)
+  expect tab.has_text(css(".caption"), "That crumb is too high.")
 }

@@ -1,6 +1,6 @@
 import json
 import test_tabs { BrowserTab, css, wait }
-import ./helpers { open_bedroom, rabbit_with }
+import ./helpers { is_shadow, open_bedroom, rabbit_with }
 import ./rules/family { Change, Family }
 import ./rules/hand { Side, all_joints }
 import ./rules/recipe
@@ -121,4 +121,14 @@ test "the light shows the baby in the cradle, whoever was walking" {
   tab.click("Nursery")
   tab.click("Turn on the light")
   expect tab.texts(css("h2")) == ["How to make Tansy the Snaphare"]
+}
+
+// At this height, the picture cuts through the rabbit's head and passes over the crocodile.
+test "the parent that gives the left hand stands on the left" {
+  tab = open_nursery()
+  wait(500ms)
+  expect is_shadow(tab, 183.0, 305.0) and not is_shadow(tab, 777.0, 305.0)
+  tab.click("Swap")
+  wait(500ms)
+  expect is_shadow(tab, 777.0, 305.0) and not is_shadow(tab, 183.0, 305.0)
 }

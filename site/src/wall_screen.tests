@@ -1,5 +1,5 @@
 import test_tabs { BrowserTab, css, wait }
-import ./helpers { hold, is_shadow, open_bedroom, point_at, press_at, rabbit_with }
+import ./helpers { color_at, hold, is_shadow, open_bedroom, point_at, press_at, rabbit_with }
 import ./rules/bones
 import ./rules/point { Point, point }
 
@@ -155,4 +155,33 @@ test "an animal that can't finish a wall is pointed to the nursery" {
   tab.click("Take Pip to the wall")
   expect tab.texts(css(".tasks li:not(.met)")) == ["0 of 3 crumbs eaten"]
   expect not tab.is_visible("Visit the nursery") and tab.is_focused(css("#stage"))
+}
+
+// The browser dithers the lamplight's gradient, which moves a color by up to one step.
+fn is_alike(a: (Int, Int, Int), b: (Int, Int, Int)) -> Bool {
+  [a.0 - b.0, a.1 - b.1, a.2 - b.2].all(gap => gap.abs() <= 1)
+}
+
+test "a doorway and a crumb are painted at the heights that the rules use" {
+  tab = open_bedroom()
+
+  // The doorway is 130 high, and the wallpaper shows through it.
+  wallpaper = color_at(tab, 845.0, 420.0)
+  expect is_alike(color_at(tab, 845.0, 432.0 - 127.0), wallpaper)
+  expect not is_alike(color_at(tab, 845.0, 432.0 - 133.0), wallpaper)
+
+  biscuit = (234, 178, 94)
+  expect color_at(tab, 390.0, 432.0 - 105.0 + 5.0) == biscuit
+  expect color_at(tab, 590.0, 432.0 - 225.0 + 5.0) == biscuit
+}
+
+test "going back to an earlier wall loses no progress" {
+  tab = open_bedroom(walls_done: 3)
+  tab.click("Seven o’clock")
+  press_at(tab, 590.0, 200.0)
+  wait(3s)
+  hold(tab, "up", 1s)
+  hold(tab, "down", 2s)
+  hold(tab, "right", 5s)
+  expect tab.is_visible("Goodnight, Clover") and tab.count(css(".hours .done")) == 3
 }

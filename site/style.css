@@ -30,7 +30,8 @@ html, body { background: var(--night) }
   display: grid;
   grid-template-columns: minmax(0, 1fr);
   gap: 0.75rem;
-  max-width: 84rem;
+  /* The stage is as large as lets the shelf show beneath it. */
+  max-width: clamp(60rem, (100dvh - 13.5rem) * 960 / 620 + 23rem, 100rem);
   margin-inline: auto;
   padding: 0.75rem 1.25rem 1.25rem;
   color: var(--cream);
@@ -43,10 +44,10 @@ p { margin: 0 }
 #masthead { display: flex; flex-wrap: wrap; align-items: center; gap: 0.25rem 1.5rem }
 #masthead h1 { margin-inline-end: auto; font-size: 1.6rem; font-style: italic; color: var(--lamplight) }
 
-/* A screen has a stage, and a panel beside it. The stage shrinks to fit a short window. */
+/* A screen has a stage, and a panel beside it. */
 .screen {
   display: grid;
-  grid-template-columns: minmax(0, max(36rem, (100dvh - 13.5rem) * 960 / 620)) minmax(19rem, 1fr);
+  grid-template-columns: minmax(0, 1fr) 19.5rem;
   gap: 1rem;
 }
 
@@ -187,17 +188,16 @@ p { margin: 0 }
 
 @media (max-width: 58rem) {
   .bedroom { padding-inline: 0.6rem }
-  #masthead h1 { font-size: 1.3rem }
-  .screen { grid-template-columns: minmax(0, 1fr); gap: 0.6rem }
-  .panel { contain: none }
-  .stage .caption { position: static; color: var(--cream); min-height: 2.9em; padding-top: 0.4rem; font-size: 1rem }
-}
-
-@media (max-width: 50rem) {
-  #masthead h1 { font-size: 1.2rem }
   #masthead { display: grid; grid-template-columns: 1fr auto; gap: 0.25rem 0.5rem }
   #masthead nav { grid-area: 2 / 1 / auto / -1 }
   #masthead [role="tablist"] { justify-content: space-around }
+  .screen { grid-template-columns: minmax(0, 1fr); gap: 0.6rem }
+  .panel { contain: none }
+  .stage .caption { position: static; min-height: 2.9em; padding-top: 0.4rem; color: var(--cream); font-size: 1rem }
+}
+
+@media (max-width: 40rem) {
+  #masthead h1 { font-size: 1.2rem }
   .light-switch { min-width: 0 }
   .light-switch span { position: absolute; width: 1px; height: 1px; overflow: hidden; clip-path: inset(50%) }
   .album ul { grid-template-columns: repeat(3, minmax(0, 1fr)) }

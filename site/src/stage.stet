@@ -12,7 +12,10 @@ pub var is_motion_reduced = Window.matches_media("(prefers-reduced-motion: reduc
 // A phone sees a narrower stretch of the wall, so that the animals aren't tiny.
 pub live width = if @window_width < 640 { 640.0 } else { 960.0 }
 
-live pixels_per_unit = min(F64(@window_width) / @width, 1.1) * min(@pixel_ratio, 2.0)
+// This is about how wide the style sheet makes the stage, which has a panel beside it if there's
+// room.
+live shown_width = if @window_width < 930 { @window_width } else { min(@window_width - 340, 1240) }
+live pixels_per_unit = F64(@shown_width) / @width * min(@pixel_ratio, 2.0)
 
 task follow_window {
   loop {

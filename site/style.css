@@ -30,8 +30,8 @@ html, body { background: var(--night) }
   display: grid;
   grid-template-columns: minmax(0, 1fr);
   gap: 0.75rem;
-  /* The stage is as large as lets the shelf show beneath it. */
-  max-width: clamp(60rem, (100dvh - 13.5rem) * 960 / 620 + 23rem, 100rem);
+  /* The stage leaves room for the shelf beneath it, unless that would cramp the panel. */
+  max-width: clamp(74rem, (100dvh - 13.5rem) * 960 / 620 + 23rem, 100rem);
   margin-inline: auto;
   padding: 0.75rem 1.25rem 1.25rem;
   color: var(--cream);

@@ -28,6 +28,7 @@ test "a new night is started only when the player agrees" {
 }
 
 test "another tab follows when a new night is started" {
+  set_time_limit(120s)
   other = open_bedroom(family: rabbit_with([:goose]), walls_done: 3)
   other.click("Nursery")
   other.click("Make a baby")

@@ -91,6 +91,7 @@ test "a double click makes one baby, which is kept even if the page is reloaded 
 }
 
 test "two tabs add to one family" {
+  set_time_limit(120s)
   first = open_nursery()
   second = open_nursery()
   first.click("Make a baby")

@@ -60,6 +60,8 @@ pub data Pair { left: Hand, right: Hand }
 pub Pair is Json
 
 pub fn all_joints() -> List<Joint> {
+  claim result.size == 13 and every joint: Joint { result.has(joint) }
+
   var joints: List<Joint> = [:turn, :reach, :shift]
   for finger in Finger.all { joints.extend([:knuckle(finger), :curl(finger)]) }
 
@@ -68,8 +70,13 @@ pub fn all_joints() -> List<Joint> {
 
 pub fn Hand.bend(self, finger: Finger) -> Bend {
   // No finger of any hand folds further than a real one could.
-  claim -35 <= result.knuckle <= 90 and -15 <= result.curl <= 100
-  claim finger == :thumb or result.curl >= 0
+  claim if finger == :thumb {
+    0 <= result.knuckle <= 85 and -15 <= result.curl <= 60
+  } else {
+    -35 <= result.knuckle <= 90 and 0 <= result.curl <= 100
+  }
+
+  claim result == [@thumb, @index, @middle, @ring, @little][Int(finger)]
 
   match finger {
     :thumb => @thumb
@@ -121,6 +128,8 @@ fn Hand.bent(self, finger: Finger, bend: Bend) -> Hand {
 }
 
 pub fn Pair.hand(self, side: Side) -> Hand {
+  claim result == if side == :left { @left } else { @right }
+
   match side {
     :left => @left
     :right => @right
@@ -128,8 +137,25 @@ pub fn Pair.hand(self, side: Side) -> Hand {
 }
 
 pub fn Pair.with_hand(self, side: Side, hand: Hand) -> Pair {
+  claim every each: Side {
+    result.hand(each) == if each == side { hand } else { @hand(each) }
+  }
+
   match side {
     :left => Pair { ..self, left: hand }
     :right => Pair { ..self, right: hand }
   }
+}
+
+// These are README.md's limits, written out again so that the table above can't drift from them.
+// No hand goes past one, and any hand can be moved to any place between them.
+pub proof fn has_the_stated_limits(hand: Hand, finger: Finger, wanted: Int) {
+  claim -180 <= hand.turn <= 180 and -75 <= hand.reach <= 15 and -20 <= hand.shift <= 20
+  claim hand.moved(:turn, wanted).turn == wanted.clamp(-180, 180)
+  claim hand.moved(:reach, wanted).reach == wanted.clamp(-75, 15)
+  claim hand.moved(:shift, wanted).shift == wanted.clamp(-20, 20)
+  claim hand.moved(:knuckle(finger), wanted).bend(finger).knuckle
+    == if finger == :thumb { wanted.clamp(0, 85) } else { wanted.clamp(-35, 90) }
+  claim hand.moved(:curl(finger), wanted).bend(finger).curl
+    == if finger == :thumb { wanted.clamp(-15, 60) } else { wanted.clamp(0, 100) }
 }

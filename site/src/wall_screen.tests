@@ -70,6 +70,15 @@ test "a hazard stops just the animals that the list says it will" {
   expect caption(tab) == "Barnaby has no ears, and can’t tell if the cat is really asleep."
 }
 
+test "a doorway goes by the height of the animal that's walking" {
+  tab = open_bedroom(family: rabbit_with([:crocodile]))
+  hold(tab, "right", 7s)
+  expect caption(tab).starts_with("Clover is too tall for this doorway.")
+  tab.click("Barnaby the Crocodile")
+  hold(tab, "right", 7s)
+  expect caption(tab).starts_with("Barnaby won’t sleep")
+}
+
 test "choosing another animal starts the wall again, but choosing the same one doesn't" {
   tab = open_bedroom(family: rabbit_with([:goose]))
   hold(tab, "right", 1500ms)

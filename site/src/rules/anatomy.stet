@@ -1,6 +1,6 @@
-// Finds an animal's features in its outline. Nothing here can see the hands that cast it.
+// Finds an animal's features and size in its outline. Nothing here can see the hands that cast it.
 // Lengths are in millimeters at life size, and the animal faces right.
-import ./mask { Mask, cell_size }
+import ./mask { Axis, Mask, cell_size, cell_tenths }
 import ./point { Point, point }
 
 pub type Feature = ears | eye | jaws | legs | wing
@@ -45,6 +45,14 @@ pub fn examine(outline: Mask) -> List<Mark> {
 
 pub fn features(marks: [Mark]) -> List<Feature> {
   Feature.all.filter(feature => marks.any(mark => mark.feature == feature))
+}
+
+// An outline's width or height, rounded up to a millimeter. It's taken from the light on one side
+// to the light on the other, since the true edge may be anywhere short of the first light cell.
+pub fn measure(outline: Mask, axis: Axis) -> u16 {
+  claim 0 <= 2 * result - 5 * (outline.span(axis) + 1) <= 1
+
+  u16(((outline.span(axis) + 1) * cell_tenths).ceil_div(10))
 }
 
 fn eyes(outline: Mask, holes: [List<Int>]) -> List<Mark> {

@@ -5,10 +5,13 @@ import ./hand { Pair }
 import ./shadow
 import ./species { Species }
 
-// Only `of` can make one, so an animal's species always comes from its outline.
+// Only `of` can make one, so an animal's species and size always come from its outline. The size is
+// in millimeters. `bounds` and `path` are just for drawing.
 pub type Look {
   pub readonly species: Species,
   pub readonly marks: List<Mark>,
+  pub readonly width: u16,
+  pub readonly height: u16,
   pub readonly bounds: Bounds,
   pub readonly path: Text,
 }
@@ -19,11 +22,21 @@ pub fn of(pair: Pair) -> Look {
     result.species.features.has(feature) == result.marks.any(mark => mark.feature == feature)
   }
 
-  marks = anatomy.examine(shadow.outline(pair))
+  claim result.width == anatomy.measure(shadow.outline(pair), :across)
+  claim result.height == anatomy.measure(shadow.outline(pair), :down)
+
+  // The picture is of the same two hands that were judged.
+  claim result.path == bones.path(bones.of_pair(pair))
+  claim identical(result.bounds, bones.bounds(bones.of_pair(pair)))
+
+  outline = shadow.outline(pair)
+  marks = anatomy.examine(outline)
   solids = bones.of_pair(pair)
   Look {
     species: species.with_features(anatomy.features(marks)),
     marks,
+    width: anatomy.measure(outline, :across),
+    height: anatomy.measure(outline, :down),
     bounds: bones.bounds(solids),
     path: bones.path(solids),
   }

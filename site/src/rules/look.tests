@@ -52,17 +52,38 @@ fn hand_from(numbers: [Int]) -> Hand {
   }
 }
 
+fn pair_from(specimen: Str) -> Pair {
+  numbers = specimen.words().list().filter_map(word => word.to_int())
+  Pair { left: hand_from(numbers[..14]), right: hand_from(numbers[14..]) }
+}
+
 test "every species can be made with two hands" {
   expect Set.of(Species.all.map(kind => kind.features.map(feature => feature.name).join(" "))).size
     == 32
-  for i, kind in Species.all {
-    numbers = specimens[i].words().list().filter_map(word => word.to_int())
-    expect of(Pair { left: hand_from(numbers[..14]), right: hand_from(numbers[14..]) }).species
-      == kind
-  }
+  for i, kind in Species.all { expect of(pair_from(specimens[i])).species == kind }
 }
 
 test "it makes no difference which hand casts which part of the outline" (pair: Pair) {
   set_time_limit(120s)
   expect of(pair).marks == of(Pair { left: pair.right, right: pair.left }).marks
+}
+
+// Measured by their bones, as they once were, these two are 195 and 194 mm tall.
+test "a fingertip that moves too little to change the outline doesn't change the height" {
+  first = pair_from(
+    "136 -6 1 1 33 19 -34 91 -10 34 15 70 2 21 -153 -11 12 0 78 4 26 50 28 55 -8 41 47 23"
+  )
+  second = first.with_hand(:left, first.left.moved(:curl(:little), 22))
+  expect shadow.outline(first) == shadow.outline(second)
+  expect of(first).bounds.height() > 194.0 > of(second).bounds.height()
+  expect of(first).height == 195 and of(second).height == 195
+}
+
+// A round fingertip can reach 0.1 mm past a line of cells and miss them all. The grid can add a
+// cell of 2.5 mm at each end, and rounding up adds half a millimeter.
+test "an animal is judged to be as large as it's drawn, and hardly any larger" (pair: Pair) {
+  set_time_limit(120s)
+  (seen, box) = (of(pair), bones.bounds(bones.of_pair(pair)))
+  expect -0.1 <= F64(seen.height) - box.height() <= 5.5
+  expect -0.1 <= F64(seen.width) - box.width() <= 5.5
 }

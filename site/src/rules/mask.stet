@@ -1,8 +1,9 @@
 // A flat black and white picture, made of square cells. It knows nothing about hands.
 import ./point { Point, point }
 
-// The side of a cell, in millimeters.
-pub const cell_size = 2.5
+// The side of a cell, in tenths of a millimeter and in millimeters.
+pub const cell_tenths = 25
+pub const cell_size = F64(cell_tenths) / 10.0
 
 // `corner` is the middle of the top left cell. The cells are listed row by row.
 pub data Mask { corner: Point, columns: Int, cells: List<Bool> } where columns > 0
@@ -26,6 +27,49 @@ pub fn Mask.select(self, is_set: fn(Int) -> Bool) -> Mask {
 }
 
 pub fn Mask.inverted(self) -> Mask { @select(cell => not @cells[cell]) }
+
+pub type Axis = across | down
+
+// The column or the row that a cell is in.
+pub fn Mask.line_of(self, cell: Size, axis: Axis) -> Size {
+  if axis == :across { cell % @columns } else { cell / @columns }
+}
+
+// How many columns or rows there are from the first with a set cell to the last.
+pub fn Mask.span(self, axis: Axis) -> Size {
+  // No set cell is left out, and no blank line is counted at either end.
+  claim every a, is_a_set in @cells {
+    every b, is_b_set in @cells {
+      if is_a_set and is_b_set { @line_of(b, axis) - @line_of(a, axis) < result }
+    }
+  }
+
+  claim result == 0 or any a, is_a_set in @cells {
+    any b, is_b_set in @cells {
+      is_a_set and is_b_set and @line_of(b, axis) - @line_of(a, axis) == result - 1
+    }
+  }
+
+  var first = @cells.find(true) else return 0
+  var last = first
+  for cell, is_set in @cells {
+    invariant 0 <= first < @cells.size
+      and 0 <= last < @cells.size
+      and @cells[first]
+      and @cells[last]
+    invariant @line_of(first, axis) <= @line_of(last, axis)
+    invariant every seen in 0..cell {
+      if @cells[seen] {
+        @line_of(first, axis) <= @line_of(seen, axis) <= @line_of(last, axis)
+      }
+    }
+
+    if is_set and @line_of(cell, axis) < @line_of(first, axis) { first = cell }
+    if is_set and @line_of(cell, axis) > @line_of(last, axis) { last = cell }
+  }
+
+  @line_of(last, axis) - @line_of(first, axis) + 1
+}
 
 // The groups of set cells that touch along a side, in the order of their first cells.
 pub fn Mask.regions(self) -> List<List<Int>> {

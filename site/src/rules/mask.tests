@@ -19,3 +19,9 @@ test "distances agree with measuring to every set cell" (set: List<u8>) {
     expect exact - 0.001 <= found <= exact * 1.09
   }
 }
+
+test "a span runs from the first set cell to the last, whatever lies between" {
+  mask = drawn([".......", "...#...", ".#.....", ".....#.", "......."])
+  expect (mask.span(:across), mask.span(:down)) == (5, 3)
+  expect drawn(["#"]).span(:down) == 1 and drawn(["..", ".."]).span(:across) == 0
+}

@@ -1,7 +1,9 @@
 // One animal's walk along one wall, as it follows the lamp.
 import ./anatomy { Feature }
+import ./hand { Pair }
 import ./lamp { Lamp, Zoom, projected }
 import ./look { Look }
+import ./shadow
 import ./walls { Crumb, Hazard, Obstacle, Wall }
 
 const start_x = 150
@@ -18,14 +20,21 @@ const longest_nose = 100
 pub data Body { features: List<Feature>, width: u16, height: u16, is_baby: Bool }
 
 pub fn body_of(look: Look, is_baby: Bool) -> Body {
-  claim result.features == look.species.features
+  claim result.features == look.species.features and result.is_baby == is_baby
+  claim result.width == look.width and result.height == look.height
 
-  (width, height) = (millimeters(look.bounds.width()), millimeters(look.bounds.height()))
-  Body { features: look.species.features, width, height, is_baby }
+  Body { features: look.species.features, width: look.width, height: look.height, is_baby }
 }
 
-fn millimeters(length: F64) -> u16 {
-  u16(length.ceil().to_int() else panic("a hand has a finite size"))
+// However differently they're posed, two pairs of hands with one outline are alike to every wall.
+pub proof fn walks_by_outline_alone(first: Pair, second: Pair, is_baby: Bool) {
+  claim if look.of(first) returns one {
+    if look.of(second) returns other {
+      if identical(shadow.outline(first), shadow.outline(second)) {
+        body_of(one, is_baby) == body_of(other, is_baby)
+      }
+    }
+  }
 }
 
 pub type Walk {

@@ -1,4 +1,3 @@
-import ./hand { Pair }
 import ./patterns { Pattern }
 
 // At a zoom of 250, this animal is 150 tall and 100 wide.

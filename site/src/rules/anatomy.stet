@@ -56,6 +56,10 @@ pub fn measure(outline: Mask, axis: Axis) -> u16 {
 }
 
 fn eyes(outline: Mask, holes: [List<Int>]) -> List<Mark> {
+  // A cell is 6.25 mm², so it takes ten to make README.md's 60.
+  claim result.size == holes.count(hole => hole.size >= 10)
+  claim every mark in result { mark.feature == :eye }
+
   holes
     .filter(hole => F64(hole.size) * cell_size * cell_size >= smallest_eye)
     .map(hole => Mark { feature: :eye, at: outline.middle_of(hole) })

@@ -67,3 +67,91 @@ test "jaws are a deep notch that opens to the front" {
   expect found(lips(40.0, way: -90.0)) == []
   expect found(lips(140.0)) == []
 }
+
+// The tests below try each measurement from both sides, as closely as the grid allows. A picture is
+// 80 cells square, with light along its edges, and `is_dark` takes a column and a row.
+fn picture(is_dark: fn(Int, Int) -> Bool) -> Mask {
+  cells = List.filled_by(80 * 80, cell => {
+    (column, row) = (cell % 80, cell / 80)
+    0 < column < 79 and 0 < row < 79 and is_dark(column, row)
+  })
+
+  Mask { corner: Point {}, columns: 80, cells }
+}
+
+test "a hole of 62.5 mm² is an eye, and one of 56.25 mm² isn't" {
+  expect found(picture((column, row) => not (row == 40 and 30 <= column < 40))) == [:eye]
+  expect found(picture((column, row) => not (row == 40 and 30 <= column < 39))) == []
+}
+
+test "each hole is judged by its own area" {
+  expect found(picture((column, row) => not (row is 30 | 50 and 30 <= column < 39))) == []
+  marks = examine(picture((column, row) => not (row is 30 | 50 and 30 <= column < 41)))
+  expect marks.map(mark => mark.at) == [point(87.5, 75.0), point(87.5, 125.0)]
+}
+
+// A slab with a post on top, which is this many cells wide and tall.
+fn post(width: Int, height: Int) -> Mask {
+  picture((column, row) => row >= 50 or (30 <= column < 30 + width and row >= 50 - height))
+}
+
+test "an ear can be 35 mm thick, but not 37.5 mm" {
+  expect found(post(14, 40)) == [:ears] and found(post(15, 40)) == []
+}
+
+test "a thin ear has to stand 35 mm out of a flat head" {
+  expect found(post(3, 14)) == [:ears] and found(post(3, 13)) == []
+}
+
+// What's made of prongs that all point one way, with their tips in a row.
+fn row_of_prongs(count: Int, degrees: F64, gap: F64 = 100.0) -> List<Feature> {
+  features(limbs(List.filled_by(count, i => Prong { tip: point(F64(i) * gap, 0.0), degrees })))
+}
+
+test "ears and legs lean up to 45 degrees, either way" {
+  for lean in [-45.0, 45.0] {
+    expect row_of_prongs(1, -90.0 + lean) == [:ears] and row_of_prongs(2, 90.0 + lean) == [:legs]
+  }
+
+  for lean in [-45.1, 45.1] {
+    expect row_of_prongs(1, -90.0 + lean) == [] and row_of_prongs(2, 90.0 + lean) == []
+  }
+}
+
+test "a wing takes four feathers, with tips up to 62 mm apart" {
+  expect row_of_prongs(4, 180.0, gap: 62.0) == [:wing]
+  expect row_of_prongs(4, 180.0, gap: 62.1) == [] and row_of_prongs(3, 180.0, gap: 62.0) == []
+}
+
+// A block with a wedge cut from its front, in cells. The wedge widens from 1 to `gape` over `depth`
+// columns, while its middle sinks by `drop`.
+fn wedge(depth: Int, gape: Int, drop: Int = 0) -> Mask {
+  picture((column, row) => {
+    along = column - (78 - depth)
+    opening = 1 + (gape - 1) * along / depth
+    top = 40 - drop / 2 + drop * along / depth - opening / 2
+    along < 0 or not (top <= row < top + opening)
+  })
+}
+
+fn has_jaws(outline: Mask) -> Bool { found(outline).has(:jaws) }
+
+test "a mouth is at least 45 mm deep, and gapes at least 30 mm" {
+  expect has_jaws(wedge(18, 20)) and not has_jaws(wedge(17, 20))
+  expect has_jaws(wedge(30, 12)) and not has_jaws(wedge(30, 11))
+}
+
+test "lips that are over 110 mm apart add nothing to a mouth's depth" {
+  // A gape of 43 cells puts the middles of the lips' cells 110 mm apart.
+  expect has_jaws(wedge(18, 43)) and not has_jaws(wedge(18, 44))
+}
+
+test "a mouth slopes by up to 35 degrees, either way" {
+  // A drop of 20 in 30 is 33.7 degrees, and one of 22 is 36.3.
+  expect has_jaws(wedge(30, 21, drop: 20)) and has_jaws(wedge(30, 21, drop: -20))
+  expect not has_jaws(wedge(30, 21, drop: 22)) and not has_jaws(wedge(30, 21, drop: -22))
+}
+
+test "a slot that doesn't widen isn't a mouth" {
+  expect not has_jaws(picture((column, row) => column < 40 or not (30 <= row < 50)))
+}

@@ -24,6 +24,24 @@ test "a saved family that can't be read leaves the rabbit" {
   expect tab.texts(css(".panel :is(h2, h3)")) == ["Seven o’clock", "Clover the Rabbit"]
 }
 
+test "a saved family that breaks a limit or a pedigree leaves the rabbit" {
+  var family = rabbit_with([:crocodile])
+  _ = family.breed("Pip", 0, 1, none)
+  tab = open_bedroom(family: family)
+  saved = tab.stored(:local, "family") else panic("the family has been saved")
+  for (truth, lie) in [
+    (`"knuckle":70,"curl":30`, `"knuckle":70,"curl":61`),
+    (`"left_from":0,"right_from":1`, `"left_from":1,"right_from":0`),
+  ] {
+    tab.store(:local, "family", saved)
+    tab.reload()
+    expect tab.count(css(".shelf button")) == 3
+    tab.store(:local, "family", saved.replace(truth, lie))
+    tab.reload()
+    expect tab.texts(css(".shelf button")) == ["Clover Rabbit"]
+  }
+}
+
 test "the page goes on when the browser has no room to save" {
   tab = open_bedroom(family: rabbit_with([:goose]))
   tab.set_storage_full(true)

@@ -59,6 +59,21 @@ test "each baby has the hands that were chosen, and the page tells of any differ
   expect 0 < changed < 9
 }
 
+// A fair page would leave one hand alone for 40 births less than once in five million runs.
+test "either of a baby's hands may be the one that changes" {
+  set_time_limit(120s)
+  tab = open_nursery()
+  var nudged = Set<Side>(), births = 0
+  while nudged.size < 2 and births < 40 {
+    tab.click("Make a baby")
+    wait(2s)
+    births += 1
+    if saved_family(tab).members.last()?.birth?.change is some(change) { nudged.add(change.side) }
+  }
+
+  expect nudged.size == 2
+}
+
 test "only the first of a species is called new" {
   tab = open_nursery()
   tab.click("Make a baby")

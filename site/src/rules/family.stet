@@ -1,6 +1,6 @@
 // The animals on the wall, and how each one came by its hands.
 import json { Json }
-import ./hand { Hand, Joint, Pair, Side }
+import ./hand { Hand, Joint, Pair, Side, limits }
 
 // The furthest that a joint may move at birth, in degrees or millimeters.
 pub const largest_change = 12
@@ -28,6 +28,10 @@ pub type Refusal = unknown_parent | same_parent
 pub type Family { pub readonly members: List<Creature> }
   claim @members.size >= 1
   claim every id in 0..@members.size { has_true_pedigree(@members, id) }
+  // Nobody leaves, and nobody's hands or record are ever rewritten.
+  claim every method {
+    @members.size >= old @members.size and @members[..old @members.size] == old @members
+  }
 
 pub Family is Json
 
@@ -53,6 +57,8 @@ fn is_inherited(baby: Hand, parent: Hand, side: Side, recorded: Change?) -> Bool
 }
 
 pub fn Family.new(name: Str, hands: Pair) -> Family {
+  claim result.members == [Creature { name, hands }]
+
   Family { members: [Creature { name, hands }] }
 }
 
@@ -74,6 +80,23 @@ pub fn Family.breed(edit self, name: Str, left_from: Id, right_from: Id, nudge: 
     @members[result].birth is some(birth)
       and birth.left_from == left_from
       and birth.right_from == right_from
+  }
+
+  // Each joint is the parent's, apart from the one that's nudged, which goes as far as it can.
+  claim if succeeds {
+    every side: Side {
+      every joint: Joint {
+        given = @members[if side == :left { left_from } else { right_from }].hands.hand(side)
+        amount = if nudge is some(it) and (it.side, it.joint) == (side, joint) {
+          it.amount
+        } else {
+          0
+        }
+
+        @members[result].hands.hand(side).at(joint)
+          == (given.at(joint) + amount).clamp(limits(joint).low, limits(joint).high)
+      }
+    }
   }
 
   left_parent = @members.get(left_from) else fail Refusal.unknown_parent

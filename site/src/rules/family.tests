@@ -48,3 +48,14 @@ test "a saved family is refused if a baby's hands don't match its record" {
   expect json.try_decode<Family>(saved.replace(`"to":170`, `"to":-9223372036854775807`)) is none
   expect json.try_decode<Family>(`{"members":[]}`) is none
 }
+
+test "a saved family is refused if a change is too large, left out or made up" {
+  var family = rabbit_and_goose()
+  _ = family.breed("Baby", 0, 1, Nudge { side: :right, joint: :turn, amount: -12 })
+  saved = json.encode(family)
+  expect json.try_decode<Family>(saved.replace(":165", ":166")) is not none
+  expect json.try_decode<Family>(saved.replace(":165", ":164")) is none
+  expect json.try_decode<Family>(saved.replace(":165", ":177")) is none
+  expect json.try_decode<Family>(saved.replace(`"from":177`, `"from":176`)) is none
+  expect json.try_decode<Family>(saved.replace(`"change":`, `"ignored":`)) is none
+}

@@ -2,7 +2,7 @@
 // moving animal is still the shadow of two possible hands.
 import ./anatomy { Feature, Mark }
 import ./bones
-import ./hand { Finger, Pair, Side }
+import ./hand { Finger, Hand, Joint, Pair, Side }
 
 // A fingertip this close to a feature's mark is what casts it.
 const mark_distance = 22.0
@@ -16,6 +16,11 @@ table swing(feature: Feature, is_moving: Bool) -> (F64, F64) {
 }
 
 pub fn fidget(resting: Pair, marks: [Mark], seconds: F64, is_moving: Bool) -> Pair {
+  // Only the knuckles move, so it's still the same animal.
+  claim every side: Side {
+    differ_only_at_knuckles(result.hand(side), resting.hand(side))
+  }
+
   var pair = resting
   for side in Side.all {
     var moving = resting.hand(side)
@@ -35,4 +40,9 @@ pub fn fidget(resting: Pair, marks: [Mark], seconds: F64, is_moving: Bool) -> Pa
   }
 
   pair
+}
+
+spec fn differ_only_at_knuckles(a: Hand, b: Hand) -> Bool {
+  a.is_flipped == b.is_flipped
+    and every joint: Joint { joint is :knuckle(_) or a.at(joint) == b.at(joint) }
 }

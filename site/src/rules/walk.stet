@@ -54,10 +54,33 @@ pub type Walk {
       :hazard(hazard) => @body.features.has(hazard.needs) or @x <= obstacle.x - hazard.half_width
     }
   }
+  // An animal can't gain a feature or change its shape on the way.
+  claim every method { @body == old @body and @wall == old @wall }
 
-pub fn Walk.new(wall: Wall, body: Body) -> Walk { Walk { wall, body, crumbs_left: wall.crumbs } }
+pub fn Walk.new(wall: Wall, body: Body) -> Walk {
+  claim result.wall == wall and result.body == body and result.crumbs_left == wall.crumbs
 
-pub fn Walk.height(self) -> Int { projected(@body.height, @zoom) }
+  Walk { wall, body, crumbs_left: wall.crumbs }
+}
+
+pub fn Walk.height(self) -> Int {
+  claim (result - 1) * 500 < Int(@body.height) * @zoom <= result * 500
+
+  projected(@body.height, @zoom)
+}
+
+// Whether the animal, at its present size, has what it takes to get through.
+spec fn Walk.can_pass(self, obstacle: Obstacle) -> Bool {
+  match obstacle.barrier {
+    :doorway(height) => Int(@body.height) * @zoom <= height * 500
+    :hazard(hazard) => @body.features.has(hazard.needs)
+  }
+}
+
+// Whether the animal, at its present size, could eat this if it were beside it.
+spec fn Walk.can_eat(self, crumb: Crumb) -> Bool {
+  35 * @height() <= 100 * crumb.height <= 85 * @height()
+}
 
 fn Walk.is_barred_by(self, obstacle: Obstacle, zoom: Zoom) -> Bool {
   match obstacle.barrier {
@@ -84,6 +107,11 @@ pub fn Walk.step_toward(edit self, lamp_x: Int) {
   claim identical(self, Walk { ..old self, x: @x })
   claim (@x - old @x).abs() <= 1 and (@x - lamp_x).abs() <= (old @x - lamp_x).abs()
 
+  // Only something that it can't pass ever stops it.
+  claim if lamp_x != old @x and (every obstacle in @wall.obstacles { @can_pass(obstacle) }) {
+    @x != old @x
+  }
+
   if lamp_x != @x and @obstacle_toward(lamp_x) is none {
     @x += if lamp_x > @x { 1 } else { -1 }
   }
@@ -103,6 +131,12 @@ fn is_too_high(crumb: Crumb, height: Int) -> Bool { crumb.height * 100 > height 
 fn is_too_low(crumb: Crumb, height: Int) -> Bool { crumb.height * 100 < height * 35 }
 
 pub fn Walk.nibble(edit self) {
+  claim identical(self, Walk { ..old self, crumbs_left: @crumbs_left })
+  claim every crumb: Crumb {
+    is_eaten = (crumb.x - @x).abs() <= 45 and @can_eat(crumb)
+    @crumbs_left.has(crumb) == ((old @crumbs_left).has(crumb) and not is_eaten)
+  }
+
   (x, height) = (@x, @height())
   @crumbs_left.retain(crumb => {
     (crumb.x - x).abs() > nibbling_distance
@@ -112,6 +146,13 @@ pub fn Walk.nibble(edit self) {
 }
 
 pub fn Walk.follow(edit self, aim: Lamp, steps: Int) {
+  // However far it goes in one frame, it skips no obstacle, and eats nothing at the wrong height.
+  claim every obstacle in @wall.obstacles {
+    if (old @x < obstacle.x) != (@x < obstacle.x) { @can_pass(obstacle) }
+  }
+
+  claim every crumb in old @crumbs_left { @crumbs_left.has(crumb) or @can_eat(crumb) }
+
   if @is_over() { return }
   @resize(aim.zoom)
   @nibble()

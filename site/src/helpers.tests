@@ -19,6 +19,10 @@ pub fn open_bedroom(family: Family? = none, walls_done: Int = 0) -> BrowserTab {
   tab
 }
 
+pub fn saved_family(tab: BrowserTab) -> Family {
+  json.decode<Family>(tab.stored(:local, "family") else panic("no family has been saved"))
+}
+
 // Tests give places in the picture's units, in which the stage is 960 wide.
 fn pixels_per_unit(tab: BrowserTab) -> F64 { tab.bounding_box(css(canvas)).width / 960.0 }
 

@@ -1,15 +1,10 @@
-import json
 import test_tabs { BrowserTab, css, wait }
-import ./helpers { is_shadow, open_bedroom, rabbit_with }
-import ./rules/family { Change, Family }
+import ./helpers { is_shadow, open_bedroom, rabbit_with, saved_family }
+import ./rules/family { Change }
 import ./rules/hand { Side, all_joints }
 import ./rules/recipe
 
 with test_tabs
-
-fn saved_family(tab: BrowserTab) -> Family {
-  json.decode<Family>(tab.stored(:local, "family") else panic("no family has been saved"))
-}
 
 fn parents(tab: BrowserTab) -> (Text, Text) {
   (tab.value("Left hand from"), tab.value("Right hand from"))

@@ -1,8 +1,13 @@
 import json
 import test_tabs { BrowserTab, css, open_blank_tab, wait }
+import ./rules/bones { Bone }
 import ./rules/family { Family }
+import ./rules/fidget { fidget }
+import ./rules/hand { Pair }
+import ./rules/look
 import ./rules/names { name_for }
 import ./rules/patterns { Pattern }
+import ./rules/point { Point, point }
 
 pub const canvas = "#stage"
 
@@ -42,9 +47,79 @@ pub fn color_at(tab: BrowserTab, x: F64, y: F64) -> (Int, Int, Int) {
   (color.r, color.g, color.b)
 }
 
-pub fn is_shadow(tab: BrowserTab, x: F64, y: F64) -> Bool {
-  (red, green, blue) = color_at(tab, x, y)
-  red < 40 and green < 32 and blue < 60
+pub fn is_ink(color: (Int, Int, Int)) -> Bool { color.0 < 40 and color.1 < 32 and color.2 < 60 }
+pub fn is_shadow(tab: BrowserTab, x: F64, y: F64) -> Bool { is_ink(color_at(tab, x, y)) }
+
+// Where some bones should be painted. This doesn't use the painters' own sums.
+pub data Figure { solids: List<Bone>, origin: Point, scale: F64, faces_left: Bool = false }
+
+pub fn Figure.place(self, spot: Point) -> Point {
+  @origin + point(if @faces_left { -spot.x } else { spot.x }, spot.y) * @scale
+}
+
+// These hands at rest, with the middle of their lowest edge at `feet`.
+pub fn standing(pair: Pair, feet: Point, scale: F64, faces_left: Bool = false) -> Figure {
+  figure = Figure { solids: bones.of_pair(pair), origin: Point {}, scale, faces_left }
+  box = bones.bounds(figure.solids)
+  Figure { ..figure, origin: feet - figure.place(point(box.center().x, box.bottom)) }
+}
+
+// The same, but caught in the fidget that's shown while the clock stands still.
+pub fn fidgeting(
+  pair: Pair,
+  feet: Point,
+  scale: F64,
+  faces_left: Bool = false,
+  is_lively: Bool = false,
+) -> Figure {
+  solids = bones.of_pair(fidget(pair, look.of(pair).marks, 0.0, is_lively))
+  Figure { ..standing(pair, feet, scale, faces_left: faces_left), solids }
+}
+
+// Whether the bones would cover this spot, if they were thicker by `margin` on every side.
+pub fn reaches(solids: [Bone], spot: Point, margin: F64) -> Bool {
+  solids.any(bone => {
+    Bone {
+      ..bone,
+      from_radius: bone.from_radius + margin,
+      to_radius: bone.to_radius + margin,
+    }.covers(spot)
+  })
+}
+
+// Compares the canvas with a figure, at the end of each bone and on a grid over and around it.
+// It skips spots within `blur` units of an edge, and those that something else is painted over.
+pub fn expect_figure(
+  tab: BrowserTab,
+  figure: Figure,
+  is_painted: fn((Int, Int, Int)) -> Bool,
+  is_covered: fn(Point) -> Bool,
+  blur: F64 = 4.0,
+) {
+  box = bones.bounds(figure.solids)
+  var spots = figure.solids.map(bone => bone.to)
+  for across in 0..=12 {
+    for down in 0..12 {
+      share = point(F64(across) * (box.width() + 30.0), F64(down) * (box.height() + 15.0)) / 12.0
+      spots.push(point(box.left - 15.0, box.top - 15.0) + share)
+    }
+  }
+
+  var inside = 0, outside = 0, wrong = List<Point>()
+  for spot in spots {
+    (at, margin) = (figure.place(spot), blur / figure.scale)
+    is_inside = reaches(figure.solids, spot, -margin)
+    if is_covered(at) or (not is_inside and reaches(figure.solids, spot, margin)) { continue }
+    if is_painted(color_at(tab, at.x, at.y)) != is_inside { wrong.push(at) }
+    if is_inside { inside += 1 } else { outside += 1 }
+  }
+
+  expect wrong == []
+  expect inside >= 40 and outside >= 40
+}
+
+pub fn expect_shadow(tab: BrowserTab, figure: Figure) {
+  expect_figure(tab, figure, is_ink, _ => false)
 }
 
 pub fn hold(tab: BrowserTab, key: Str, time: Duration) {

@@ -1,7 +1,10 @@
-import test_tabs { css, wait }
+import test_tabs { BrowserTab, css, wait }
 import ./helpers { color_at, hold, open_bedroom, point_at, rabbit_with }
+import ./paint/hands { Label }
 import ./rules/bones
 import ./rules/family { Nudge }
+import ./rules/look
+import ./rules/names { name_for }
 import ./rules/patterns { Pattern }
 import ./rules/point { point }
 
@@ -68,4 +71,32 @@ test "a drag that the light interrupts doesn't go on afterward" {
   tab.click("Turn off the light")
   wait(5s)
   expect tab.has_text(css(".caption"), "That crumb is too high.")
+}
+
+// How far along a label its ink hangs below the line, or none if it doesn't.
+fn tail_of(tab: BrowserTab, label: Label) -> F64? {
+  steps = List.filled_by(37, i => F64(i - 18))
+  inked = steps.filter(step => color_at(tab, label.at.x + step, label.at.y + 7.0).1 > 120)
+  if inked.is_empty() { none } else { inked.sum() / F64(inked.size) }
+}
+
+// A test can't read a canvas's words, so this tells them apart by their tails. "Ears" has none, and
+// the others' come in the order of Jaws, eYe, leGs and winG, whatever the typeface.
+test "each label on a shadow names the feature that it points to" {
+  set_time_limit(120s)
+  patterns = [Pattern.rabbit, Pattern.goose, Pattern.spider, Pattern.dove]
+  tab = open_bedroom(family: rabbit_with(patterns[1..]))
+  tab.click("Turn on the light")
+  var tails = List<F64?>()
+  for id, pattern in patterns {
+    tab.click(css(".shelf button", showing: name_for(id)))
+    wait(500ms)
+    for label in hands.labels(look.of(pattern.hands()), 960.0) { tails.push(tail_of(tab, label)) }
+  }
+
+  [ears, some(eye), some(goose_eye), some(jaws), some(legs), some(wing)] = tails else panic(
+    "the labels' tails are {tails.map(tail => tail?.to_fixed(1) else "none").join(", ")}"
+  )
+  expect ears is none
+  expect jaws < eye < legs < wing and jaws < goose_eye < legs
 }

@@ -1,5 +1,6 @@
 // Paints the hands themselves, with their shadow beside them.
 import browser
+import ../rules/anatomy { Feature }
 import ../rules/bones
 import ../rules/hand { Finger, Hand, Pair, Side }
 import ../rules/look { Look }
@@ -20,6 +21,7 @@ pub fn skin(side: Side) -> Skin {
 // Where the origin that two hands share is drawn, and how large they are.
 pub data Placement { origin: Point, scale: F64 }
 
+pub fn Placement.place(self, spot: Point) -> Point { @origin + spot * @scale }
 pub fn Placement.locate(self, spot: Point) -> Point { (spot - @origin) / @scale }
 
 pub fn hands_placement(width: F64) -> Placement {
@@ -82,32 +84,45 @@ pub fn paint_shadow(pen: Pen, seen: Look, width: F64) {
     scale: placement.scale,
     draw: () => figure.shadow(pen, seen.path),
   )
-  for mark in seen.marks {
-    brush.disc(pen, "#e2574c", placement.origin + mark.at * placement.scale, 4.0)
-  }
+  for mark in seen.marks { brush.disc(pen, "#e2574c", placement.place(mark.at), 4.0) }
 
-  for feature in seen.species.features {
-    marks = seen.marks.filter(mark => mark.feature == feature)
-    at = placement.origin + marks[marks.size / 2].at * placement.scale
-    offset = match feature {
-      :ears => point(0.0, -24.0)
-      :legs => point(0.0, 24.0)
-      :wing => point(0.0, -34.0)
-      :eye => point(44.0, -46.0)
-      :jaws => point(48.0, 0.0)
-    }
-
-    label(
-      pen,
-      feature.name,
-      at,
-      point(min(at.x + offset.x, width - 32.0), max(at.y + offset.y, 18.0)),
-    )
-  }
+  for label in labels(seen, width) { paint_label(pen, label) }
 }
 
-fn label(pen: Pen, text: Str, mark: Point, at: Point) {
-  brush.line(pen, "#e2574c", 1.5, "M{mark.x} {mark.y}L{at.x} {at.y}")
+// A word that's written at `at`, with a line from there to `target`.
+pub data Label { text: Text, target: Point, at: Point }
+
+pub fn labels(seen: Look, width: F64) -> List<Label> {
+  // Each of the animal's features is named once, and points to a place where that one was found.
+  claim result.size == seen.species.features.size
+  claim every i, label in result {
+    label.text == seen.species.features[i].name and seen.marks.any(mark => {
+      mark.feature == seen.species.features[i]
+        and identical(label.target, shadow_placement(width).place(mark.at))
+    })
+  }
+
+  seen.species.features.map(feature => {
+    marks = seen.marks.filter(mark => mark.feature == feature)
+    target = shadow_placement(width).place(marks[marks.size / 2].at)
+    at = target + label_offset(feature)
+    Label { text: feature.name, target, at: point(min(at.x, width - 32.0), max(at.y, 18.0)) }
+  })
+}
+
+table label_offset(feature: Feature) -> Point {
+  :ears => point(0.0, -24.0)
+  :legs => point(0.0, 24.0)
+  :wing => point(0.0, -34.0)
+  :eye => point(44.0, -46.0)
+  :jaws => point(48.0, 0.0)
+}
+
+fn paint_label(pen: Pen, label: Label) {
+  claim before brush.words(_, _, written, _) { written == label.text }
+
+  Label { text, target, at } = label
+  brush.line(pen, "#e2574c", 1.5, "M{target.x} {target.y}L{at.x} {at.y}")
   brush.box(pen, "#b93c34", at.x - 26.0, at.y - 12.0, 52.0, 25.0, radius: 12.0)
   brush.words(pen, "#fff6e6", text, at, size: 18)
 }

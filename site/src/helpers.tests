@@ -1,9 +1,10 @@
 import json
 import test_tabs { BrowserTab, css, open_blank_tab, wait }
+import ./paint/hands { Label }
 import ./rules/bones { Bone }
 import ./rules/family { Family }
 import ./rules/fidget { fidget }
-import ./rules/hand { Pair }
+import ./rules/hand { Finger, Pair, Side }
 import ./rules/look
 import ./rules/names { name_for }
 import ./rules/patterns { Pattern }
@@ -48,6 +49,7 @@ pub fn color_at(tab: BrowserTab, x: F64, y: F64) -> (Int, Int, Int) {
 }
 
 pub fn is_ink(color: (Int, Int, Int)) -> Bool { color.0 < 40 and color.1 < 32 and color.2 < 60 }
+pub fn is_red(color: (Int, Int, Int)) -> Bool { color.0 > 120 and color.0 > 2 * color.1 }
 pub fn is_shadow(tab: BrowserTab, x: F64, y: F64) -> Bool { is_ink(color_at(tab, x, y)) }
 
 // Where some bones should be painted. This doesn't use the painters' own sums.
@@ -120,6 +122,37 @@ pub fn expect_figure(
 
 pub fn expect_shadow(tab: BrowserTab, figure: Figure) {
   expect_figure(tab, figure, is_ink, _ => false)
+}
+
+// Checks the picture of two hands beside their shadow, which the light and the studio both show.
+pub fn expect_hands_and_shadow(tab: BrowserTab, pair: Pair, front: Side) {
+  (solids, seen) = (bones.of_pair(pair), look.of(pair))
+  labels = hands.labels(seen, 960.0)
+  shadow = Figure { solids, origin: point(715.0, 300.0), scale: 1.05 }
+  dots = seen.marks.map(mark => shadow.place(mark.at))
+  expect dots.all(dot => is_red(color_at(tab, dot.x, dot.y)))
+  expect_figure(tab, shadow, is_ink, at => {
+    dots.any(dot => dot.distance(at) < 6.0) or labels.any(label => is_under(label, at))
+  })
+
+  // Each hand has its own tone. A finger's second bone is clear of its nail and the studio's knobs.
+  flesh = Figure { solids, origin: point(255.0, 300.0), scale: 1.15 }
+  for side in Side.all {
+    tone = if side == :left { (246, 198, 162) } else { (185, 127, 87) }
+    spots = Finger.all
+      .map(finger => bones.finger_bones(pair.hand(side), finger)[1])
+      .map(bone => (bone.from + bone.to) / 2.0)
+    in_view =
+      spots.filter(spot => side == front or not reaches(bones.of_hand(pair.hand(front)), spot, 4.0))
+    painted = in_view.map(spot => flesh.place(spot)).map(at => (at, color_at(tab, at.x, at.y)))
+    expect painted.size >= 3
+    expect painted.filter(((_, color)) => color != tone) == []
+  }
+}
+
+fn is_under(label: Label, at: Point) -> Bool {
+  line = Bone { from: label.target, to: label.at, from_radius: 3.0, to_radius: 3.0 }
+  line.covers(at) or ((at.x - label.at.x).abs() < 28.0 and (at.y - label.at.y).abs() < 15.0)
 }
 
 pub fn hold(tab: BrowserTab, key: Str, time: Duration) {

@@ -1,5 +1,5 @@
 import test_tabs { BrowserTab, css, wait }
-import ./helpers { color_at, hold, open_bedroom, point_at, rabbit_with }
+import ./helpers { color_at, expect_hands_and_shadow, hold, open_bedroom, point_at, rabbit_with }
 import ./paint/hands { Label }
 import ./rules/bones
 import ./rules/family { Nudge }
@@ -59,6 +59,19 @@ test "the light shows the chosen animal's own hands, each in its own tone" {
   for (hand, nail) in [(pair.left, (253, 231, 216)), (pair.right, (227, 184, 151))] {
     tip = point(255.0, 300.0) + bones.fingertip(hand, :middle) * 1.15
     expect color_at(tab, tip.x, tip.y) == nail
+  }
+}
+
+test "the shadow beside an animal's hands is the one that they cast" {
+  set_time_limit(120s)
+  var family = rabbit_with([:spider, :dove])
+  baby = family.breed("Tansy", 1, 2, none)
+  tab = open_bedroom(family: family)
+  tab.click("Turn on the light")
+  for id in [1, baby] {
+    tab.click(css(".shelf button", showing: name_for(id)))
+    wait(500ms)
+    expect_hands_and_shadow(tab, family.members[id].hands, :left)
   }
 }
 

@@ -1,7 +1,7 @@
 import test_tabs { BrowserTab, wait }
 import ./helpers {
-  Figure, color_at, expect_figure, expect_shadow, fidgeting, is_ink, open_bedroom, rabbit_with,
-  reaches, saved_family, standing,
+  Figure, color_at, expect_figure, expect_shadow, fidgeting, is_ink, is_red, open_bedroom,
+  rabbit_with, reaches, saved_family, standing,
 }
 import ./rules/bones { Bone }
 import ./rules/hand { Pair }
@@ -22,8 +22,6 @@ fn open_nursery(tab: BrowserTab) {
 }
 
 fn newest(tab: BrowserTab) -> Pair { saved_family(tab).members[3].hands }
-
-fn is_red(color: (Int, Int, Int)) -> Bool { color.0 > 120 and color.0 > 2 * color.1 }
 
 // Spots all around some bones, in the middle of where their red outline would be.
 fn rim(solids: [Bone]) -> List<Point> {

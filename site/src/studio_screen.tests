@@ -1,7 +1,10 @@
 import test_tabs { BrowserTab, css, wait }
-import ./helpers { is_shadow, open_bedroom, point_at, rabbit_with }
+import ./helpers {
+  expect_hands_and_shadow, is_shadow, open_bedroom, point_at, rabbit_with, saved_family,
+}
 import ./rules/bones
-import ./rules/hand { Finger }
+import ./rules/family { Creature }
+import ./rules/hand { Finger, Hand, Pair }
 import ./rules/patterns { Pattern }
 import ./rules/point { Point, point }
 
@@ -78,4 +81,21 @@ test "a half-made pose survives a visit elsewhere, and an animal on the shelf ca
   expect verdict(tab) == ["This shadow is a Spider", "legs"]
   tab.click("Barnaby the Goose")
   expect verdict(tab) == ["This shadow is a Goose", "eye", "jaws"]
+}
+
+test "the hands, their shadow and the animal that's introduced all have the pose that was made" {
+  set_time_limit(120s)
+  tab = open_bedroom()
+  tab.click("Pose")
+  tab.click("Spider")
+  tab.click("Finish the pose for me")
+  tab.click("Move one joint at a time")
+  tab.click("Flip it over")
+  tab.type("Turn", "-120")
+  wait(500ms)
+  spider = Pattern.spider.hands()
+  posed = Pair { ..spider, right: Hand { ..spider.right, is_flipped: true, turn: -120 } }
+  expect_hands_and_shadow(tab, posed, :right)
+  tab.click(css("button", showing: "Introduce"))
+  expect saved_family(tab).members[1] == Creature { name: "Barnaby", hands: posed }
 }

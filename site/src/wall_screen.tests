@@ -1,6 +1,10 @@
 import test_tabs { BrowserTab, css, wait }
-import ./helpers { color_at, hold, is_shadow, open_bedroom, point_at, press_at, rabbit_with }
+import ./helpers {
+  color_at, expect_figure, expect_shadow, fidgeting, hold, is_shadow, open_bedroom, point_at,
+  press_at, rabbit_with, standing,
+}
 import ./rules/bones
+import ./rules/patterns { Pattern }
 import ./rules/point { Point, point }
 
 with test_tabs
@@ -127,6 +131,31 @@ test "the shadow on the wall is dark just where the bones of its hands stop the 
   }
 
   expect dark > 40 and light > 40
+}
+
+test "an animal that has turned back is the mirror image of its shadow" {
+  set_time_limit(120s)
+  tab = open_bedroom(family: rabbit_with([:goose]))
+  tab.click("Barnaby the Goose")
+  for x in [300.0, 250.0] {
+    press_at(tab, x, 200.0)
+    wait(1s)
+  }
+
+  expect_shadow(tab, fidgeting(Pattern.goose.hands(), point(250.0, 433.0), 0.6, faces_left: true))
+}
+
+// The youngest is nearest, 260 units along the rail, and they all look toward the walker. Their
+// ink has at most 74 of red, and the wall behind them has 150 or more.
+test "each animal that watches from the picture rail is the shadow of its own hands" {
+  set_time_limit(120s)
+  tab = open_bedroom(family: rabbit_with([:goose, :spider]))
+  tab.click("Pip the Spider")
+  wait(500ms)
+  for (pattern, x) in [(Pattern.goose, 260.0), (Pattern.rabbit, 520.0)] {
+    figure = standing(pattern.hands(), point(x, 96.0), 0.21, faces_left: true)
+    expect_figure(tab, figure, color => color.0 < 110, _ => false, blur: 1.5)
+  }
 }
 
 test "the last wall ends in the morning" {

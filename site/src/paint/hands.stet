@@ -114,7 +114,7 @@ table label_offset(feature: Feature) -> Point {
   :ears => point(0.0, -24.0)
   :legs => point(0.0, 24.0)
   :wing => point(0.0, -34.0)
-  :eye => point(44.0, -46.0)
+  :eye  => point(44.0, -46.0)
   :jaws => point(48.0, 0.0)
 }
 

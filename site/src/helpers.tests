@@ -150,7 +150,7 @@ pub fn expect_hands_and_shadow(tab: BrowserTab, pair: Pair, front: Side) {
   }
 }
 
-fn is_under(label: Label, at: Point) -> Bool {
+pub fn is_under(label: Label, at: Point) -> Bool {
   line = Bone { from: label.target, to: label.at, from_radius: 3.0, to_radius: 3.0 }
   line.covers(at) or ((at.x - label.at.x).abs() < 28.0 and (at.y - label.at.y).abs() < 15.0)
 }

@@ -1,5 +1,8 @@
 import test_tabs { BrowserTab, css, wait }
-import ./helpers { color_at, expect_hands_and_shadow, hold, open_bedroom, point_at, rabbit_with }
+import ./helpers {
+  Figure, color_at, expect_figure, is_ink, is_under, expect_hands_and_shadow, hold, open_bedroom,
+  point_at, rabbit_with,
+}
 import ./paint/hands { Label }
 import ./rules/bones
 import ./rules/family { Nudge }
@@ -73,6 +76,29 @@ test "the shadow beside an animal's hands is the one that they cast" {
     wait(500ms)
     expect_hands_and_shadow(tab, family.members[id].hands, :left)
   }
+}
+
+test "a narrow screen shows the same shadow, smaller and in its corner" {
+  set_time_limit(120s)
+  tab = open_bedroom(family: rabbit_with([:spider]))
+  tab.resize(630, 900)
+  tab.click("Barnaby the Spider")
+  tab.click("Turn on the light")
+  wait(500ms)
+
+  // This stage is 640 of its own units wide, and a test measures it as 960.
+  pair = Pattern.spider.hands()
+  shadow = Figure {
+    solids: bones.of_pair(pair),
+    origin: point(525.0, 135.0) * 1.5,
+    scale: 0.52 * 1.5,
+  }
+
+  (marks, labels) = (look.of(pair).marks, hands.labels(look.of(pair), 640.0))
+  expect_figure(tab, shadow, is_ink, at => {
+    marks.any(mark => shadow.place(mark.at).distance(at) < 9.0)
+      or labels.any(label => is_under(label, at / 1.5))
+  })
 }
 
 test "a drag that the light interrupts doesn't go on afterward" {

@@ -42,6 +42,11 @@ fn parent_stance(frame: Frame, side: Side) -> Stance {
 
 // The hand that the parent will give is outlined.
 fn parent(frame: Frame, animal: Animal, side: Side) {
+  // A test can't read these words off the canvas.
+  claim before brush.words(_, _, text, _) {
+    text == animal.name or text == "gives a {side.name} hand"
+  }
+
   (pen, stance) = (frame.pen, parent_stance(frame, side))
   pair = fidget(animal.hands, animal.look.marks, frame.sway, false)
   figure.posed(pen, animal.look, stance, () => {
@@ -62,6 +67,8 @@ fn outlined(pen: Pen, path: Str) {
 
 // `progress` passes 1 when the two hands meet.
 fn newborn(frame: Frame, baby: Animal, progress: F64) {
+  claim before brush.words(_, _, text, _) { text == baby.name }
+
   pen = frame.pen
   crib = Stance {
     feet: point(frame.width / 2.0 - 15.0, room.ground_y - 23.0),

@@ -99,7 +99,9 @@ test "the nursery's panel shows the hand that each parent gives, and then the ba
   tab.click("Wall")
   tab.click("Clover the Rabbit")
   tab.click("Nursery")
-  expect has_portrait(tab, ".nameplate", saved_family(tab).members[5].hands)
+  baby = saved_family(tab).members[5].hands
+  expect has_portrait(tab, ".nameplate", baby)
+  expect tab.texts(css(".nameplate li")) == look.of(baby).species.features.map(it => copy it.name)
 }
 
 test "each half of a recipe shows and describes that hand of the chosen animal" {

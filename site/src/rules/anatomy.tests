@@ -103,6 +103,18 @@ test "a thin ear has to stand 35 mm out of a flat head" {
   expect found(post(3, 14)) == [:ears] and found(post(3, 13)) == []
 }
 
+// Two thin posts on a slab, with the gap between them filled to this height, in cells.
+fn forked_post(joined: Int) -> Mask {
+  picture((column, row) => {
+    row >= 50 or (30 <= column < 35 and row >= if column == 32 { 50 - joined } else { 20 })
+  })
+}
+
+test "two ears that are joined at their roots are still two" {
+  // The slab's core begins 5 cells further down, so these joins end 30 and 32.5 mm from it.
+  expect examine(forked_post(7)).size == 2 and examine(forked_post(8)).size == 1
+}
+
 // What's made of prongs that all point one way, with their tips in a row.
 fn row_of_prongs(count: Int, degrees: F64, gap: F64 = 100.0) -> List<Feature> {
   features(limbs(List.filled_by(count, i => Prong { tip: point(F64(i) * gap, 0.0), degrees })))

@@ -1,10 +1,18 @@
 // Posing a hand by pulling on it. Points are in the millimeters that the two hands share.
 import ./bones
-import ./hand { Bend, Finger, Hand, Pair, Side, limits }
+import ./hand { Bend, Finger, Hand, Joint, Pair, Side, limits }
 import ./point { Point }
 
 // A fingertip bends its finger, the wrist slides the hand, and the rest of the hand turns it.
 pub type Handle = tip(Finger) | wrist | palm
+
+spec fn Handle.moves(self, joint: Joint) -> Bool {
+  match self {
+    :tip(finger) => joint == :knuckle(finger) or joint == :curl(finger)
+    :wrist => joint is :reach | :shift
+    :palm => joint == :turn
+  }
+}
 
 const grabbing_distance = 24.0
 const snapping_distance = 14.0
@@ -35,6 +43,10 @@ pub fn handle_at(pair: Pair, front: Side, spot: Point) -> (Side, Handle)? {
 // The hand after a handle has been pulled from one spot to another. A finger that comes close to
 // where `guide` has it takes just that bend.
 pub fn pulled(hand: Hand, handle: Handle, from: Point, to: Point, guide: Hand) -> Hand {
+  // A handle moves only its own joints.
+  claim result.is_flipped == hand.is_flipped
+  claim every joint: Joint { result.at(joint) == hand.at(joint) or handle.moves(joint) }
+
   match handle {
     :tip(finger) => {
       target = bones.fingertip(hand, finger) + (to - from)

@@ -38,4 +38,41 @@ test "a change is given with its own unit" {
     == "The left ring finger’s curl went from 0° to 7°."
   expect describe(Change { side: :right, joint: :reach, from: -11, to: -4 })
     == "The right hand’s reach went from -11 mm to -4 mm."
+  expect describe(Change { side: :left, joint: :shift, from: 20, to: 8 })
+    == "The left hand’s sideways shift went from 20 mm to 8 mm."
+  expect describe(Change { side: :right, joint: :turn, from: 3, to: -9 })
+    == "The right hand’s turn went from 3° to -9°."
+  expect describe(Change { side: :right, joint: :knuckle(:thumb), from: 48, to: 53 })
+    == "The right thumb’s knuckle went from 48° to 53°."
+}
+
+test curve {
+  -15 => "straight"
+  17  => "straight"
+  18  => "curved"
+  49  => "curved"
+  50  => "hooked"
+  79  => "hooked"
+  80  => "curled tight"
+}
+
+test lean {
+  -16 => ", spread away from the thumb"
+  -15 => ""
+  15  => ""
+  16  => ", leaning toward the thumb"
+  54  => ", leaning toward the thumb"
+  55  => ", folded at the knuckle"
+}
+
+test thumb_pose {
+  Bend { knuckle: 24, curl: 60 } => "tucked in and hooked"
+  Bend { knuckle: 25, curl: 0 }  => "half open and straight"
+  Bend { knuckle: 64, curl: 20 } => "half open and curved"
+  Bend { knuckle: 65, curl: 0 }  => "wide open and straight"
+}
+
+test "every joint has its own name in a record" {
+  expect Set.of(hand.all_joints().map(joint => joint_name(joint))).size == 13
+  for finger in Finger.all { expect finger.label.starts_with(finger.name) }
 }

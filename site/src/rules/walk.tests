@@ -97,3 +97,11 @@ test "each wall has a hazard that the one before it lacks" {
     expect now.any(hazard => not before.has(hazard))
   }
 }
+
+test "from nine o'clock, only a baby can finish a wall" {
+  expect walls.all.map(wall => wall.clock) == [7, 8, 9, 10, 11, 12, 5]
+  for i, wall in walls.all {
+    expect Walk(wall, block).suits_bed() == (i < 2)
+    expect Walk(wall, Body { ..block, is_baby: true }).suits_bed()
+  }
+}

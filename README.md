@@ -24,39 +24,70 @@ experimental. It has only been tried in Chromium.
 
 ## The rules that it keeps
 
-A proof here covers calls that return, and doesn't rule out a panic.
+A proof here covers calls that return, and doesn't rule out a panic. No proof says which animal a
+screen is given, or what it paints, so those are left to the page tests.
 
 **Every creature is the true shadow of two hands, each with five fingers bent within their limits.**
-- *Proved:* every joint of every hand is within its limits, and moving one joint moves no other.
-  The limits are part of a hand's type, so they hold for posing, birth and animation alike.
+
+|         | Knuckle     | Curl        |
+|---------|-------------|-------------|
+| Thumb   | 0° to 85°   | -15° to 60° |
+| Fingers | -35° to 90° | 0° to 100°  |
+
+A whole hand turns up to 180° either way, reaches from -75 to 15 mm, and shifts up to 20 mm either way.
+
+- *Proved:* every joint of every hand is within these limits, and can be moved anywhere between them.
+  Moving one joint moves no other, a dragged handle moves only its own joints, and fidgeting moves
+  only knuckles. The outline that's judged and the shape that's kept for portraits come from the same
+  pair of hands.
 - *Only tested:* the geometry. Fingers keep their lengths and stay on their palms, the two hands
-  always overlap, and the outline is dark just where a bone stops the light. A page test compares
-  the canvas with the bones of one baby, at about 200 points.
+  always overlap, a fidget is at most 9°, and the outline is dark just where a bone stops the light.
+- *Only tested:* that each picture is of the right hands. The canvas is compared with the bones, at a
+  hundred points or so, for the walker, the watchers on the rail, both parents, the flying hands,
+  the baby in the cradle, and the shadows in the studio and under the light. The hands beside those
+  shadows are checked at each finger that shows, and the red outline all around the hand that a
+  parent gives. Every kind of portrait and small picture of a hand is compared whole. Each is tried
+  with a few animals, and the fidgeting ones with the clock stopped.
 
 **Its abilities are judged from the outline alone.**
-- *Proved:* two pairs of hands with the same outline are the same species, and a species has just the
-  features that were found in its outline. A walking animal never gets into a hazard, or past it,
-  without the feature that it takes, and its middle is never in a doorway that's too low for it.
-- *Only tested:* finding the features, on shapes that are drawn without hands. So are that an animal
-  with the right feature does get through, that the page walks the animal that it shows, that all 32
-  species can be posed, and that every wall can be finished.
+- *Proved:* two pairs of hands with the same outline are the same species, have the same height and
+  width, and are alike to every wall. A species has just the features that were found in its outline.
+  Its height and width are those of the outline's dark cells, plus one cell, rounded up to a
+  millimeter. Of the holes that were found, those of 60 mm² or more make one eye each.
+- *Proved:* a walking animal never gets into a hazard, or past it, without the feature that it takes.
+  Its middle is never in a doorway that's too low for it, and never skips one. It eats a crumb just
+  when it's within 45 units, and the crumb is at 35% to 85% of its height. Its features and its
+  life size don't change on the way.
+- *Proved:* a shadow has one label for each of its features, which names that feature and points to a
+  place where it was found. That the labels reach the canvas is only tested.
+- *Only tested:* finding holes and the other features, on shapes that are drawn without hands, with
+  each measurement tried from both sides. So are that the judged size is from 0.1 mm under to 5.5 mm
+  over the drawn one, that an animal with the right feature does get through, that the page walks the
+  animal that it shows, that all 32 species can be posed, and that every wall can be finished.
 
 **A baby always receives exactly one hand from each parent, with any small change recorded.**
 - *Proved:* every baby in the family has two different, older parents. Its left hand is one's left,
   and its right hand is the other's right, apart from at most one joint. That joint moves by at most
-  12 degrees or millimeters, and the record has its true value before and after. Any two different
-  members can have a baby, and a birth changes nobody else.
-- *Only tested:* that the page passes on the parents who were chosen, and prints the record rightly.
+  12 degrees or millimeters, and the record has its true value before and after. A nudge moves just
+  its own joint, by its full amount or as far as the limit. Any two different members can have a
+  baby, and adding to a family never removes or changes anyone.
+- *Only tested:* that the page passes on the parents who were chosen, prints the record rightly, and
+  starts a new night only when the player agrees. So is chance: two babies in three get a nudge, and
+  each hand, joint and amount is as likely as another.
 
-A saved family is checked against the limits and the pedigrees when it's read. If it breaks one, the
-page starts again with the rabbit.
+*Checked at run time:* a saved family is checked against the limits and the pedigrees when it's read.
+If it breaks one, the page starts again with the rabbit.
+
+*Not checked:* the pictures of the hazards and most of the furniture, the glow of an eye in the dark,
+and the sound of the chimes.
 
 ## Where the brief was silent
 
 - Hands are flat and parallel to the wall, so the lamp only magnifies their outline. Fingers may cross,
   as if at different depths. Each joint is limited by itself, so some poses are hard for a real hand.
-- An animal is judged at rest, at life size and facing right, on a grid of 2.5 mm. A hole under 60 mm²
-  isn't an eye. The other measurements are at the top of site/src/rules/anatomy.stet.
+- An animal is judged at rest, at life size and facing right, on a grid of 2.5 mm. Its height and
+  width are read from that grid too. A hole under 60 mm² isn't an eye. The other measurements are at
+  the top of site/src/rules/anatomy.stet.
 - Any animal can use its features, but from nine o'clock the bed is a cradle, and only a baby can
   finish the wall. Choosing another animal starts the wall again.
 - Two babies in three get a nudge to one joint, which can gain or lose them a feature.

@@ -51,9 +51,10 @@ A whole hand turns up to 180° either way, reaches from -75 to 15 mm, and shifts
 
 **Its abilities are judged from the outline alone.**
 - *Proved:* two pairs of hands with the same outline are the same species, have the same height and
-  width, and are alike to every wall. A species has just the features that were found in its outline.
-  Its height and width are those of the outline's dark cells, plus one cell, rounded up to a
-  millimeter. Of the holes that were found, those of 60 mm² or more make one eye each.
+  width, and are alike to every wall, except that a cradle asks who was born. A species has just the
+  features that were found in its outline. An animal's height and width are those of its outline's
+  dark cells, plus one cell, rounded up to a millimeter. Of the holes that were found, as many count
+  as eyes as are 60 mm² or more.
 - *Proved:* a walking animal never gets into a hazard, or past it, without the feature that it takes.
   Its middle is never in a doorway that's too low for it, and never skips one. It eats a crumb just
   when it's within 45 units, and the crumb is at 35% to 85% of its height. Its features and its

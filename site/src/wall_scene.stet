@@ -49,7 +49,12 @@ fn in_front_of_the_shadow(pen: Pen, sway: F64) {
   for obstacle in wall.obstacles {
     brush.within(pen, on_ground(obstacle.x), () => match obstacle.barrier {
       :doorway(height) => furniture.dolls_house(pen, F64(height))
-      :hazard(hazard) => hazards.paint(pen, hazard, sway, play.furthest_x > obstacle.x - 60)
+      :hazard(hazard) => hazards.paint(
+        pen,
+        hazard,
+        sway,
+        play.trip.has_overcome(hazard, obstacle.x, play.furthest_x),
+      )
     })
   }
 

@@ -13,6 +13,9 @@ const start_zoom = 300
 const nibbling_distance = 45
 const bed_distance = 20
 
+// A hazard is shown to give way once an animal with the right feature is this close to its middle.
+const overcoming_distance = 60
+
 // An animal stops with its nose at an obstacle, though a very long one may lean over it.
 const longest_nose = 100
 
@@ -169,6 +172,16 @@ pub fn Walk.is_over(self) -> Bool { @is_at_bed() and @suits_bed() and @crumbs_le
 // Whether the animal has what this wall's hazards and its bed ask for.
 pub fn Walk.is_equipped(self) -> Bool {
   @suits_bed() and @wall.hazards().all(hazard => @body.features.has(hazard.needs))
+}
+
+// Whether to show that the hazard at `x` has given way, to an animal that has been as far as
+// `furthest_x`.
+pub fn Walk.has_overcome(self, hazard: Hazard, x: Int, furthest_x: Int) -> Bool {
+  // Nothing seems to give way to an animal that it stops, or to hold back one that has reached it.
+  claim if result { @body.features.has(hazard.needs) }
+  claim if @body.features.has(hazard.needs) and furthest_x >= x { result }
+
+  furthest_x > x - overcoming_distance
 }
 
 pub type Trouble =

@@ -181,7 +181,7 @@ pub fn Walk.has_overcome(self, hazard: Hazard, x: Int, furthest_x: Int) -> Bool 
   claim if result { @body.features.has(hazard.needs) }
   claim if @body.features.has(hazard.needs) and furthest_x >= x { result }
 
-  furthest_x > x - overcoming_distance
+  @body.features.has(hazard.needs) and furthest_x > x - overcoming_distance
 }
 
 pub type Trouble =

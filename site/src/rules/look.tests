@@ -87,3 +87,24 @@ test "an animal is judged to be as large as it's drawn, and hardly any larger" (
   expect -0.1 <= F64(seen.height) - box.height() <= 5.5
   expect -0.1 <= F64(seen.width) - box.width() <= 5.5
 }
+
+// Two hands that point the same way can slide sideways together, and keep their outline.
+fn slid(pair: Pair, distance: Int) -> Pair {
+  Pair {
+    left: pair.left.moved(:shift, pair.left.shift + distance),
+    right: pair.right.moved(:shift, pair.right.shift + distance),
+  }
+}
+
+test "a mouth that's just 45 mm deep is a mouth, wherever the hands are held" {
+  goose =
+    pair_from("-52 -21 0 0 15 -3 28 10 30 67 23 45 87 13 -52 -63 7 1 64 8 65 47 16 32 -32 5 -3 43")
+  expect [0, 1].map(distance => of(slid(goose, distance)).species) == [:goose, :goose]
+}
+
+test "a wrist whose edge is just on the grid adds as much height, wherever the hands are held" {
+  pair = pair_from(
+    "55 -37 0 0 29 29 86 17 67 63 51 17 68 50 55 -62 -3 0 71 19 -34 69 -15 45 -32 22 -9 3"
+  )
+  expect of(pair).height == of(slid(pair, 1)).height
+}

@@ -42,11 +42,12 @@ pub fn of(pair: Pair) -> Look {
   }
 }
 
-// However differently they're posed, two pairs of hands with one outline make one species.
+// However they're posed and wherever they're held, two pairs of hands with one outline make one
+// species.
 pub proof fn is_judged_by_outline_alone(first: Pair, second: Pair) {
   claim if of(first) returns one {
     if of(second) returns other {
-      if identical(shadow.outline(first), shadow.outline(second)) { one.species == other.species }
+      if shadow.outline(first).has_shape_of(shadow.outline(second)) { one.species == other.species }
     }
   }
 }

@@ -108,3 +108,11 @@ test "a wrist whose edge is just on the grid adds as much height, wherever the h
   )
   expect of(pair).height == of(slid(pair, 1)).height
 }
+
+test "an outline is judged alike wherever it's held" (drawn: Pair, distance: u8) {
+  set_time_limit(120s)
+  pair = Pair { ..drawn, right: drawn.right.moved(:turn, drawn.left.turn) }
+  room = 20 - max(pair.left.shift, pair.right.shift)
+  (here, there) = (of(pair), of(slid(pair, min(1 + Int(distance) % 40, room))))
+  expect (here.species, here.width, here.height) == (there.species, there.width, there.height)
+}

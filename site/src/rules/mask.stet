@@ -8,6 +8,11 @@ pub const cell_size = F64(cell_tenths) / 10.0
 // `corner` is the middle of the top left cell. The cells are listed row by row.
 pub data Mask { corner: Point, columns: Int, cells: List<Bool> } where columns > 0
 
+// The same picture, though it may lie somewhere else.
+pub spec fn Mask.has_shape_of(self, other: Mask) -> Bool {
+  @columns == other.columns and @cells == other.cells
+}
+
 pub fn Mask.rows(self) -> Int { @cells.size / @columns }
 
 pub fn Mask.center_of(self, cell: Int) -> Point {

@@ -29,11 +29,12 @@ pub fn body_of(look: Look, is_baby: Bool) -> Body {
   Body { features: look.species.features, width: look.width, height: look.height, is_baby }
 }
 
-// However differently they're posed, two pairs of hands with one outline are alike to every wall.
+// However they're posed and wherever they're held, two pairs of hands with one outline are alike to
+// every wall.
 pub proof fn walks_by_outline_alone(first: Pair, second: Pair, is_baby: Bool) {
   claim if look.of(first) returns one {
     if look.of(second) returns other {
-      if identical(shadow.outline(first), shadow.outline(second)) {
+      if shadow.outline(first).has_shape_of(shadow.outline(second)) {
         body_of(one, is_baby) == body_of(other, is_baby)
       }
     }

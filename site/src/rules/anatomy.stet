@@ -31,6 +31,14 @@ data Prong { tip: Point, degrees: F64 }
 
 // The outline has to have light along its edges.
 pub fn examine(outline: Mask) -> List<Mark> {
+  claim features(result) == features(marks_in(Mask { ..outline, corner: Point {} }))
+
+  // It's examined at the origin, or rounding would make a close call depend on where it lies.
+  marks = marks_in(Mask { ..outline, corner: Point {} })
+  marks.map(mark => Mark { ..mark, at: mark.at + outline.corner })
+}
+
+fn marks_in(outline: Mask) -> List<Mark> {
   // The first region of light is the one around the animal, and the rest are holes.
   light = outline.inverted().regions()
   var solid = copy outline

@@ -18,6 +18,7 @@ pub type Look {
 
 pub fn of(pair: Pair) -> Look {
   claim identical(result.marks, anatomy.examine(shadow.outline(pair)))
+  claim result.species == species.with_features(anatomy.features(result.marks))
   claim every feature: Feature {
     result.species.features.has(feature) == result.marks.any(mark => mark.feature == feature)
   }

@@ -4,13 +4,17 @@ import ./hand { Pair }
 import ./mask { Mask, cell_size }
 import ./point { Point, point }
 
+// The grid is moved by this much, so that no line of cells runs just along the outermost edge of a
+// bone, where rounding would decide whether a cell is dark.
+const hair = 0.000001
+
 // The outline at life size. A cell is dark just if some bone stops the light at its middle.
 pub fn outline(pair: Pair) -> Mask { cast(bones.of_pair(pair)) }
 
 // There's always light along the edges of the mask.
 pub fn cast(solids: [Bone]) -> Mask {
   box = bones.bounds(solids)
-  corner = point(box.left, box.top) - point(cell_size, cell_size)
+  corner = point(box.left, box.top) - point(cell_size - hair, cell_size - hair)
   (columns, rows) = (cells_in(box.width()) + 4, cells_in(box.height()) + 4)
   var shade = Mask { corner, columns, cells: List.filled(columns * rows, false) }
   for bone in solids { darken(edit shade, bone) }

@@ -9,6 +9,12 @@ test "the rabbit twitches her ears, and nothing else" {
   expect moving.right == resting.right
 }
 
+test "the baby that wades the milk still has its legs when the clock is stopped" {
+  resting = Pair { left: Pattern.rabbit.hands().left, right: Pattern.spider.hands().right }
+  shown = fidget(resting, look.of(resting).marks, 0.0, true)
+  expect look.of(shown).species.features == [:ears, :eye, :legs]
+}
+
 test "no joint strays over 9 degrees from its rest" (
   resting: Pair,
   milliseconds: u32,

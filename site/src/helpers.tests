@@ -3,7 +3,6 @@ import test_tabs { BrowserTab, css, open_blank_tab, wait }
 import ./paint/hands { Label }
 import ./rules/bones { Bone }
 import ./rules/family { Family }
-import ./rules/fidget { fidget }
 import ./rules/hand { Finger, Pair, Side }
 import ./rules/look
 import ./rules/names { name_for }
@@ -64,18 +63,6 @@ pub fn standing(pair: Pair, feet: Point, scale: F64, faces_left: Bool = false) -
   figure = Figure { solids: bones.of_pair(pair), origin: Point {}, scale, faces_left }
   box = bones.bounds(figure.solids)
   Figure { ..figure, origin: feet - figure.place(point(box.center().x, box.bottom)) }
-}
-
-// The same, but caught in the fidget that's shown while the clock stands still.
-pub fn fidgeting(
-  pair: Pair,
-  feet: Point,
-  scale: F64,
-  faces_left: Bool = false,
-  is_lively: Bool = false,
-) -> Figure {
-  solids = bones.of_pair(fidget(pair, look.of(pair).marks, 0.0, is_lively))
-  Figure { ..standing(pair, feet, scale, faces_left: faces_left), solids }
 }
 
 // Whether the bones would cover this spot, if they were thicker by `margin` on every side.

@@ -1,11 +1,10 @@
 import test_tabs { BrowserTab, wait }
 import ./helpers {
-  Figure, color_at, expect_figure, expect_shadow, fidgeting, is_ink, is_red, open_bedroom,
-  rabbit_with, reaches, saved_family, standing,
+  Figure, color_at, expect_figure, expect_shadow, is_ink, is_red, open_bedroom, rabbit_with,
+  reaches, saved_family, standing,
 }
 import ./rules/bones { Bone }
 import ./rules/hand { Pair }
-import ./rules/look
 import ./rules/patterns { Pattern }
 import ./rules/point { Point, heading }
 
@@ -44,10 +43,10 @@ test "each parent is the shadow of its own hands, and just the one that it gives
     (Pattern.spider, Side.left, 172.8),
     (Pattern.goose, Side.right, 787.2),
   ] {
-    figure = fidgeting(pattern.hands(), point(x, 432.0), 960.0 / 1300.0, faces_left: side == :right)
+    figure = standing(pattern.hands(), point(x, 432.0), 960.0 / 1300.0, faces_left: side == :right)
     expect_figure(tab, figure, color => is_ink(color) or is_red(color), _ => false)
 
-    pair = fidget(pattern.hands(), look.of(pattern.hands()).marks, 0.0, false)
+    pair = pattern.hands()
     (given, kept) = (bones.of_hand(pair.hand(side)), bones.of_hand(pair.hand(side.other())))
     (outlined, plain) = (rim(given), rim(kept).filter(spot => not reaches(given, spot, 6.0)))
     expect outlined.size >= 20 and red_count(tab, figure, outlined) == outlined.size
@@ -65,7 +64,7 @@ test "the baby in the cradle is the shadow of its own hands, whoever is chosen" 
   tab.click("Clover the Rabbit")
   tab.click("Nursery")
   wait(500ms)
-  expect_shadow(tab, fidgeting(newest(tab), cradle, baby_scale, is_lively: true))
+  expect_shadow(tab, standing(newest(tab), cradle, baby_scale))
 }
 
 test "the two hands that fly to the cradle are the baby's" {

@@ -1,6 +1,6 @@
 import test_tabs { BrowserTab, css, wait }
 import ./helpers {
-  color_at, expect_figure, expect_shadow, fidgeting, hold, is_shadow, open_bedroom, point_at,
+  color_at, expect_figure, expect_shadow, hold, is_shadow, open_bedroom, point_at,
   press_at, rabbit_with, standing,
 }
 import ./rules/bones
@@ -142,7 +142,7 @@ test "an animal that has turned back is the mirror image of its shadow" {
     wait(1s)
   }
 
-  expect_shadow(tab, fidgeting(Pattern.goose.hands(), point(250.0, 433.0), 0.6, faces_left: true))
+  expect_shadow(tab, standing(Pattern.goose.hands(), point(250.0, 433.0), 0.6, faces_left: true))
 }
 
 // The youngest is nearest, 260 units along the rail, and they all look toward the walker. Their

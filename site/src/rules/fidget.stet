@@ -16,7 +16,10 @@ table swing(feature: Feature, is_moving: Bool) -> (F64, F64) {
 }
 
 pub fn fidget(resting: Pair, marks: [Mark], seconds: F64, is_moving: Bool) -> Pair {
-  // Only the knuckles move, so it's still the same animal.
+  // While the clock is stopped, the shadow that's shown is the very one that was judged.
+  claim if seconds == 0.0 { result == resting }
+
+  // Only the knuckles move, though that may hide a feature for a moment.
   claim every side: Side {
     differ_only_at_knuckles(result.hand(side), resting.hand(side))
   }

@@ -1,5 +1,5 @@
 import test_tabs { BrowserTab, wait }
-import ./helpers { color_at, hold, is_red, open_bedroom, press_at, rabbit_with }
+import ./helpers { color_at, hold, is_red, is_shadow, open_bedroom, press_at, rabbit_with }
 
 with test_tabs
 
@@ -24,5 +24,26 @@ test "an animal with jaws bites through the ribbon, which stays bitten when it g
     press_at(tab, x, 200.0)
     wait(2s)
     expect is_ribbon_whole(tab) == is_whole
+  }
+}
+
+// This line cuts through the tips of the rabbit's ears.
+fn ears(tab: BrowserTab) -> List<Bool> {
+  List.filled_by(25, i => is_shadow(tab, 140.0 + F64(i) * 2.0, 268.0))
+}
+
+test "the rabbit twitches her ears, unless less motion is asked for" {
+  set_time_limit(120s)
+  tab = open_bedroom()
+  for is_reduced in [true, false] {
+    tab.set_reduced_motion(is_reduced)
+    tab.reload()
+    var seen = Set<List<Bool>>()
+    for _ in 0..3 {
+      wait(800ms)
+      seen.add(ears(tab))
+    }
+
+    expect seen.all(line => line.has(true)) and (seen.size == 1) == is_reduced
   }
 }

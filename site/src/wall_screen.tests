@@ -1,7 +1,7 @@
 import test_tabs { BrowserTab, css, wait }
 import ./helpers {
-  color_at, expect_figure, expect_shadow, hold, is_shadow, open_bedroom, point_at,
-  press_at, rabbit_with, standing,
+  color_at, expect_figure, expect_shadow, hold, is_shadow, open_bedroom, point_at, press_at,
+  rabbit_with, standing,
 }
 import ./rules/bones
 import ./rules/patterns { Pattern }

@@ -24,6 +24,8 @@ pub fn fidget(resting: Pair, marks: [Mark], seconds: F64, is_moving: Bool) -> Pa
     differ_only_at_knuckles(result.hand(side), resting.hand(side))
   }
 
+  if seconds == 0.0 { return resting }
+
   var pair = resting
   for side in Side.all {
     var moving = resting.hand(side)

@@ -99,3 +99,37 @@ test "the hands, their shadow and the animal that's introduced all have the pose
   tab.click(css("button", showing: "Introduce"))
   expect saved_family(tab).members[1] == Creature { name: "Barnaby", hands: posed }
 }
+
+// A wolf whose right hand has been turned, which no button would give.
+fn make_own_pose(tab: BrowserTab, turn: Int) -> Pair {
+  tab.click("Pose")
+  tab.click("Wolf")
+  tab.click("Finish the pose for me")
+  if not tab.is_visible("Flip it over") { tab.click("Move one joint at a time") }
+  tab.type("Turn", "{turn}")
+  wolf = Pattern.wolf.hands()
+  Pair { ..wolf, right: wolf.right.moved(:turn, turn) }
+}
+
+fn introduce_shown(tab: BrowserTab) -> Pair? {
+  tab.click(css("button", showing: "Introduce"))
+  saved_family(tab).members.last()?.hands
+}
+
+test "a half-made pose survives a reload" {
+  tab = open_bedroom()
+  own = make_own_pose(tab, 40)
+  tab.reload()
+  tab.click("Pose")
+  expect introduce_shown(tab) == own
+}
+
+test "a half-made pose can be brought back after a press on the shelf" {
+  tab = open_bedroom()
+  own = make_own_pose(tab, 40)
+  expect not tab.is_visible("Bring back my pose")
+  tab.click("Clover the Rabbit")
+  tab.click("Bring back my pose")
+  expect not tab.is_visible("Bring back my pose")
+  expect introduce_shown(tab) == own
+}

@@ -133,3 +133,20 @@ test "a half-made pose can be brought back after a press on the shelf" {
   expect not tab.is_visible("Bring back my pose")
   expect introduce_shown(tab) == own
 }
+
+test "no button of the studio's loses the player's pose, even with a reload after it" {
+  set_time_limit(120s)
+  tab = open_bedroom()
+  buttons = ".patterns button, .panel > button, .shelf button"
+  _ = make_own_pose(tab, 40)
+  labels = tab.texts(css(buttons))
+  expect labels.size >= 9
+  for i, label in labels {
+    own = make_own_pose(tab, 40 + i % 2)
+    tab.click(css(buttons, text: label))
+    tab.reload()
+    tab.click("Pose")
+    if not label.starts_with("Introduce") { tab.click("Bring back my pose") }
+    expect introduce_shown(tab) == own
+  }
+}

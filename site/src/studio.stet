@@ -1,5 +1,7 @@
-// The hands that the player is posing. They're kept while other screens are visited.
+// The hands that the player is posing. They're saved in the browser as they move.
+import storage
 import ./paint/hands
+import ./rules/bench { Bench, Pose }
 import ./rules/hand { Hand, Joint, Pair, Side }
 import ./rules/look
 import ./rules/patterns { Pattern }
@@ -7,9 +9,12 @@ import ./rules/point { Point }
 import ./rules/posing { Handle }
 import ./stage
 
+live saved_bench = storage.slot("bench", Bench(Pose { hands: Pattern.crocodile.unfinished(), pattern: :crocodile }))
+
 // The pattern that's being copied, if any.
-pub var pattern: Pattern? = Pattern.crocodile
-pub var draft = Pattern.crocodile.unfinished()
+pub live pattern = @saved_bench.value.shown.pattern
+pub live draft = @saved_bench.value.shown.hands
+pub live can_bring_back = @saved_bench.value.put_aside is not none
 
 // The hand that was touched last, which is drawn in front.
 pub var side = Side.right
@@ -27,8 +32,12 @@ pub fn begin_pattern(chosen: Pattern) { start_from(chosen.unfinished(), chosen) 
 pub fn begin_copy(pair: Pair) { start_from(pair, none) }
 
 fn start_from(pair: Pair, copied: Pattern?) {
-  @draft = pair
-  @pattern = copied
+  @saved_bench.change(it => it.start_from(Pose { hands: pair, pattern: copied }))
+  let_go()
+}
+
+pub fn bring_back() {
+  @saved_bench.change(it => it.bring_back())
   let_go()
 }
 
@@ -39,13 +48,13 @@ pub fn select(chosen: Side) {
   let_go()
 }
 
-pub fn set(joint: Joint, value: Int) {
-  @draft = @draft.with_hand(@side, @draft.hand(@side).moved(joint, value))
-}
+fn set_hand(side: Side, hand: Hand) { @saved_bench.change(it => it.set_hand(side, hand)) }
+
+pub fn set(joint: Joint, value: Int) { set_hand(@side, @draft.hand(@side).moved(joint, value)) }
 
 pub fn flip() {
   held = @draft.hand(@side)
-  @draft = @draft.with_hand(@side, Hand { ..held, is_flipped: not held.is_flipped })
+  set_hand(@side, Hand { ..held, is_flipped: not held.is_flipped })
 }
 
 fn locate(event: PointerEvent) -> Point {
@@ -63,10 +72,7 @@ pub fn drag(event: PointerEvent) {
   held = @grip else return
   if held.pointer != event.id { return }
   target = @pattern?.hands().hand(@side) else held.before
-  @draft = @draft.with_hand(
-    @side,
-    posing.pulled(held.before, held.handle, held.from, locate(event), target),
-  )
+  set_hand(@side, posing.pulled(held.before, held.handle, held.from, locate(event), target))
 }
 
 pub fn release(event: PointerEvent) {

@@ -43,6 +43,9 @@ pub view StudioScreen(on.introduce) {
       if studio.pattern is not none and studio.draft != studio.guide {
         <button on.click={studio.finish_pattern()}>"Finish the pose for me"</button>
       }
+      if studio.can_bring_back {
+        <button on.click={studio.bring_back()}>"Bring back my pose"</button>
+      }
       <details>
         <summary>"Move one joint at a time"</summary>
         <JointControls/>

@@ -1,5 +1,5 @@
-import test_tabs { css, wait }
-import ./helpers { open_bedroom, rabbit_with }
+import test_tabs { BrowserTab, css, wait }
+import ./helpers { canvas, open_bedroom, rabbit_with }
 
 with test_tabs
 
@@ -64,4 +64,22 @@ test "the music box can be muted in the middle of a tune, and stays muted" {
 test "nothing breaks under random use" {
   set_time_limit(120s)
   open_bedroom(family: rabbit_with([:goose, :dove]), walls_done: 4).run_random_steps(120)
+}
+
+// Whether a finger that's swiped up the middle of the picture scrolls the page.
+fn scrolls_by_picture(tab: BrowserTab) -> Bool {
+  before = tab.bounding_box(css(canvas))
+  tab.finger_down(css(canvas), before.width / 2.0, 200.0 - before.y)
+  tab.finger_move(css(canvas), before.width / 2.0, 140.0 - before.y)
+  tab.finger_up()
+  tab.bounding_box(css(canvas)).y < before.y
+}
+
+test "a phone on its side can be scrolled on from the new baby's picture" {
+  tab = open_bedroom(family: rabbit_with([:goose]))
+  tab.resize(740, 360)
+  tab.click("Nursery")
+  tab.click("Make a baby")
+  wait(2s)
+  expect scrolls_by_picture(tab)
 }

@@ -83,3 +83,18 @@ test "a phone on its side can be scrolled on from the new baby's picture" {
   wait(2s)
   expect scrolls_by_picture(tab)
 }
+
+test "at any size, the whole picture fits with room to scroll by, and it takes only its own drags" {
+  set_time_limit(120s)
+  tab = open_bedroom(family: rabbit_with([:goose]))
+  for (width, height) in [(360, 560), (568, 320), (600, 600), (740, 360), (915, 412)] {
+    tab.resize(width, height)
+    for (button, is_dragged) in [
+      ("Wall", true), ("Pose", true), ("Nursery", false), ("Turn on the light", false),
+    ] {
+      tab.click(button)
+      expect tab.bounding_box(css(canvas)).height <= F64(height - 60)
+      expect scrolls_by_picture(tab) == not is_dragged
+    }
+  }
+}

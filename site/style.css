@@ -52,8 +52,9 @@ p { margin: 0 }
 }
 
 .stage { position: relative; align-self: start }
-.stage canvas { display: block; width: 100%; border-radius: 14px; background: var(--dusk); touch-action: none; cursor: grab }
-.stage canvas:active { cursor: grabbing }
+.stage canvas { display: block; width: 100%; border-radius: 14px; background: var(--dusk) }
+.stage.dragged canvas { touch-action: none; cursor: grab }
+.stage.dragged canvas:active { cursor: grabbing }
 
 .panel {
   display: flex;
@@ -193,11 +194,14 @@ p { margin: 0 }
   #masthead [role="tablist"] { justify-content: space-around }
   .screen { grid-template-columns: minmax(0, 1fr); gap: 0.6rem }
   .panel { contain: none }
+  /* A swipe on the picture may be a drag, so it leaves some of the window to scroll by. */
+  .stage canvas { max-width: calc(80svh * 960 / 620); margin-inline: auto }
   .stage .caption { position: static; min-height: 2.9em; padding-top: 0.4rem; color: var(--cream); font-size: 1rem }
 }
 
 @media (max-width: 40rem) {
   #masthead h1 { font-size: 1.2rem }
+  .stage canvas { max-width: calc(80svh * 640 / 620) }
   .light-switch { min-width: 0 }
   .light-switch span { position: absolute; width: 1px; height: 1px; overflow: hidden; clip-path: inset(50%) }
   .album ul { grid-template-columns: repeat(3, minmax(0, 1fr)) }

@@ -68,9 +68,11 @@ test "nothing breaks under random use" {
 
 // Whether a finger that's swiped up the middle of the picture scrolls the page.
 fn scrolls_by_picture(tab: BrowserTab) -> Bool {
+  tab.finger_down(css(canvas), 100.0, 200.0)
+
+  // A test scrolls to what it touches, so this is measured afterward.
   before = tab.bounding_box(css(canvas))
-  tab.finger_down(css(canvas), before.width / 2.0, 200.0 - before.y)
-  tab.finger_move(css(canvas), before.width / 2.0, 140.0 - before.y)
+  tab.finger_move(css(canvas), 100.0, 140.0)
   tab.finger_up()
   tab.bounding_box(css(canvas)).y < before.y
 }

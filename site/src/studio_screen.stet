@@ -13,7 +13,7 @@ pub view StudioScreen(on.introduce) {
   task forget_old_gestures { studio.let_go() }
 
   <div class="screen">
-    <div class="stage">
+    <div class="stage dragged">
       <Stage
         aria-label="Two hands to pose, beside their shadow"
         on.frame={studio_scene.paint(value)}

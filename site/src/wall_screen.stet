@@ -13,7 +13,7 @@ pub view WallScreen(on.pose, on.breed, on.finish) {
   task forget_old_gestures { play.let_go() }
 
   <div class="screen">
-    <div class="stage">
+    <div class="stage dragged">
       <Stage
         tabindex="0"
         aria-label="The bedroom wall. Drag the lamp, or move it with the arrow keys."

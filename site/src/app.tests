@@ -42,6 +42,16 @@ test "a saved family that breaks a limit or a pedigree leaves the rabbit" {
   }
 }
 
+const family_lost = "The saved family couldn’t be read, so Clover is starting again alone."
+
+test "the player is told when the saved family can't be read" {
+  tab = open_bedroom()
+  expect not tab.is_visible(family_lost)
+  tab.store(:local, "family", `{"members":[{"name":"Nobody"}]}`)
+  tab.reload()
+  expect tab.is_visible(family_lost)
+}
+
 test "the page goes on when the browser has no room to save" {
   tab = open_bedroom(family: rabbit_with([:goose]))
   tab.set_storage_full(true)

@@ -52,6 +52,30 @@ test "the player is told when the saved family can't be read" {
   expect tab.is_visible(family_lost)
 }
 
+test "however a saved family is damaged, it's either all there, or kept aside with a notice" {
+  set_time_limit(120s)
+  var family = rabbit_with([:crocodile])
+  _ = family.breed("Pip", 0, 1, none)
+  tab = open_bedroom(family: family)
+  saved = tab.stored(:local, "family") else panic("the family has been saved")
+  var outcomes = Set<Bool>()
+  for at in 21..saved.size by 97 {
+    damaged = saved[..at] + saved[at + 1..]
+    tab.store(:local, "family", damaged)
+    tab.reload()
+    is_lost = tab.count(css(".shelf button")) < 3
+    outcomes.add(is_lost)
+    expect tab.is_visible(family_lost) == is_lost
+    if is_lost {
+      tab.click("Pose")
+      tab.click("Introduce the Pebble")
+      expect tab.stored(:local, "family.unread") == damaged and not tab.is_visible(family_lost)
+    }
+  }
+
+  expect outcomes.size == 2
+}
+
 test "the page goes on when the browser has no room to save" {
   tab = open_bedroom(family: rabbit_with([:goose]))
   tab.set_storage_full(true)

@@ -106,6 +106,11 @@ view Page() {
       </nav>
       <div class="switches"><SoundSwitch/><LightSwitch/></div>
     </header>
+    if home.is_family_unreadable {
+      <p class="alert warning" role="alert">
+        "The saved family couldn’t be read, so {home.chosen.name} is starting again alone."
+      </p>
+    }
     <tabs.Panel id="screens">
       match @screen {
         _ if @is_light_on => <LightScreen/>

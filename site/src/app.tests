@@ -62,6 +62,7 @@ test "however a saved family is damaged, it's either all there, or kept aside wi
   for at in 21..saved.size by 97 {
     damaged = saved[..at] + saved[at + 1..]
     tab.store(:local, "family", damaged)
+    tab.store(:local, "family.unread", none)
     tab.reload()
     is_lost = tab.count(css(".shelf button")) < 3
     outcomes.add(is_lost)

@@ -1,5 +1,5 @@
-import test_tabs { css, wait }
-import ./helpers { open_bedroom, rabbit_with }
+import test_tabs { BrowserTab, css, wait }
+import ./helpers { hold, open_bedroom, rabbit_with }
 
 with test_tabs
 
@@ -40,4 +40,28 @@ test "another tab follows when a new night is started" {
   expect other.is_visible("Pose a friend")
   other.click("Wall")
   expect other.texts(css(".panel :is(h2, h3)")) == ["Seven o’clock", "Clover the Rabbit"]
+}
+
+fn start_new_night(tab: BrowserTab) {
+  tab.click("Album")
+  tab.click("Start a new night")
+  tab.click("Start again")
+}
+
+fn introduce(tab: BrowserTab) {
+  tab.click("Pose")
+  tab.click("Introduce the Pebble")
+}
+
+test "after a new night, a stranger from another tab doesn't take over the walk" {
+  set_time_limit(120s)
+  walker = open_bedroom(family: rabbit_with([:goose]))
+  walker.click("Barnaby the Goose")
+  other = open_bedroom()
+  start_new_night(other)
+  hold(walker, "right", 1500ms)
+  introduce(other)
+  wait(500ms)
+  expect walker.texts(css(".nameplate h3, .tasks li"))
+    == ["Clover the Rabbit", "1 of 3 crumbs eaten"]
 }

@@ -65,3 +65,29 @@ test "after a new night, a stranger from another tab doesn't take over the walk"
   expect walker.texts(css(".nameplate h3, .tasks li"))
     == ["Clover the Rabbit", "1 of 3 crumbs eaten"]
 }
+
+// Who's walking, who the parents are, and whether anyone is in the cradle.
+fn choices(tab: BrowserTab) -> List<Text> {
+  tab.click("Wall")
+  walker = tab.texts(css(".nameplate h3"))
+  tab.click("Nursery")
+  walker + [tab.value("Left hand from"), tab.value("Right hand from")] + tab.texts(css(".record"))
+}
+
+test "nobody who joins in another tab changes this tab's choices, whatever they were last night" {
+  set_time_limit(120s)
+  tab = open_bedroom(family: rabbit_with([:goose, :dove]))
+  other = open_bedroom()
+  for left in ["0", "2"] {
+    tab.click("Nursery")
+    tab.type("Left hand from", left)
+    tab.click("Make a baby")
+    start_new_night(other)
+    introduce(other)
+    for _ in 0..3 {
+      other.click("Make a baby")
+      wait(2s)
+      expect choices(tab) == ["Clover the Rabbit", "0", "1"]
+    }
+  }
+}

@@ -58,7 +58,6 @@ fn reveal_hands(id: Id) {
 
 fn start_again() {
   home.start_again()
-  nursery.pair_up(0, 1)
   play.start(0)
   go_walking()
 }

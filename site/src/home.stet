@@ -36,6 +36,15 @@ var chosen_id: Id = 0
 // Another tab may have started the night again, and the rabbit is the one who's always there.
 pub live chosen = @animals.get(@chosen_id) else @animals[0]
 
+// A new night gives out the same ids again, so last night's mustn't be kept.
+pub live is_rabbit_alone = @animals.size == 1
+
+task forget_last_night {
+  run while @is_rabbit_alone
+
+  @chosen_id = 0
+}
+
 pub fn choose(id: Id) { @chosen_id = id }
 
 pub fn introduce(hands: Pair) -> Id {
@@ -60,5 +69,4 @@ pub fn finish_wall(number: Int) { @saved_progress.change(done => done = max(done
 pub fn start_again() {
   @saved_family.set(first_family())
   @saved_progress.set(0)
-  @chosen_id = 0
 }

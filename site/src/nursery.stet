@@ -28,6 +28,12 @@ pub live baby = their_baby()
 // The baby stays off the shelf until its hands have met, to keep the surprise.
 pub live arriving = if give_birth.running { @baby?.id } else { none }
 
+task forget_last_night {
+  run while home.is_rabbit_alone
+
+  pair_up(0, 1)
+}
+
 fn chosen_parents() -> Parents? {
   left = home.animals.get(@left_id) else home.animals[0]
   others = home.animals.filter(animal => animal.id != left.id)

@@ -43,10 +43,10 @@ pub view WallScreen(on.pose, on.breed, on.finish) {
       <Tasks/>
       if not play.trip.is_equipped() {
         <div class="buttons">
-          <button class.primary={home.animals.size == 1} on.click={on.pose()}>
+          <button class.primary={home.is_rabbit_alone} on.click={on.pose()}>
             "Pose a friend"
           </button>
-          <button disabled={home.animals.size == 1} on.click={on.breed()}>
+          <button disabled={home.is_rabbit_alone} on.click={on.breed()}>
             "Visit the nursery"
           </button>
         </div>

@@ -1,22 +1,10 @@
 // A page for every species, filled in as each is found.
-import widgets/dialog
 import ./home
 import ./portrait { Portrait }
 import ./rules/family { Id }
 import ./rules/species { Species }
 
 pub view AlbumScreen(on.open: Id, on.start_again) {
-  fn ask_to_start_again() {
-    is_sure = await dialog.confirm(
-      "Start a new night?",
-      detail: "Every animal but the rabbit will fade away, and the album will be emptied.",
-      accept: "Start again",
-      is_destructive: true,
-    )
-
-    if is_sure { await on.start_again() }
-  }
-
   <div class="album">
     <header>
       <hgroup>
@@ -25,7 +13,7 @@ pub view AlbumScreen(on.open: Id, on.start_again) {
           "Each mix of features is a species. Choose one that you’ve found to see how it’s posed."
         </p>
       </hgroup>
-      <button class="ghost" on.click={await ask_to_start_again()}>"Start a new night"</button>
+      <button class="ghost" on.click={on.start_again()}>"Start a new night"</button>
     </header>
     <ul>
       for species in Species.all {

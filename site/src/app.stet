@@ -56,7 +56,25 @@ fn reveal_hands(id: Id) {
   Window.scroll_into_view("masthead")
 }
 
-fn start_again() {
+// A baby's parents are the two that the nursery shows, each on its own side.
+claim before home.breed(left, right, _) {
+  nursery.parents is some(shown) and left == shown.left.id and right == shown.right.id
+}
+
+// A new night can't be undone, so no screen starts one without a yes.
+claim before home.start_again() { dialog.confirm returned true }
+
+action ask_to_start_again() {
+  skip if running
+
+  is_sure = await dialog.confirm(
+    "Start a new night?",
+    detail: "Every animal but the rabbit will fade away, and the album will be emptied.",
+    accept: "Start again",
+    is_destructive: true,
+  )
+
+  if not is_sure { return }
   home.start_again()
   play.start(0)
   go_walking()
@@ -120,7 +138,7 @@ view Page() {
         />
         :studio => <StudioScreen on.introduce={introduce()}/>
         :nursery => <NurseryScreen on.pose={show(:studio)} on.walk={go_walking()}/>
-        :album => <AlbumScreen on.open={reveal_hands(value)} on.start_again={start_again()}/>
+        :album => <AlbumScreen on.open={reveal_hands(value)} on.start_again={ask_to_start_again()}/>
       }
     </tabs.Panel>
     if @screen != :album or @is_light_on {

@@ -9,7 +9,8 @@ import ./rules/point { Point }
 import ./rules/posing { Handle }
 import ./stage
 
-live saved_bench = storage.slot("bench", Bench(Pose { hands: Pattern.crocodile.unfinished(), pattern: :crocodile }))
+live saved_bench =
+  storage.slot("bench", Bench(Pose { hands: Pattern.crocodile.unfinished(), pattern: :crocodile }))
 
 // The pattern that's being copied, if any.
 pub live pattern = @saved_bench.value.shown.pattern

@@ -43,12 +43,8 @@ pub view WallScreen(on.pose, on.breed, on.finish) {
       <Tasks/>
       if not play.trip.is_equipped() {
         <div class="buttons">
-          <button class.primary={home.is_rabbit_alone} on.click={on.pose()}>
-            "Pose a friend"
-          </button>
-          <button disabled={home.is_rabbit_alone} on.click={on.breed()}>
-            "Visit the nursery"
-          </button>
+          <button class.primary={home.is_rabbit_alone} on.click={on.pose()}>"Pose a friend"</button>
+          <button disabled={home.is_rabbit_alone} on.click={on.breed()}>"Visit the nursery"</button>
         </div>
       }
       <details key={play.trip.wall.hour}>

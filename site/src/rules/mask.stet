@@ -37,6 +37,12 @@ pub type Axis = across | down
 
 // The column or the row that a cell is in.
 pub fn Mask.line_of(self, cell: Size, axis: Axis) -> Size {
+  claim if axis == :across {
+    result < @columns and (cell - result) % @columns == 0
+  } else {
+    result * @columns <= cell < (result + 1) * @columns
+  }
+
   if axis == :across { cell % @columns } else { cell / @columns }
 }
 

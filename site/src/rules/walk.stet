@@ -150,17 +150,36 @@ pub fn Walk.nibble(edit self) {
 }
 
 pub fn Walk.follow(edit self, aim: Lamp, steps: Int) {
-  // However far it goes in one frame, it skips no obstacle, and eats nothing at the wrong height.
+  // However far it goes in one frame, it skips no obstacle.
   claim every obstacle in @wall.obstacles {
     if (old @x < obstacle.x) != (@x < obstacle.x) { @can_pass(obstacle) }
   }
 
-  claim every crumb in old @crumbs_left { @crumbs_left.has(crumb) or @can_eat(crumb) }
+  // Until it's in bed, it eats just the crumbs that it comes near at the right height.
+  claim every crumb: Crumb {
+    is_near = min(old @x, @x) - 45 <= crumb.x <= max(old @x, @x) + 45
+    is_eaten = not old @is_over() and is_near and @can_eat(crumb)
+    @crumbs_left.has(crumb) == ((old @crumbs_left).has(crumb) and not is_eaten)
+  }
+
+  // One that can pass everything goes as far toward the lamp as it has steps for.
+  claim if not old @is_over()
+      and steps >= 0
+      and (every obstacle in @wall.obstacles { @can_pass(obstacle) }) {
+    @x == min(aim.x, @wall.bed_x).clamp(old @x - steps, old @x + steps)
+  }
 
   if @is_over() { return }
   @resize(aim.zoom)
   @nibble()
   for _ in 0..steps {
+    invariant old @x <= @x <= min(aim.x, @wall.bed_x) or min(aim.x, @wall.bed_x) <= @x <= old @x
+    invariant every crumb: Crumb {
+      is_near = min(old @x, @x) - 45 <= crumb.x <= max(old @x, @x) + 45
+      @crumbs_left.has(crumb)
+        == ((old @crumbs_left).has(crumb) and not (is_near and @can_eat(crumb)))
+    }
+
     @step_toward(min(aim.x, @wall.bed_x))
     @nibble()
   }

@@ -16,6 +16,9 @@ pub type Barrier = doorway(height: Int) | hazard(Hazard)
 pub data Obstacle { x: Int where 300 <= it <= 10_000, barrier: Barrier }
 
 pub fn Obstacle.half_width(self) -> Int {
+  // The walk's claims use this, and would say nothing about a doorway that had no width.
+  claim if @barrier is :doorway(_) { result == 70 }
+
   match @barrier {
     :doorway(_) => 70
     :hazard(hazard) => hazard.half_width

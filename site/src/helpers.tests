@@ -51,6 +51,11 @@ pub fn is_ink(color: (Int, Int, Int)) -> Bool { color.0 < 40 and color.1 < 32 an
 pub fn is_red(color: (Int, Int, Int)) -> Bool { color.0 > 120 and color.0 > 2 * color.1 }
 pub fn is_shadow(tab: BrowserTab, x: F64, y: F64) -> Bool { is_ink(color_at(tab, x, y)) }
 
+// The browser dithers the lamplight's gradient, which moves a color by up to one step.
+pub fn is_alike(a: (Int, Int, Int), b: (Int, Int, Int)) -> Bool {
+  [a.0 - b.0, a.1 - b.1, a.2 - b.2].all(gap => gap.abs() <= 1)
+}
+
 // Where some bones should be painted. This doesn't use the painters' own sums.
 pub data Figure { solids: List<Bone>, origin: Point, scale: F64, faces_left: Bool = false }
 

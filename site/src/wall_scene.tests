@@ -1,5 +1,10 @@
 import test_tabs { BrowserTab, wait }
-import ./helpers { color_at, hold, is_red, is_shadow, open_bedroom, press_at, rabbit_with }
+import ./helpers {
+  color_at, hold, is_alike, is_red, is_shadow, open_bedroom, press_at, rabbit_with, standing,
+}
+import ./rules/look
+import ./rules/patterns { Pattern }
+import ./rules/walls { Hazard }
 
 with test_tabs
 
@@ -46,4 +51,49 @@ test "the rabbit twitches her ears, unless less motion is asked for" {
 
     expect seen.all(line => line.has(true)) and (seen.size == 1) == is_reduced
   }
+}
+
+// The colors up by the rail, halfway down the wall, by the skirting board and out on the floor.
+fn colors_around(tab: BrowserTab, x: F64) -> List<(Int, Int, Int)> {
+  [(0.0, 142.0), (15.0, 300.0), (-60.0, 420.0), (-34.0, 490.0)].map(
+    ((across, y)) => color_at(tab, x + across, y)
+  )
+}
+
+// Each hazard comes first on one wall, and is compared with the same stretch of the first, bare
+// wall.
+test "each hazard has its own picture, at the place where the rules have it" {
+  set_time_limit(120s)
+  tab = open_bedroom(walls_done: 6)
+  for (number, hazard, covered) in [
+    (1, Hazard.cat, [false, false, true, false]),
+    (2, Hazard.ribbon, [true, false, false, false]),
+    (3, Hazard.milk, [false, false, false, true]),
+    (4, Hazard.tower, [false, true, false, false]),
+    (5, Hazard.dark, [true, true, true, false]),
+  ] {
+    obstacle = walls.all[number].obstacles[0]
+    expect obstacle.barrier == :hazard(hazard)
+    [bare, painted] = [0, number].map(shown => {
+      tab.click(walls.all[shown].hour)
+      wait(500ms)
+      colors_around(tab, F64(obstacle.x))
+    }) else panic("two walls were visited")
+
+    expect List.filled_by(4, i => not is_alike(bare[i], painted[i])) == covered
+  }
+}
+
+test "in the dark an eye shines, and jaws don't" {
+  tab = open_bedroom(family: rabbit_with([:goose]), walls_done: 5)
+  tab.click("Barnaby the Goose")
+  press_at(tab, 400.0, 200.0)
+  wait(2s)
+  goose = standing(Pattern.goose.hands(), point(400.0, 433.0), 0.6)
+  shining = look.of(Pattern.goose.hands()).marks.map(mark => {
+    at = goose.place(mark.at)
+    (mark.feature.name, color_at(tab, at.x, at.y).1 > 200)
+  })
+
+  expect shining == [("eye", true), ("jaws", false)]
 }

@@ -1,7 +1,7 @@
 import test_tabs { BrowserTab, css, wait }
 import ./helpers {
-  color_at, expect_figure, expect_shadow, hold, is_shadow, open_bedroom, point_at, press_at,
-  rabbit_with, standing,
+  color_at, expect_figure, expect_shadow, hold, is_alike, is_shadow, open_bedroom, point_at,
+  press_at, rabbit_with, standing,
 }
 import ./rules/bones
 import ./rules/patterns { Pattern }
@@ -193,11 +193,6 @@ test "an animal that can't finish a wall is pointed to the nursery" {
   tab.click("Take Pip to the wall")
   expect tab.texts(css(".tasks li:not(.met)")) == ["0 of 3 crumbs eaten"]
   expect not tab.is_visible("Visit the nursery") and tab.is_focused(css("#stage"))
-}
-
-// The browser dithers the lamplight's gradient, which moves a color by up to one step.
-fn is_alike(a: (Int, Int, Int), b: (Int, Int, Int)) -> Bool {
-  [a.0 - b.0, a.1 - b.1, a.2 - b.2].all(gap => gap.abs() <= 1)
 }
 
 test "a doorway and a crumb are painted at the heights that the rules use" {

@@ -84,6 +84,19 @@ test "a hole of 62.5 mm² is an eye, and one of 56.25 mm² isn't" {
   expect found(picture((column, row) => not (row == 40 and 30 <= column < 39))) == []
 }
 
+// The middles of two cells that touch at a corner are 3.54 mm apart.
+test "the grid can miss a gap of 2 mm in the rim of an eye, but not one of 3.6 mm" {
+  ring = pierced(12.0, Point {})
+  for (gap, can_be_missed) in [(2.0, true), (3.6, false)] {
+    outlines = List.filled_by(72, i => ring.select(cell => {
+      along = ring.center_of(cell).turned(F64(i) * 5.0)
+      ring.cells[cell] and not (along.x > 0.0 and along.y.abs() <= gap / 2.0)
+    }))
+
+    expect outlines.any(outline => found(outline).has(:eye)) == can_be_missed
+  }
+}
+
 test "each hole is judged by its own area" {
   expect found(picture((column, row) => not (row is 30 | 50 and 30 <= column < 39))) == []
   marks = examine(picture((column, row) => not (row is 30 | 50 and 30 <= column < 41)))

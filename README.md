@@ -6,7 +6,8 @@ children, along seven stretches of a bedroom wall until morning.
 - **Wall.** Drag the lamp, or use the arrow keys. The animal follows it, grows as it nears the wall
   and shrinks as it comes back. Eat every crumb, fit through every doorway, and get to bed.
 - **Pose.** Drag the fingers of two hands to make a new animal. Copy one of six classic poses, or
-  make up your own. Sliders do the same from the keyboard.
+  make up your own. Sliders do the same from the keyboard. If you start on another pose, "Bring back
+  my pose" returns the last one that you changed.
 - **Nursery.** A baby takes its left hand from one parent and its right from the other. What shows in
   the combined outline decides what it can do: ears get past the cat, an eye sees in the dark, jaws
   bite the ribbon, legs wade the milk, and a wing clears the blocks.
@@ -14,13 +15,33 @@ children, along seven stretches of a bedroom wall until morning.
 - **Turn on the light** to see the hands behind any animal, how to pose them, and what changed at its
   birth.
 
-The family and the hour are saved in the browser. The page is written in Stet, whose pages are
-experimental. It has only been tried in Chromium.
+The family, the hour and the pose that's being made are saved in the browser, and shared by its tabs.
+The page is written in Stet, whose pages are experimental. It has only been tried in Chromium.
 
     stet run --watch    # serves it at http://127.0.0.1:8080, with Node 22.15 or later
     stet prove          # proves the claims
     stet test           # runs the tests, of which the page tests need Chromium
     stet release        # writes the site to site/dist
+
+## Open questions for the owner
+
+1. **Should a nearly closed hook count as an eye?** The grid can miss a gap of up to 3.5 mm, which
+   accounted for 8 of 94 random poses with an eye. A finer grid would be slower, and would take the
+   eye from some saved animals.
+2. **May a fidget hide a feature for a moment?** An animal is judged at rest. While they walk, three
+   of the hints' five babies have no legs to be found in about one frame in six. The alternative is
+   smaller movements, or none.
+3. **Must a real hand be able to make every pose?** Here fingers curl in the plane of the palm, may
+   cross, and are each limited alone. The light's words don't say how far the hands overlap, either,
+   which only its picture shows. Stricter limits would rule out some saved animals.
+4. **Should a doorway hold the whole animal?** It holds only the middle, so an animal can grow while
+   its tail is still inside. It always has to shrink to get through.
+5. **Should looking at an animal make it the walker?** Opening one in the album, picking one under
+   the light or making a baby does, and that starts the wall again. They could be separate choices.
+6. **Should part of a damaged family be rescued?** One bad animal sets them all aside. The page could
+   keep those that are older than it.
+7. **Should a family have a limit?** Every outline is judged again when someone joins, which takes
+   about 1.5 s with 600 animals. The alternatives are a limit or a cache.
 
 ## The rules that it keeps
 
@@ -38,8 +59,8 @@ A whole hand turns up to 180° either way, reaches from -75 to 15 mm, and shifts
 
 - *Proved:* every joint of every hand is within these limits, and can be moved anywhere between them.
   Moving one joint moves no other, a dragged handle moves only its own joints, and fidgeting moves
-  only knuckles. The outline that's judged and the shape that's kept for portraits come from the same
-  pair of hands.
+  only knuckles, and nothing while the clock is stopped. The outline that's judged and the shape
+  that's kept for portraits come from the same pair of hands.
 - *Only tested:* the geometry. Fingers keep their lengths and stay on their palms, the two hands
   always overlap, a fidget is at most 9°, and the outline is dark just where a bone stops the light.
 - *Only tested:* that each picture is of the right hands. The canvas is compared with the bones, at a
@@ -47,24 +68,27 @@ A whole hand turns up to 180° either way, reaches from -75 to 15 mm, and shifts
   the baby in the cradle, and the shadows in the studio and under the light. The hands beside those
   shadows are checked at each finger that shows, and the red outline all around the hand that a
   parent gives. Every kind of portrait and small picture of a hand is compared whole. Each is tried
-  with a few animals, and the fidgeting ones with the clock stopped.
+  with a few animals at rest. Of the fidgets on screen, only the walker's is seen to happen.
 
 **Its abilities are judged from the outline alone.**
-- *Proved:* two pairs of hands with the same outline are the same species, have the same height and
-  width, and are alike to every wall, except that a cradle asks who was born. A species has just the
-  features that were found in its outline. An animal's height and width are those of its outline's
-  dark cells, plus one cell, rounded up to a millimeter. Of the holes that were found, as many count
-  as eyes as are 60 mm² or more.
+- *Proved:* two pairs of hands whose outlines have the same grid of cells, wherever it lies, are the
+  same species, have the same height and width, and are alike to every wall, except that a cradle
+  asks who was born. A species has just the features that were found in its outline. An animal's
+  height and width are those of its outline's dark cells, plus one cell, rounded up to a millimeter.
+  Of the holes that were found, as many count as eyes as are 60 mm² or more.
 - *Proved:* a walking animal never gets into a hazard, or past it, without the feature that it takes.
-  Its middle is never in a doorway that's too low for it, and never skips one. It eats a crumb just
-  when it's within 45 units, and the crumb is at 35% to 85% of its height. Its features and its
-  life size don't change on the way.
+  Its middle is never in a doorway that's too low for it, and never skips one. Until it's in bed, it
+  eats a crumb just when it comes within 45 units, and the crumb is at 35% to 85% of its height. One
+  that can pass everything on the wall goes toward the lamp at full speed. Its features and its life
+  size don't change on the way. Only an animal with jaws counts as having bitten the ribbon.
 - *Proved:* a shadow has one label for each of its features, which names that feature and points to a
   place where it was found. That the labels reach the canvas is only tested.
 - *Only tested:* finding holes and the other features, on shapes that are drawn without hands, with
   each measurement tried from both sides. So are that the judged size is from 0.1 mm under to 5.5 mm
-  over the drawn one, that an animal with the right feature does get through, that the page walks the
-  animal that it shows, that all 32 species can be posed, and that every wall can be finished.
+  over the drawn one, that sliding both hands together changes neither species nor size, that each
+  hazard has its own picture and gives way to its own feature, that the ribbon is painted whole or
+  bitten, that it's an eye that shines in the dark, that the page walks the animal that it shows,
+  that all 32 species can be posed, and that every wall can be finished.
 
 **A baby always receives exactly one hand from each parent, with any small change recorded.**
 - *Proved:* every baby in the family has two different, older parents. Its left hand is one's left,
@@ -72,15 +96,23 @@ A whole hand turns up to 180° either way, reaches from -75 to 15 mm, and shifts
   12 degrees or millimeters, and the record has its true value before and after. A nudge moves just
   its own joint, by its full amount or as far as the limit. Any two different members can have a
   baby, and adding to a family never removes or changes anyone.
-- *Only tested:* that the page passes on the parents who were chosen, prints the record rightly, and
-  starts a new night only when the player agrees. So is chance: two babies in three get a nudge, and
-  each hand, joint and amount is as likely as another.
+- *Proved:* every screen asks for a baby only from the nursery's two parents, each on its own side,
+  and asks for a new night only after a yes.
+- *Only tested:* that the nursery's parents are those who were picked, that the saved family changes
+  just as was asked, and that the record is printed rightly. So is chance: two babies in three get a
+  nudge, and each hand, joint and amount is as likely as another.
+
+**A pose of the player's own isn't lost by starting on another.**
+- *Proved:* it's put aside, and stays there until it's brought back or a newer one of the player's
+  takes its place. Only one is kept aside.
+- *Only tested:* that every button in the studio goes by this, and that it outlasts a reload.
 
 *Checked at run time:* a saved family is checked against the limits and the pedigrees when it's read.
-If it breaks one, the page starts again with the rabbit.
+If it breaks one, the page says so, and starts again with the rabbit. The damaged text stays in the
+browser's storage, under "family.unread".
 
-*Not checked:* the pictures of the hazards and most of the furniture, the glow of an eye in the dark,
-and the sound of the chimes.
+*Not checked:* the details of the hazards' pictures, most of the furniture, and the sound of the
+chimes.
 
 ## Where the brief was silent
 
@@ -92,15 +124,15 @@ and the sound of the chimes.
 - Any animal can use its features, but from nine o'clock the bed is a cradle, and only a baby can
   finish the wall. Choosing another animal starts the wall again.
 - Two babies in three get a nudge to one joint, which can gain or lose them a feature.
-- Nobody leaves the family until a new night is started. Every outline is judged again when someone
-  joins, which took about 0.3 s with 155 animals.
+- Nobody leaves the family until a new night is started.
+- For someone who asks for less motion, the animals don't fidget.
 
 ## The code
 
 site/src/rules/ has the rules, with no vars or views. A pose (`hand`) becomes `bones`, which cast a
-`shadow`, in which `anatomy` finds the features. `family` has inheritance, and `walk` has the game.
-site/src/paint/ draws things. In site/src/, `home`, `play`, `studio` and `nursery` hold the state,
-each `_scene` paints the canvas, and each `_screen` is a view.
+`shadow`, in which `anatomy` finds the features. `family` has inheritance, `walk` has the game, and
+`bench` keeps the pose that's being made. site/src/paint/ draws things. In site/src/, `home`, `play`,
+`studio` and `nursery` hold the state, each `_scene` paints the canvas, and each `_screen` is a view.
 
 The page uses Stet's look, tabs, dialog and icons. It leaves out widgets/shortcuts, since the arrow
 keys are held and not pressed, and extra/gestures, since nothing is panned or pinched. It leaves out

@@ -69,7 +69,7 @@ pub fn all_joints() -> List<Joint> {
 }
 
 pub fn Hand.bend(self, finger: Finger) -> Bend {
-  // No finger of any hand folds further than a real one could.
+  // No finger of any hand folds past README.md's limits.
   claim if finger == :thumb {
     0 <= result.knuckle <= 85 and -15 <= result.curl <= 60
   } else {

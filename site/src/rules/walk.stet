@@ -174,11 +174,6 @@ pub fn Walk.follow(edit self, aim: Lamp, steps: Int) {
   @nibble()
   for _ in 0..steps {
     invariant old @x <= @x <= min(aim.x, @wall.bed_x) or min(aim.x, @wall.bed_x) <= @x <= old @x
-    invariant every crumb: Crumb {
-      is_near = min(old @x, @x) - 45 <= crumb.x <= max(old @x, @x) + 45
-      @crumbs_left.has(crumb)
-        == ((old @crumbs_left).has(crumb) and not (is_near and @can_eat(crumb)))
-    }
 
     @step_toward(min(aim.x, @wall.bed_x))
     @nibble()

@@ -23,25 +23,20 @@ The page is written in Stet, whose pages are experimental. It has only been trie
     stet test           # runs the tests, of which the page tests need Chromium
     stet release        # writes the site to site/dist
 
-## Open questions for the owner
+## Limits
 
-1. **Should a nearly closed hook count as an eye?** The grid can miss a gap of up to 3.5 mm, which
-   accounted for 8 of 94 random poses with an eye. A finer grid would be slower, and would take the
-   eye from some saved animals.
-2. **May a fidget hide a feature for a moment?** An animal is judged at rest. While they walk, three
-   of the hints' five babies have no legs to be found in about one frame in six. The alternative is
-   smaller movements, or none.
-3. **Must a real hand be able to make every pose?** Here fingers curl in the plane of the palm, may
-   cross, and are each limited alone. The light's words don't say how far the hands overlap, either,
-   which only its picture shows. Stricter limits would rule out some saved animals.
-4. **Should a doorway hold the whole animal?** It holds only the middle, so an animal can grow while
-   its tail is still inside. It always has to shrink to get through.
-5. **Should looking at an animal make it the walker?** Opening one in the album, picking one under
-   the light or making a baby does, and that starts the wall again. They could be separate choices.
-6. **Should part of a damaged family be rescued?** One bad animal sets them all aside. The page could
-   keep those that are older than it.
-7. **Should a family have a limit?** Every outline is judged again when someone joins, which takes
-   about 1.5 s with 600 animals. The alternatives are a limit or a cache.
+- **A nearly closed hook may count as an eye.** The grid can miss a gap of up to 3.5 mm.
+- **A fidget may hide a feature for a moment.** An animal is judged at rest.
+- **Each joint is limited alone.** Fingers curl in the plane of the palm, and may cross as if at
+  different depths, so some poses are beyond a real hand.
+- **A doorway holds only an animal's middle.** It has to shrink to get through, but can grow while its
+  tail is still inside.
+- **A damaged family is set aside whole.** One bad animal takes the others with it.
+- **A family has no limit.** Every outline is judged again when someone joins, which takes about 1.5 s
+  with 600 animals.
+- **The light's words are rough, and its picture is exact.** The words give eight directions, a few
+  kinds of bend, and the way from the left wrist to the right one to the nearest centimeter at life
+  size. Wrists that are under 5 mm apart are said to be together.
 
 ## The rules that it keeps
 
@@ -116,8 +111,7 @@ chimes.
 
 ## Where the brief was silent
 
-- Hands are flat and parallel to the wall, so the lamp only magnifies their outline. Fingers may cross,
-  as if at different depths. Each joint is limited by itself, so some poses are hard for a real hand.
+- Hands are flat and parallel to the wall, so the lamp only magnifies their outline.
 - An animal is judged at rest, at life size and facing right, on a grid of 2.5 mm. Its height and
   width are read from that grid too. A hole under 60 mm² isn't an eye. The other measurements are at
   the top of site/src/rules/anatomy.stet.

@@ -61,6 +61,9 @@ claim before home.breed(left, right, _) {
   nursery.parents is some(shown) and left == shown.left.id and right == shown.right.id
 }
 
+// Only the shelf and the buttons that take an animal to the wall change who is walking.
+claim never uses home.choose except [pick, go_walking]
+
 // A new night can't be undone, so no screen starts one without a yes.
 claim before home.start_again() { dialog.confirm returned true }
 
@@ -82,6 +85,8 @@ action ask_to_start_again() {
 
 // What the shelf is for depends on the screen.
 fn pick(id: Id) {
+  claim before home.choose(_) { @screen == :wall and not @is_light_on }
+
   match @screen {
     :studio if not @is_light_on => studio.begin_copy(home.animals[id].hands)
     :nursery if not @is_light_on => nursery.choose_next(id)

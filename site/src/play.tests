@@ -1,5 +1,5 @@
 import test_tabs { BrowserTab, css, wait }
-import ./helpers { expect_shadow, open_bedroom, press_at, rabbit_with, standing }
+import ./helpers { expect_shadow, is_shadow, open_bedroom, press_at, rabbit_with, standing }
 import ./rules/patterns { Pattern }
 import ./rules/point { point }
 
@@ -50,4 +50,42 @@ test "the walk is as it was after the album, the light, a new friend and a baby"
   wait(2s)
   expect tab.is_visible("Take Tansy to the wall")
   expect_clover_at_first_crumb(tab)
+}
+
+// A slanting line of spots through a walker at the first crumb, which tells its place and its size.
+fn cross_section(tab: BrowserTab) -> List<Bool> {
+  List.filled_by(12, i => is_shadow(tab, 300.0 + F64(i) * 15.0, 425.0 - F64(i) * 12.0))
+}
+
+fn go_to(tab: BrowserTab, screen: Str, is_lit: Bool) {
+  tab.click(screen)
+  if tab.is_visible("Turn off the light") != is_lit { tab.click(css(".light-switch")) }
+}
+
+// It presses whichever buttons the page has, so it covers those that are added later.
+test "away from the wall or under the light, only a Take button changes the walk" {
+  set_time_limit(120s)
+  screen = each("Wall", "Pose", "Nursery", "Album")
+  tab = open_bedroom(family: rabbit_with([:spider]))
+  tab.click("Barnaby the Spider")
+  eat_first_crumb(tab)
+  before = cross_section(tab)
+  expect before.has(true) and before.has(false)
+
+  buttons = "[role=tabpanel] button:not(details *), .shelf button"
+  for is_lit in [false, true] {
+    if screen == "Wall" and not is_lit { continue }
+    go_to(tab, screen, is_lit)
+    labels = tab.texts(css(buttons)).filter(label => not label.starts_with("Take "))
+    expect labels.size >= 2
+    for label in labels {
+      go_to(tab, screen, is_lit)
+      tab.click(css(buttons, text: label))
+      if tab.is_visible("Start again") { tab.press("escape") }
+      go_to(tab, "Wall", false)
+      wait(500ms)
+      expect progress(tab) == ["Barnaby the Spider", "1 of 3 crumbs eaten"]
+      expect cross_section(tab) == before
+    }
+  }
 }

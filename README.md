@@ -13,9 +13,16 @@ children, along seven stretches of a bedroom wall until morning.
   bite the ribbon, legs wade the milk, and a wing clears the blocks.
 - **Album.** Each mix of those five features is a species, so there are 32 to find.
 - **Turn on the light** to see the hands behind any animal, how to pose them, and what changed at its
-  birth.
+  birth. At the Wall it shows the walker. Elsewhere it shows whoever was last opened, picked,
+  introduced or born, or in the nursery the baby in the cradle.
+
+Looking and walking are separate choices. To change the walker, pick another from the shelf at the
+Wall with the light off, or press "Take … to the wall", under the light or beside a newborn. A new
+walker starts the wall again.
 
 The family, the hour and the pose that's being made are saved in the browser, and shared by its tabs.
+The walk isn't saved, so a reload starts the wall again with the rabbit.
+
 The page is written in Stet, whose pages are experimental. It has only been tried in Chromium.
 
     stet run --watch    # serves it at http://127.0.0.1:8080, with Node 22.15 or later
@@ -97,6 +104,15 @@ A whole hand turns up to 180° either way, reaches from -75 to 15 mm, and shifts
   just as was asked, and that the record is printed rightly. So is chance: two babies in three get a
   nudge, and each hand, joint and amount is as likely as another.
 
+**Nothing that the player only looks at, introduces or breeds changes who is walking, or how far it
+has got.**
+- *Proved:* a walker is asked for only by the shelf at the Wall with the light off, or by the function
+  behind "Take … to the wall". No other screen than the Wall moves it, or starts the wall again, except
+  by asking for a new night.
+- *Only tested:* that only the Take buttons use that function, and that a change to the family doesn't
+  disturb the walk. Each button of the other screens and of the light is pressed in the middle of a
+  walk, and the walker, its place, its size and its crumbs are compared. So is whom the light shows.
+
 **A pose of the player's own isn't lost by starting on another.**
 - *Proved:* it's put aside, and stays there until it's brought back or a newer one of the player's
   takes its place. Only one is kept aside.
@@ -116,7 +132,7 @@ chimes.
   width are read from that grid too. A hole under 60 mm² isn't an eye. The other measurements are at
   the top of site/src/rules/anatomy.stet.
 - Any animal can use its features, but from nine o'clock the bed is a cradle, and only a baby can
-  finish the wall. Choosing another animal starts the wall again.
+  finish the wall.
 - Two babies in three get a nudge to one joint, which can gain or lose them a feature.
 - Nobody leaves the family until a new night is started.
 - For someone who asks for less motion, the animals don't fidget.

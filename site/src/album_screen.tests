@@ -66,12 +66,18 @@ test "after a new night, a stranger from another tab doesn't take over the walk"
     == ["Clover the Rabbit", "1 of 3 crumbs eaten"]
 }
 
-// Who's walking, who the parents are, and whether anyone is in the cradle.
+// Who's walking, who's under the light, who the parents are, and whether anyone is in the cradle.
 fn choices(tab: BrowserTab) -> List<Text> {
   tab.click("Wall")
   walker = tab.texts(css(".nameplate h3"))
+  tab.click("Pose")
+  tab.click("Turn on the light")
+  lit = tab.texts(css("h2"))
   tab.click("Nursery")
-  walker + [tab.value("Left hand from"), tab.value("Right hand from")] + tab.texts(css(".record"))
+  walker
+    + lit
+    + [tab.value("Left hand from"), tab.value("Right hand from")]
+    + tab.texts(css(".record"))
 }
 
 test "nobody who joins in another tab changes this tab's choices, whatever they were last night" {
@@ -82,12 +88,14 @@ test "nobody who joins in another tab changes this tab's choices, whatever they 
     tab.click("Nursery")
     tab.type("Left hand from", left)
     tab.click("Make a baby")
+    wait(2s)
+    tab.click(css("button", showing: "Take"))
     start_new_night(other)
     introduce(other)
     for _ in 0..3 {
       other.click("Make a baby")
       wait(2s)
-      expect choices(tab) == ["Clover the Rabbit", "0", "1"]
+      expect choices(tab) == ["Clover the Rabbit", "How to make Clover the Rabbit", "0", "1"]
     }
   }
 }

@@ -22,24 +22,34 @@ table Screen | title: Str | icon: icons.Drawing {
   album      | "Album"    | icons.book_open
 }
 
+type Light = off | on_walker | on_chosen
+
 var screen = Screen.wall
-var is_light_on = false
+var light = Light.off
+
+live is_light_on = @light != :off
+live under_light = if @light == :on_walker { play.walker } else { home.chosen }
 
 fn show(next: Screen) {
   @screen = next
-  @is_light_on = false
+  @light = :off
   Window.scroll_into_view("masthead")
 }
 
-// In the nursery, the light is for looking at the new baby.
+// At the wall, the light is for looking at the walker, and in the nursery, at the new baby.
 fn switch_light() {
-  @is_light_on = not @is_light_on
+  @light = if @is_light_on { :off } else if @screen == :wall { :on_walker } else { :on_chosen }
   if @is_light_on and @screen == :nursery and nursery.baby is some(baby) { home.choose(baby.id) }
 }
 
 fn go_walking() {
   show(:wall)
   Window.focus("stage")
+}
+
+fn take_to_wall(id: Id) {
+  go_walking()
+  play.walk_with(id)
 }
 
 // A new friend is taken to meet the rabbit.
@@ -50,9 +60,13 @@ fn introduce() {
   show(:nursery)
 }
 
-fn reveal_hands(id: Id) {
+fn look_at(id: Id) {
   home.choose(id)
-  @is_light_on = true
+  @light = :on_chosen
+}
+
+fn reveal_hands(id: Id) {
+  look_at(id)
   Window.scroll_into_view("masthead")
 }
 
@@ -62,7 +76,13 @@ claim before home.breed(left, right, _) {
 }
 
 // Only the shelf and the buttons that take an animal to the wall change who is walking.
-claim never uses home.choose except [pick, go_walking]
+claim never uses play.walk_with except [pick, take_to_wall]
+
+claim before play.walk_with(_) { go_walking called or (@screen == :wall and not @is_light_on) }
+
+// No other screen moves the walker, or sends it back to the start, except for a new night.
+claim never uses play.advance except [WallScreen]
+claim never uses play.start except [WallScreen, play.start_over, ask_to_start_again]
 
 // A new night can't be undone, so no screen starts one without a yes.
 claim before home.start_again() { dialog.confirm returned true }
@@ -85,20 +105,20 @@ action ask_to_start_again() {
 
 // What the shelf is for depends on the screen.
 fn pick(id: Id) {
-  claim before home.choose(_) { @screen == :wall and not @is_light_on }
-
   match @screen {
+    :wall if not @is_light_on => play.walk_with(id)
     :studio if not @is_light_on => studio.begin_copy(home.animals[id].hands)
     :nursery if not @is_light_on => nursery.choose_next(id)
-    else => home.choose(id)
+    else => look_at(id)
   }
 }
 
 fn picked() -> List<Id> {
   match @screen {
+    :wall if not @is_light_on => [play.walker.id]
     :studio if not @is_light_on => []
     :nursery if not @is_light_on => Side.all.filter_map(side => nursery.parents?.giver(side).id)
-    else => [home.chosen.id]
+    else => [@under_light.id]
   }
 }
 
@@ -135,14 +155,14 @@ view Page() {
     }
     <tabs.Panel id="screens">
       match @screen {
-        _ if @is_light_on => <LightScreen/>
+        _ if @is_light_on => <LightScreen animal={@under_light} on.walk={take_to_wall(value)}/>
         :wall => <WallScreen
           on.pose={show(:studio)}
           on.breed={show(:nursery)}
           on.finish={show(:album)}
         />
         :studio => <StudioScreen on.introduce={introduce()}/>
-        :nursery => <NurseryScreen on.pose={show(:studio)} on.walk={go_walking()}/>
+        :nursery => <NurseryScreen on.pose={show(:studio)} on.walk={take_to_wall(value)}/>
         :album => <AlbumScreen on.open={reveal_hands(value)} on.start_again={ask_to_start_again()}/>
       }
     </tabs.Panel>

@@ -31,6 +31,7 @@ pub live is_family_unreadable = @saved_family.is_unreadable
 pub live species_found = Set.of(@animals.map(animal => animal.look.species)).size
 pub live walls_done = @saved_progress.value.clamp(0, walls.all.size)
 
+// The animal that was last opened, picked, introduced or born. It needn't be the one who's walking.
 var chosen_id: Id = 0
 
 // Another tab may have started the night again, and the rabbit is the one who's always there.

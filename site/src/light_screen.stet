@@ -1,10 +1,11 @@
-// The room with the light on, which shows the hands behind the chosen animal.
+// The room with the light on, which shows the hands behind an animal.
 import ./home { Animal }
 import ./paint/brush
 import ./paint/hands
 import ./paint/room
+import ./play
 import ./portrait { HandPicture }
-import ./rules/family { Birth }
+import ./rules/family { Birth, Id }
 import ./rules/hand { Side }
 import ./rules/recipe
 import ./stage { Frame, Stage }
@@ -12,10 +13,10 @@ import ./stage { Frame, Stage }
 // The hands take this many seconds to come out from behind their shadow.
 const unveiling_time = 0.9
 
-pub view LightScreen() {
+pub view LightScreen(animal: Animal, on.walk: Id) {
   var seconds_shown = 0.0
 
-  live title = "{home.chosen.name} the {home.chosen.look.species.title}"
+  live title = "{animal.name} the {animal.look.species.title}"
 
   <div class="screen bright">
     <div class="stage">
@@ -23,34 +24,38 @@ pub view LightScreen() {
         aria-label="The two hands that make {@title}, beside their shadow"
         on.frame={
           @seconds_shown += value.elapsed
-          paint(value, if stage.is_motion_reduced { 1.0 } else { @seconds_shown / unveiling_time })
+          paint(
+            value,
+            animal,
+            if stage.is_motion_reduced { 1.0 } else { @seconds_shown / unveiling_time },
+          )
         }
       />
       <p class="caption">"It was two hands all along. Try it on your own wall!"</p>
     </div>
     <aside class="panel" tabindex="0">
       <h2>"How to make {@title}"</h2>
-      for side in Side.all { <Recipe animal={home.chosen} side={side}/> }
-      if home.chosen.birth is some(birth) { <BirthRecord birth={birth}/> }
+      if animal.id != play.walker.id {
+        <button class="primary" on.click={on.walk(animal.id)}>
+          "Take {animal.name} to the wall"
+        </button>
+      }
+      for side in Side.all { <Recipe animal={animal} side={side}/> }
+      if animal.birth is some(birth) { <BirthRecord birth={birth}/> }
     </aside>
   </div>
 }
 
-fn paint(frame: Frame, progress: F64) {
+fn paint(frame: Frame, animal: Animal, progress: F64) {
   pen = frame.pen
   room.wallpaper(pen, 0.0, frame.width)
   (from, to) = (hands.shadow_placement(frame.width), hands.hands_placement(frame.width))
-  hands.paint_shadow(pen, home.chosen.look, frame.width)
+  hands.paint_shadow(pen, animal.look, frame.width)
 
   share = 1.0 - (1.0 - min(progress, 1.0)).powi(3)
   origin = from.origin + (to.origin - from.origin) * share
   scale = from.scale + (to.scale - from.scale) * share
-  brush.within(
-    pen,
-    origin,
-    scale: scale,
-    draw: () => hands.paint_pair(pen, home.chosen.hands, :left),
-  )
+  brush.within(pen, origin, scale: scale, draw: () => hands.paint_pair(pen, animal.hands, :left))
 }
 
 view Recipe(animal: Animal, side: Side) {

@@ -42,6 +42,34 @@ test "the light shows a baby's parents, and what changed" {
   ]
 }
 
+// Whom the light shows on this screen, and who's marked on the shelf.
+fn lit_on(tab: BrowserTab, screen: Str) -> List<Text> {
+  tab.click(screen)
+  tab.click("Turn on the light")
+  shown = tab.texts(css("h2, .shelf [aria-pressed=true] span"))
+  tab.click("Turn off the light")
+  shown
+}
+
+test "the light shows the walker at the wall, and elsewhere whoever was chosen last" {
+  set_time_limit(120s)
+  tab = open_bedroom()
+  clover: List<Text> = ["How to make Clover the Rabbit", "Clover"]
+  for button in ["Pose", "Finish the pose for me", "Introduce the Crocodile"] { tab.click(button) }
+  expect lit_on(tab, "Wall") == clover
+  expect tab.texts(css(".shelf [aria-pressed=true] span")) == ["Clover"]
+  for screen in ["Pose", "Album", "Nursery"] {
+    expect lit_on(tab, screen) == ["How to make Barnaby the Crocodile", "Barnaby"]
+  }
+
+  tab.click("Make a baby")
+  wait(2s)
+  expect lit_on(tab, "Nursery") == ["How to make Pip the Snaphare", "Pip"]
+  expect lit_on(tab, "Wall") == clover
+  tab.click("Clover the Rabbit")
+  expect lit_on(tab, "Pose") == clover
+}
+
 test "the walk waits while the light is on" {
   tab = open_bedroom()
   hold(tab, "right", 1500ms)

@@ -7,6 +7,7 @@ import ./nursery_scene
 import ./play
 import ./portrait { Features, HandPicture, Nameplate }
 import ./rules/anatomy { Feature }
+import ./rules/family { Id }
 import ./rules/hand { Side }
 import ./rules/recipe { capitalized }
 import ./stage { Stage }
@@ -14,7 +15,7 @@ import ./stage { Stage }
 // A baby that was born on an earlier visit is shown as if this many seconds had gone by.
 const long_ago = 60.0
 
-pub view NurseryScreen(on.pose, on.walk) {
+pub view NurseryScreen(on.pose, on.walk: Id) {
   var age = long_ago
 
   live newborn = if nursery.give_birth.running { none } else { nursery.baby }
@@ -53,7 +54,7 @@ pub view NurseryScreen(on.pose, on.walk) {
           </button>
         </div>
         if @newborn is some(baby) {
-          <Newborn baby={baby} on.walk={on.walk()}/>
+          <Newborn baby={baby} on.walk={on.walk(baby.id)}/>
         } else {
           <p class="muted">
             "Ears, eyes and jaws belong to the outline, and not to either hand. They can appear where two hands meet, or vanish where one covers the other."
@@ -107,13 +108,5 @@ view ParentChoice(parents: Parents, side: Side) {
 view Newborn(baby: Animal, on.walk) {
   <Nameplate animal={baby}/>
   if baby.birth is some(birth) { <BirthRecord birth={birth}/> }
-  <button
-    class="primary"
-    on.click={
-      home.choose(baby.id)
-      on.walk()
-    }
-  >
-    "Take {baby.name} to the wall"
-  </button>
+  <button class="primary" on.click={on.walk()}>"Take {baby.name} to the wall"</button>
 }

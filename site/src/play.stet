@@ -2,6 +2,7 @@
 import ./chimes
 import ./home
 import ./paint/room
+import ./rules/family { Id }
 import ./rules/lamp { Lamp, greatest_zoom, least_zoom }
 import ./rules/point { Point }
 import ./rules/walk { Walk, body_of }
@@ -18,6 +19,11 @@ const lamp_margin = 40.0
 
 // The keys keep the lamp this close to the animal, so that it stops soon after they're let go.
 const leash = 50.0
+
+var walker_id: Id = 0
+
+// Another tab may have started the night again, and the rabbit is the one who's always there.
+pub live walker = home.animals.get(@walker_id) else home.animals[0]
 
 pub var wall_number = min(home.walls_done, walls.all.size - 1)
 pub var trip = new_trip()
@@ -52,7 +58,7 @@ var grip: Grip? = none
 var held_keys = Set<Text>()
 
 fn new_trip() -> Walk {
-  Walk(walls.all[@wall_number], body_of(home.chosen.look, home.chosen.birth is not none))
+  Walk(walls.all[@wall_number], body_of(@walker.look, @walker.birth is not none))
 }
 
 pub fn start(number: Int) {
@@ -65,10 +71,21 @@ pub fn start(number: Int) {
   let_go()
 }
 
+pub fn walk_with(id: Id) {
+  @walker_id = id
+  home.choose(id)
+}
+
+task forget_last_night {
+  run while home.is_rabbit_alone
+
+  @walker_id = 0
+}
+
 // Each animal has to go the whole way by itself. A wall is locked again if another tab starts a new
 // night.
 task start_over {
-  restart on home.chosen, @is_locked
+  restart on @walker, @is_locked
 
   start(min(@wall_number, home.walls_done))
 }

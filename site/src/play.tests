@@ -52,6 +52,36 @@ test "the walk is as it was after the album, the light, a new friend and a baby"
   expect_clover_at_first_crumb(tab)
 }
 
+test "an animal that's taken from under the light starts the wall again" {
+  set_time_limit(120s)
+  tab = open_bedroom(family: rabbit_with([:spider]))
+  eat_first_crumb(tab)
+  tab.click("Turn on the light")
+  expect not tab.is_visible("Take Clover to the wall")
+  tab.click("Barnaby the Spider")
+  tab.click("Take Barnaby to the wall")
+  wait(500ms)
+  expect progress(tab) == ["Barnaby the Spider", "0 of 3 crumbs eaten"]
+  expect_shadow(tab, standing(Pattern.spider.hands(), point(150.0, 433.0), 0.6))
+  expect tab.is_focused(css("#stage"))
+
+  tab.click("Turn on the light")
+  expect tab.texts(css("h2")) == ["How to make Barnaby the Spider"]
+  expect not tab.is_visible("Take Barnaby to the wall")
+  tab.click("Clover the Rabbit")
+  expect tab.is_visible("Take Clover to the wall")
+}
+
+test "taking a baby to the wall when it's already there doesn't start the wall again" {
+  tab = open_bedroom(family: rabbit_with([:spider]))
+  for button in ["Nursery", "Make a baby"] { tab.click(button) }
+  wait(2s)
+  tab.click("Take Pip to the wall")
+  eat_first_crumb(tab)
+  for button in ["Nursery", "Take Pip to the wall"] { tab.click(button) }
+  expect progress(tab)[1] == "1 of 3 crumbs eaten"
+}
+
 // A slanting line of spots through a walker at the first crumb, which tells its place and its size.
 fn cross_section(tab: BrowserTab) -> List<Bool> {
   List.filled_by(12, i => is_shadow(tab, 300.0 + F64(i) * 15.0, 425.0 - F64(i) * 12.0))
@@ -80,7 +110,12 @@ test "away from the wall or under the light, only a Take button changes the walk
     expect labels.size >= 2
     for label in labels {
       go_to(tab, screen, is_lit)
-      tab.click(css(buttons, text: label))
+
+      // This button's label follows the pose, which the buttons before it change.
+      is_introduction = label.starts_with("Introduce")
+      tab.click(
+        if is_introduction { css(buttons, showing: "Introduce") } else { css(buttons, text: label) }
+      )
       if tab.is_visible("Start again") { tab.press("escape") }
       go_to(tab, "Wall", false)
       wait(500ms)

@@ -16,7 +16,7 @@ pub fn relatives(pen: Pen, sway: F64) {
   spacing = (play.trip.wall.length() / home.animals.size).clamp(110, 260)
   var x = 0
   for animal in reverse home.animals {
-    if animal.id == home.chosen.id { continue }
+    if animal.id == play.walker.id { continue }
     x = clear_perch(x + spacing)
     if x > play.trip.wall.length() - 60 { return }
 
@@ -54,8 +54,8 @@ fn is_within(is_wanted: fn(Barrier) -> Bool) -> Bool {
 // An eye is a lantern in the dark.
 pub fn shining_eyes(pen: Pen, sway: F64) {
   if not is_within(barrier => barrier == :hazard(:dark)) { return }
-  figure.posed(pen, home.chosen.look, stance(sway), () => {
-    for eye in home.chosen.look.marks.filter(mark => mark.feature == :eye) {
+  figure.posed(pen, play.walker.look, stance(sway), () => {
+    for eye in play.walker.look.marks.filter(mark => mark.feature == :eye) {
       brush.glow(pen, "255 226 160", 0.4, eye.at, 260.0)
       brush.glow(pen, "255 244 200", 1.0, eye.at, 30.0)
     }
@@ -64,8 +64,8 @@ pub fn shining_eyes(pen: Pen, sway: F64) {
 
 pub fn walker(pen: Pen, sway: F64) {
   is_lively = play.is_moving or nearness_to(:tower, 200.0) > 0.0
-  hands = fidget(home.chosen.hands, home.chosen.look.marks, sway, is_lively)
-  figure.posed(pen, home.chosen.look, stance(sway), () => {
+  hands = fidget(play.walker.hands, play.walker.look.marks, sway, is_lively)
+  figure.posed(pen, play.walker.look, stance(sway), () => {
     figure.shadow(pen, bones.path(bones.of_pair(hands)))
   })
 }

@@ -27,7 +27,7 @@ pub view WallScreen(on.pose, on.breed, on.finish) {
         on.pointercancel={play.release(event)}
       />
       <p class="caption" role="status">
-        {words.narration(home.chosen.name, play.trip, play.trouble)}
+        {words.narration(play.walker.name, play.trip, play.trouble)}
       </p>
       if play.is_morning {
         <Morning on.finish={on.finish()}/>
@@ -39,7 +39,7 @@ pub view WallScreen(on.pose, on.breed, on.finish) {
       <Hours/>
       <h2>{play.trip.wall.hour}</h2>
       <p>{play.trip.wall.story}</p>
-      <Nameplate animal={home.chosen}/>
+      <Nameplate animal={play.walker}/>
       <Tasks/>
       if not play.trip.is_equipped() {
         <div class="buttons">
@@ -80,7 +80,7 @@ view Hours() {
 
 view Goodnight() {
   <div class="goodnight">
-    <h2>"Goodnight, {home.chosen.name}"</h2>
+    <h2>"Goodnight, {play.walker.name}"</h2>
     if walls.all.get(play.wall_number + 1) is some(next) {
       <button class="primary" autofocus on.click={visit(play.wall_number + 1)}>
         "On to {next.hour.lower_ascii()}"

@@ -4,6 +4,7 @@ import ./helpers {
   press_at, rabbit_with, standing,
 }
 import ./rules/bones
+import ./rules/family { Family, Id }
 import ./rules/patterns { Pattern }
 import ./rules/point { Point, point }
 
@@ -193,6 +194,36 @@ test "an animal that can't finish a wall is pointed to the nursery" {
   tab.click("Take Pip to the wall")
   expect tab.texts(css(".tasks li:not(.met)")) == ["0 of 3 crumbs eaten"]
   expect not tab.is_visible("Visit the nursery") and tab.is_focused(css("#stage"))
+}
+
+// Her friends are Barnaby and Pip, and the baby is Tansy.
+fn rabbit_with_baby(left_from: Id, right_from: Id) -> Family {
+  var family = rabbit_with([:goose, :dove])
+  _ = family.breed("Tansy", left_from, right_from, none)
+  family
+}
+
+fn offers_help(tab: BrowserTab) -> Bool {
+  tab.texts(css(".buttons button")) == ["Pose a friend", "Visit the nursery"]
+}
+
+test "a baby that's 1 mm too short for eleven o'clock is told so, and offered help" {
+  tab = open_bedroom(family: rabbit_with_baby(1, 2), walls_done: 4)
+  tab.click(css(".shelf button", showing: "Tansy"))
+  expect tab.texts(css(".tasks li.met"))
+    == ["An eye, to see in the dark", "A wing, to fly over the blocks", "A baby, for the cradle"]
+  expect tab.texts(css(".tasks li:not(.met)"))
+    == ["0 of 3 crumbs eaten", "At least 166 mm tall (Tansy is 165 mm)"]
+  expect offers_help(tab)
+}
+
+test "the wolf is told that it's too short for seven o'clock, and offered help" {
+  tab = open_bedroom(family: rabbit_with([:wolf]))
+  expect not offers_help(tab)
+  tab.click("Barnaby the Wolf")
+  expect offers_help(tab)
+  expect tab.texts(css(".tasks li:not(.met)"))
+    == ["0 of 3 crumbs eaten", "At least 221 mm tall (Barnaby is 213 mm)"]
 }
 
 test "a doorway and a crumb are painted at the heights that the rules use" {

@@ -66,11 +66,11 @@ test "a walk is over once the animal is fed, and in a bed that suits it" {
 }
 
 // Goes to each crumb as small as possible, and grows there until it's eaten.
-fn can_finish(wall: Wall, left: Pattern, right: Pattern) -> Bool {
-  hands = Pair { left: left.hands().left, right: right.hands().right }
-  var walk = Walk(wall, body_of(look.of(hands), left != right))
+fn can_finish(wall: Wall, body: Body) -> Bool {
+  var walk = Walk(wall, body)
   for crumb in wall.crumbs {
-    for zoom in 120..=600 by 20 { _ = walk.lead(crumb.x, zoom) }
+    _ = walk.lead(crumb.x, 120)
+    for zoom in 120..=600 by 20 { walk.follow(Lamp { x: crumb.x, zoom }, 0) }
   }
 
   _ = walk.lead(wall.bed_x, 120)
@@ -88,7 +88,23 @@ test "every wall can be finished by the animal that its hint describes" {
     (:spider, :dove),
   ]
 
-  for i, wall in walls.all { expect can_finish(wall, answers[i].0, answers[i].1) }
+  for i, wall in walls.all {
+    (left, right) = answers[i]
+    hands = Pair { left: left.hands().left, right: right.hands().right }
+    expect can_finish(wall, body_of(look.of(hands), left != right))
+  }
+}
+
+// These heights go well past those of the shortest and tallest animals that two hands can make.
+test "an animal of any height can finish a wall just if it's said to be equipped for it" {
+  set_time_limit(120s)
+  wall = walls.all[each(0..7)]
+  misled = List.filled_by(560, height => u16(height)).filter(height => {
+    body = Body { features: Feature.all, width: 400, height, is_baby: true }
+    Walk(wall, body).is_equipped() != can_finish(wall, body)
+  })
+
+  expect misled == []
 }
 
 test "each wall has a hazard that the one before it lacks" {

@@ -4,7 +4,9 @@ At bedtime a shadow rabbit slips away from the hands that made her. Look after h
 children, along seven stretches of a bedroom wall until morning.
 
 - **Wall.** Drag the lamp, or use the arrow keys. The animal follows it, grows as it nears the wall
-  and shrinks as it comes back. Eat every crumb, fit through every doorway, and get to bed.
+  and shrinks as it comes back. Eat every crumb, fit through every doorway, and get to bed. A
+  list ticks off what the wall asks for, including a height. An animal that lacks something is offered
+  a new friend or the nursery.
 - **Pose.** Drag the fingers of two hands to make a new animal. Copy one of six classic poses, or
   make up your own. Sliders do the same from the keyboard. If you start on another pose, "Bring back
   my pose" returns the last one that you changed.

@@ -1,5 +1,5 @@
 import test_tabs { BrowserTab, css, wait }
-import ./helpers { hold, open_bedroom, rabbit_with }
+import ./helpers { clovers_height, hold, open_bedroom, rabbit_with }
 
 with test_tabs
 
@@ -63,7 +63,7 @@ test "after a new night, a stranger from another tab doesn't take over the walk"
   introduce(other)
   wait(500ms)
   expect walker.texts(css(".nameplate h3, .tasks li"))
-    == ["Clover the Rabbit", "1 of 3 crumbs eaten"]
+    == ["Clover the Rabbit", "1 of 3 crumbs eaten", clovers_height]
 }
 
 // Who's walking, who's under the light, who the parents are, and whether anyone is in the cradle.

@@ -153,6 +153,9 @@ pub fn hold(tab: BrowserTab, key: Str, time: Duration) {
   tab.key_up(key)
 }
 
+// The line for height in the list at seven o'clock.
+pub const clovers_height = "At least 221 mm tall (Clover is 290 mm)"
+
 // The rabbit is Clover, and her first two friends are Barnaby and Pip.
 pub fn rabbit_with(friends: [Pattern]) -> Family {
   var family = Family(name_for(0), Pattern.rabbit.hands())

@@ -1,7 +1,7 @@
 import test_tabs { BrowserTab, css, wait }
 import ./helpers {
-  Figure, color_at, expect_figure, is_ink, is_under, expect_hands_and_shadow, hold, open_bedroom,
-  point_at, rabbit_with,
+  Figure, clovers_height, color_at, expect_figure, is_ink, is_under, expect_hands_and_shadow, hold,
+  open_bedroom, point_at, rabbit_with,
 }
 import ./paint/hands { Label }
 import ./rules/bones
@@ -77,7 +77,7 @@ test "the walk waits while the light is on" {
   hold(tab, "right", 3s)
   tab.click("Turn off the light")
   wait(1s)
-  expect tab.texts(css(".tasks li")) == ["1 of 3 crumbs eaten"]
+  expect tab.texts(css(".tasks li")) == ["1 of 3 crumbs eaten", clovers_height]
   expect not tab.has_text(css(".caption"), "doorway")
 }
 

@@ -33,6 +33,7 @@ pub var aim = Lamp { x: @trip.x, zoom: @trip.zoom }
 
 live is_locked = @wall_number > home.walls_done
 pub live is_morning = @trip.is_over() and @wall_number == walls.all.size - 1
+pub live least_height = walk.least_height(walls.all[@wall_number])
 pub live trouble = @trip.trouble(@aim)
 
 // A ribbon stays bitten through, even if the animal goes back.

@@ -1,12 +1,13 @@
 import test_tabs { BrowserTab, css, wait }
 import ./helpers {
-  color_at, expect_figure, expect_shadow, hold, is_alike, is_shadow, open_bedroom, point_at,
-  press_at, rabbit_with, standing,
+  clovers_height, color_at, expect_figure, expect_shadow, hold, is_alike, is_shadow, open_bedroom,
+  point_at, press_at, rabbit_with, standing,
 }
 import ./rules/bones
 import ./rules/family { Family, Id }
 import ./rules/patterns { Pattern }
 import ./rules/point { Point, point }
+import ./rules/walls
 
 with test_tabs
 
@@ -36,19 +37,19 @@ fn caption(tab: BrowserTab) -> Text { tab.texts(css(".caption")).join("") }
 
 test "the page says what's wrong at each crumb and doorway, and counts what's eaten" {
   tab = open_bedroom()
-  expect tab.texts(css(".tasks li")) == ["0 of 3 crumbs eaten"]
+  expect tab.texts(css(".tasks li")) == ["0 of 3 crumbs eaten", clovers_height]
   press_at(tab, 590.0, 200.0)
   wait(3s)
-  expect tab.texts(css(".tasks li")) == ["1 of 3 crumbs eaten"]
+  expect tab.texts(css(".tasks li")) == ["1 of 3 crumbs eaten", clovers_height]
   expect caption(tab).starts_with("That crumb is too high.")
   hold(tab, "up", 1s)
-  expect tab.texts(css(".tasks li")) == ["2 of 3 crumbs eaten"]
+  expect tab.texts(css(".tasks li")) == ["2 of 3 crumbs eaten", clovers_height]
   hold(tab, "right", 2s)
   expect caption(tab).starts_with("Clover is too tall for this doorway.")
   hold(tab, "down", 2s)
   hold(tab, "right", 4s)
   expect caption(tab) == "Clover is fed and fast asleep."
-  expect tab.texts(css(".tasks li.met")) == ["3 of 3 crumbs eaten"]
+  expect tab.texts(css(".tasks li.met")) == ["3 of 3 crumbs eaten", clovers_height]
   tab.click("On to eight o’clock")
   expect tab.texts(css("h2")) == ["Eight o’clock"] and tab.is_disabled("Nine o’clock")
   tab.reload()
@@ -65,7 +66,8 @@ test "the rabbit won't sleep until she has eaten everything" {
 
 test "a hazard stops just the animals that the list says it will" {
   tab = open_bedroom(family: rabbit_with([:crocodile]), walls_done: 2)
-  expect tab.texts(css(".tasks li.met")) == ["Ears, to hear when the cat’s asleep"]
+  expect tab.texts(css(".tasks li.met"))
+    == ["At least 186 mm tall (Clover is 290 mm)", "Ears, to hear when the cat’s asleep"]
   hold(tab, "right", 2s)
   expect caption(tab) == "Clover has no jaws to bite through the ribbon."
 
@@ -88,9 +90,10 @@ test "choosing another animal starts the wall again, but choosing the same one d
   tab = open_bedroom(family: rabbit_with([:goose]))
   hold(tab, "right", 1500ms)
   tab.click("Clover the Rabbit")
-  expect tab.texts(css(".tasks li")) == ["1 of 3 crumbs eaten"]
+  expect tab.texts(css(".tasks li")) == ["1 of 3 crumbs eaten", clovers_height]
   tab.click("Barnaby the Goose")
-  expect tab.texts(css(".tasks li")) == ["0 of 3 crumbs eaten"]
+  expect tab.texts(css(".tasks li"))
+    == ["0 of 3 crumbs eaten", "At least 221 mm tall (Barnaby is 213 mm)"]
 }
 
 test "a drag that the browser interrupts lets go of the lamp" {
@@ -224,6 +227,33 @@ test "the wolf is told that it's too short for seven o'clock, and offered help" 
   expect offers_help(tab)
   expect tab.texts(css(".tasks li:not(.met)"))
     == ["0 of 3 crumbs eaten", "At least 221 mm tall (Barnaby is 213 mm)"]
+}
+
+test "each wall gives the least height that it takes, and the rabbit has them all" {
+  tab = open_bedroom(walls_done: 6)
+  for i, least in [221, 231, 186, 216, 166, 211, 196] {
+    tab.click(walls.all[i].hour)
+    expect tab.texts(css(".tasks li.met"))[0] == "At least {least} mm tall (Clover is 290 mm)"
+  }
+}
+
+test "a baby of 225 mm can finish seven o'clock, but is too short for eight" {
+  set_time_limit(120s)
+  tab = open_bedroom(family: rabbit_with_baby(0, 2))
+  tab.click(css(".shelf button", showing: "Tansy"))
+  expect tab.texts(css(".tasks li.met")) == ["At least 221 mm tall (Tansy is 225 mm)"]
+  expect not offers_help(tab)
+  press_at(tab, 590.0, 200.0)
+  wait(3s)
+  hold(tab, "up", 1s)
+  hold(tab, "down", 2s)
+  hold(tab, "right", 5s)
+  tab.click("On to eight o’clock")
+  expect tab.texts(css(".tasks li.met"))
+    == ["Ears, to hear when the cat’s asleep", "An eye, to see in the dark"]
+  expect tab.texts(css(".tasks li:not(.met)"))
+    == ["0 of 3 crumbs eaten", "At least 231 mm tall (Tansy is 225 mm)"]
+  expect offers_help(tab)
 }
 
 test "a doorway and a crumb are painted at the heights that the rules use" {

@@ -134,6 +134,57 @@ fn Walk.obstacle_toward(self, lamp_x: Int) -> Obstacle? {
 fn is_too_high(crumb: Crumb, height: Int) -> Bool { crumb.height * 100 > height * 85 }
 fn is_too_low(crumb: Crumb, height: Int) -> Bool { crumb.height * 100 < height * 35 }
 
+// The least zoom at which an animal of this life-size height could eat the crumb, if there's any.
+pub fn zoom_to_eat(crumb: Crumb, height: u16) -> Zoom? {
+  claim if result is some(zoom) { is_within_reach(crumb, height, zoom) }
+  claim if result is none {
+    every zoom: Zoom { not is_within_reach(crumb, height, zoom) }
+  }
+
+  for zoom in lamp.least_zoom..=lamp.greatest_zoom {
+    shown = projected(height, zoom)
+    if not is_too_high(crumb, shown) and not is_too_low(crumb, shown) { return zoom }
+  }
+
+  none
+}
+
+spec fn is_within_reach(crumb: Crumb, height: u16, zoom: Zoom) -> Bool {
+  35 * projected(height, zoom) <= 100 * crumb.height <= 85 * projected(height, zoom)
+}
+
+// Whether an animal of this life-size height can reach each crumb and fit each doorway, each at
+// some place of the lamp.
+pub fn takes_height(wall: Wall, height: u16) -> Bool {
+  spec reaches = every crumb in wall.crumbs {
+    any zoom: Zoom { is_within_reach(crumb, height, zoom) }
+  }
+
+  spec fits = every obstacle in wall.obstacles {
+    if obstacle.barrier is :doorway(room) {
+      any zoom: Zoom { Int(height) * zoom <= room * 500 }
+    }
+  }
+
+  claim result == (reaches and fits)
+
+  wall.crumbs.all(crumb => zoom_to_eat(crumb, height) is not none)
+    and wall.obstacles.all(obstacle => match obstacle.barrier {
+      :doorway(room) => projected(height, lamp.least_zoom) <= room
+      :hazard(_) => true
+    })
+}
+
+pub fn least_height(wall: Wall) -> u16 {
+  claim takes_height(wall, result)
+  claim every shorter: u16 { shorter >= result or not takes_height(wall, shorter) }
+
+  var height: u16 = 0
+  while not takes_height(wall, height) { height += 1 }
+
+  height
+}
+
 pub fn Walk.nibble(edit self) {
   claim identical(self, Walk { ..old self, crumbs_left: @crumbs_left })
   claim every crumb: Crumb {
@@ -184,9 +235,13 @@ fn Walk.is_at_bed(self) -> Bool { @x >= @wall.bed_x - bed_distance }
 pub fn Walk.suits_bed(self) -> Bool { @wall.bed == :slipper or @body.is_baby }
 pub fn Walk.is_over(self) -> Bool { @is_at_bed() and @suits_bed() and @crumbs_left.is_empty() }
 
-// Whether the animal has what this wall's hazards and its bed ask for.
+pub fn Walk.has_the_height(self) -> Bool { takes_height(@wall, @body.height) }
+
+// Whether the animal has all that this wall asks for.
 pub fn Walk.is_equipped(self) -> Bool {
-  @suits_bed() and @wall.hazards().all(hazard => @body.features.has(hazard.needs))
+  @has_the_height()
+    and @suits_bed()
+    and @wall.hazards().all(hazard => @body.features.has(hazard.needs))
 }
 
 // Whether to show that the hazard at `x` has given way, to an animal that has been as far as

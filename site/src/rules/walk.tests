@@ -1,3 +1,5 @@
+import ./bones
+import ./hand { Finger, Hand }
 import ./patterns { Pattern }
 
 // At a zoom of 250, this animal is 150 tall and 100 wide.
@@ -105,6 +107,28 @@ test "an animal of any height can finish a wall just if it's said to be equipped
   })
 
   expect misled == []
+}
+
+// A wall's list gives no greatest height. No part of a hand is further out than the tip of a
+// straight finger at full reach, and an animal is judged at most 5.5 mm taller than it's drawn.
+test "no animal that two hands can make is too tall for a wall" {
+  var furthest = 0.0
+  for shift in [-20, 20] {
+    stretched = Hand { ..Pattern.dove.hands().left, reach: 15, shift }
+    for finger in Finger.all {
+      for knuckle in -35..=90 {
+        hand = stretched.moved(:knuckle(finger), knuckle).moved(:curl(finger), 0)
+        tip = bones.finger_bones(hand, finger)[2]
+        furthest = max(furthest, tip.to.length() + tip.to_radius)
+      }
+    }
+  }
+
+  tallest = u16((2.0 * furthest + 5.5).ceil().to_int_clamped())
+  expect tallest == 413
+  for wall in walls.all {
+    for height in least_height(wall)..=tallest { expect takes_height(wall, height) }
+  }
 }
 
 test "each wall has a hazard that the one before it lacks" {

@@ -92,7 +92,7 @@ A whole hand turns up to 180° either way, reaches from -75 to 15 mm, and shifts
   over the drawn one, that sliding both hands together changes neither species nor size, that each
   hazard has its own picture and gives way to its own feature, that the ribbon is painted whole or
   bitten, that it's an eye that shines in the dark, that the page walks the animal that it shows,
-  that all 32 species can be posed, and that every wall can be finished.
+  that all 32 species can be posed, and that each hint's animal can finish its wall.
 
 **A baby always receives exactly one hand from each parent, with any small change recorded.**
 - *Proved:* every baby in the family has two different, older parents. Its left hand is one's left,
@@ -114,6 +114,16 @@ has got.**
 - *Only tested:* that only the Take buttons use that function, and that a change to the family doesn't
   disturb the walk. Each button of the other screens and of the light is pressed in the middle of a
   walk, and the walker, its place, its size and its crumbs are compared. So is whom the light shows.
+
+**An animal with every tick but the crumbs' can finish that wall, and one that lacks any other tick
+can't.**
+- *Proved:* an animal has a wall's height just if, for each crumb and each doorway, some zoom of the
+  lamp suits it. The least height that's given has it, and no smaller one does. On each of the seven
+  walls, an animal that has the height and the features, and is a baby if there's a cradle, can be led
+  to the end from wherever it is. No other ever finishes.
+- *Only tested:* that the list's ticks, its figures and the two buttons follow those rules, and that
+  the pointer and the keys can lead an animal as the proof does. So is that no animal is too tall for a
+  wall: none can be over 413 mm, and every wall takes that.
 
 **A pose of the player's own isn't lost by starting on another.**
 - *Proved:* it's put aside, and stays there until it's brought back or a newer one of the player's

@@ -58,6 +58,17 @@ pub type Walk {
       :hazard(hazard) => @body.features.has(hazard.needs) or @x <= obstacle.x - hazard.half_width
     }
   }
+  // One that's too tall for a doorway even at its smallest never gets in.
+  claim every obstacle in @wall.obstacles {
+    if obstacle.barrier is :doorway(height) {
+      Int(@body.height) * 120 <= height * 500 or @x <= obstacle.x - obstacle.half_width()
+    }
+  }
+  // A crumb that no size would suit is never eaten.
+  claim every crumb in @wall.crumbs {
+    @crumbs_left.has(crumb) or (any zoom: Zoom { is_within_reach(crumb, @body.height, zoom) })
+  }
+  claim every crumb in @crumbs_left { @wall.crumbs.has(crumb) }
   // An animal can't gain a feature or change its shape on the way.
   claim every method { @body == old @body and @wall == old @wall }
 

@@ -12,7 +12,8 @@ children, along seven stretches of a bedroom wall until morning.
   my pose" returns the last one that you changed.
 - **Nursery.** A baby takes its left hand from one parent and its right from the other. What shows in
   the combined outline decides what it can do: ears get past the cat, an eye sees in the dark, jaws
-  bite the ribbon, legs wade the milk, and a wing clears the blocks.
+  bite the ribbon, legs wade the milk, and a wing clears the blocks. "Wanted" gives the features and
+  the least height that the present wall takes.
 - **Album.** Each mix of those five features is a species, so there are 32 to find.
 - **Turn on the light** to see the hands behind any animal, how to pose them, and what changed at its
   birth. At the Wall it shows the walker. Elsewhere it shows whoever was last opened, picked,
@@ -141,8 +142,9 @@ chimes.
 
 - Hands are flat and parallel to the wall, so the lamp only magnifies their outline.
 - An animal is judged at rest, at life size and facing right, on a grid of 2.5 mm. Its height and
-  width are read from that grid too. A hole under 60 mm² isn't an eye. The other measurements are at
-  the top of site/src/rules/anatomy.stet.
+  width are read from that grid too. That height is shown beside the features of the walker, a newborn
+  and the pose that's being made. A hole under 60 mm² isn't an eye. The other measurements are at the
+  top of site/src/rules/anatomy.stet.
 - Any animal can use its features, but from nine o'clock the bed is a cradle, and only a baby can
   finish the wall.
 - Two babies in three get a nudge to one joint, which can gain or lose them a feature.

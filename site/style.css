@@ -126,6 +126,8 @@ p { margin: 0 }
 
 .features { display: flex; flex-wrap: wrap; gap: 0.25rem; margin: 0; padding: 0; list-style: none }
 .features li { display: flex; align-items: center; gap: 0.25rem; margin: 0; padding: 0.05rem 0.5rem; border-radius: 1rem; background: var(--edge); font-size: 0.85rem }
+.traits { display: flex; flex-wrap: wrap; align-items: center; gap: 0.25rem 0.5rem }
+.height { font-size: 0.85rem }
 
 .shelf { display: flex; flex-wrap: wrap; gap: 0.3rem }
 

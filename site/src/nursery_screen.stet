@@ -83,12 +83,13 @@ view Wanted() {
   live needs =
     Feature.all.filter(feature => play.trip.wall.hazards().any(it => it.needs == feature))
 
-  if not @needs.is_empty() {
-    <div class="wanted">
-      <small>"Wanted for {play.trip.wall.hour.lower_ascii()}"</small>
-      <Features features={@needs}/>
+  <div class="wanted">
+    <small>"Wanted for {play.trip.wall.hour.lower_ascii()}"</small>
+    <div class="traits">
+      if not @needs.is_empty() { <Features features={@needs}/> }
+      <span class="height">"at least {play.least_height} mm tall"</span>
     </div>
-  }
+  </div>
 }
 
 view ParentChoice(parents: Parents, side: Side) {

@@ -2,6 +2,7 @@ import test_tabs { BrowserTab, css, wait }
 import ./helpers { is_shadow, open_bedroom, rabbit_with, saved_family }
 import ./rules/family { Change }
 import ./rules/hand { Side, all_joints }
+import ./rules/look
 import ./rules/recipe
 
 with test_tabs
@@ -117,10 +118,28 @@ test "the nursery says what the wall needs, and keeps the baby a surprise until 
   tab = open_bedroom(family: rabbit_with([:spider]), walls_done: 3)
   tab.click("Nursery")
   expect tab.texts(css(".wanted li")) == ["ears", "eye", "legs"]
+  expect tab.texts(css(".wanted .height")) == ["at least 216 mm tall"]
   tab.click("Make a baby")
   expect tab.count(css(".shelf button")) == 2
   wait(2s)
   expect tab.count(css(".shelf button")) == 3
+}
+
+test "the nursery gives the height for a wall that wants no feature" {
+  tab = open_bedroom()
+  tab.click("Nursery")
+  expect tab.texts(css(".wanted")) == ["Wanted for seven o’clock at least 221 mm tall"]
+}
+
+test "a newborn's nameplate has its own height, and the walker's has the walker's" {
+  tab = open_nursery()
+  tab.type("Left hand from", "2")
+  tab.click("Make a baby")
+  wait(2s)
+  height = look.of(saved_family(tab).members[3].hands).height
+  expect height != 290 and tab.texts(css(".nameplate .height")) == ["{height} mm tall"]
+  tab.click("Wall")
+  expect tab.texts(css(".nameplate .height")) == ["290 mm tall"]
 }
 
 test "the light shows the baby in the cradle, whoever was walking" {

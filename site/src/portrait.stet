@@ -51,13 +51,20 @@ pub view Features(features: [Feature]) {
   </ul>
 }
 
-// An animal's picture, name, species and features.
+pub view Traits(look: Look) {
+  <div class="traits">
+    <Features features={look.species.features}/>
+    <span class="height">"{look.height} mm tall"</span>
+  </div>
+}
+
+// An animal's picture, name, species, features and height.
 pub view Nameplate(animal: Animal) {
   <div class="nameplate">
     <Portrait look={animal.look}/>
     <div>
       <h3>"{animal.name} the {animal.look.species.title}"</h3>
-      <Features features={animal.look.species.features}/>
+      <Traits look={animal.look}/>
     </div>
   </div>
 }

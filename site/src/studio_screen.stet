@@ -1,5 +1,5 @@
 // Where the player poses two hands to make a new animal.
-import ./portrait { Features, Portrait }
+import ./portrait { Portrait, Traits }
 import ./rules/hand { Finger, Joint, Side, limits }
 import ./rules/look
 import ./rules/patterns { Pattern }
@@ -35,7 +35,7 @@ pub view StudioScreen(on.introduce) {
       <Patterns/>
       <div class="verdict" role="status">
         <h3>"This shadow is {studio.seen.species.with_article()}"</h3>
-        <Features features={studio.seen.species.features}/>
+        <Traits look={studio.seen}/>
       </div>
       <button class.primary={studio.strays.is_empty()} on.click={on.introduce()}>
         "Introduce the {studio.seen.species.title}"

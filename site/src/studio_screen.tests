@@ -5,6 +5,7 @@ import ./helpers {
 import ./rules/bones
 import ./rules/family { Creature }
 import ./rules/hand { Finger, Hand, Pair }
+import ./rules/look
 import ./rules/patterns { Pattern }
 import ./rules/point { Point, point }
 
@@ -59,6 +60,16 @@ test "the sliders bend one joint, and the shadow and its verdict follow" {
   expect verdict(tab) == ["This shadow is a Crocodile", "jaws"] and not is_shadow(tab, ear.x, ear.y)
   tab.type("Finger", "index")
   expect tab.value("Knuckle") == "-12"
+}
+
+test "the pose that's being made has its height beside its features" {
+  tab = open_bedroom()
+  tab.click("Pose")
+  tab.click("Wolf")
+  unfinished = look.of(Pattern.wolf.unfinished()).height
+  expect unfinished != 213 and tab.texts(css(".verdict .height")) == ["{unfinished} mm tall"]
+  tab.click("Finish the pose for me")
+  expect tab.texts(css(".verdict .height")) == ["213 mm tall"]
 }
 
 test "a finger that's pulled too far stops at its limits" {

@@ -84,6 +84,7 @@ p { margin: 0 }
 .tasks { display: grid; gap: 0.35rem; margin: 0; padding: 0; list-style: none }
 .tasks li { display: flex; align-items: center; gap: 0.5rem; margin: 0 }
 .tasks li > span { display: flex; color: var(--hushed) }
+.tasks .unbroken { white-space: nowrap }
 .tasks .met, .tasks .met > span { color: #a9dfa8 }
 
 .hours { display: flex; justify-content: space-between }

@@ -112,7 +112,10 @@ view Tasks() {
       "{@eaten} of {@wall.crumbs.size} crumbs eaten"
     </Task>
     <Task is_met={play.trip.has_the_height()}>
-      "At least {play.least_height} mm tall ({play.walker.name} is {play.trip.body.height} mm)"
+      <p>
+        "At least {play.least_height} mm tall "
+        <span class="unbroken">"({play.walker.name} is {play.trip.body.height} mm)"</span>
+      </p>
     </Task>
     for hazard in Hazard.all.filter(it => @wall.hazards().has(it)) {
       <Task is_met={play.trip.body.features.has(hazard.needs)}>{words.requirement(hazard)}</Task>

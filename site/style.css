@@ -161,6 +161,7 @@ p { margin: 0 }
 .recipe h3 { color: var(--lamplight); font-size: 1.15rem }
 .recipe ul { grid-column: 1 / -1; margin: 0; padding: 0; list-style: none; font-size: 0.85rem; line-height: 1.45 }
 .recipe li { margin: 0 }
+.wrists { font-size: 0.85rem }
 .record { padding: 0.5rem 0.7rem; border-radius: 10px; background: var(--edge); font-size: 0.9rem }
 
 [role="tabpanel"] { margin: 0; padding: 0 }

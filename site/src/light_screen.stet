@@ -41,6 +41,7 @@ pub view LightScreen(animal: Animal, on.walk: Id) {
         </button>
       }
       for side in Side.all { <Recipe animal={animal} side={side}/> }
+      <p class="wrists">{recipe.wrists(animal.hands)}</p>
       if animal.birth is some(birth) { <BirthRecord birth={birth}/> }
     </aside>
   </div>

@@ -31,6 +31,20 @@ test "the light shows how to pose the chosen animal" {
   expect tab.count(css(".record")) == 0
 }
 
+test "the light says where the right wrist lies from the left" {
+  tab = open_bedroom(family: rabbit_with([:spider, :goose, :crocodile]))
+  tab.click("Turn on the light")
+  for id, sentence in [
+    "From the left wrist, the right wrist is 1 cm up and to the left.",
+    "From the left wrist, the right wrist is 3 cm to the right.",
+    "From the left wrist, the right wrist is 3 cm down and to the right.",
+    "The wrists are together.",
+  ] {
+    tab.click(css(".shelf button", showing: name_for(id)))
+    expect tab.texts(css(".wrists")) == [sentence]
+  }
+}
+
 test "the light shows a baby's parents, and what changed" {
   var family = rabbit_with([:crocodile])
   _ = family.breed("Pip", 0, 1, Nudge { side: :right, joint: :curl(:ring), amount: 5 })

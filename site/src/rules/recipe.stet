@@ -1,6 +1,7 @@
 // Puts a pose into words, so that someone can make it with their own hands.
 import ./family { Change }
-import ./hand { Bend, Finger, Hand, Joint }
+import ./hand { Bend, Finger, Hand, Joint, Pair }
+import ./posing
 
 const compass: List<Text> = [
   "to the right", "down and to the right", "down", "down and to the left",
@@ -9,10 +10,26 @@ const compass: List<Text> = [
 
 const sides: List<Text> = ["on the right", "underneath", "on the left", "on top"]
 
+// Wrists that are just 5 mm apart can come out a little under that, by the rounding of a sine.
+const hair = 0.000000001
+
+// The nearest of the eight directions to an angle, which is clockwise from the right.
+fn direction(degrees: F64) -> Text {
+  compass[(degrees / 45.0).round().to_int_clamped().floor_mod(8)]
+}
+
+// Where the two hands meet, at life size.
+pub fn wrists(pair: Pair) -> Text {
+  gap = posing.wrist(pair.right) - posing.wrist(pair.left)
+  centimeters = ((gap.length() + hair) / 10.0).round()
+  if centimeters == 0.0 { return "The wrists are together." }
+  "From the left wrist, the right wrist is {centimeters.to_fixed(0)} cm {direction(gap.degrees())}."
+}
+
 // A sentence for the whole hand, and then one for each group of fingers that bend alike.
 pub fn steps(hand: Hand) -> List<Text> {
   thumb_side = hand.turn + (if hand.is_flipped { 90 } else { -90 })
-  way = compass[(hand.turn + 22).floor_div(45).floor_mod(8)]
+  way = direction(F64(hand.turn))
   side = sides[(thumb_side + 45).floor_div(90).floor_mod(4)]
   var lines: List<Text> = [
     "Point it {way}, with the thumb {side}.",

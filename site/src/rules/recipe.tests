@@ -33,6 +33,60 @@ test "the words agree with where the bones really are" (hand: Hand) {
   expect toward.any(((word, along)) => side.contains(word) and along > 0.7)
 }
 
+// Both hands have this turn. The right wrist is `along` further out, and `across` clockwise of
+// that.
+fn apart(turn: Int, along: Int, across: Int) -> Text {
+  left = Hand { ..Pattern.wolf.hands().left, turn, reach: -40, shift: -3 }
+  wrists(Pair { left, right: Hand { ..left, reach: -40 + along, shift: -3 + across } })
+}
+
+test "wrists are together under 5 mm, and a half centimeter rounds up, however they're turned" {
+  for turn in -180..=180 {
+    for (along, across) in [(0, 0), (4, 0), (4, 2)] {
+      expect apart(turn, along, across) == "The wrists are together."
+    }
+
+    for (along, across, said) in [(5, 0, 1), (3, 4, 1), (14, 5, 1), (15, 0, 2), (55, 0, 6)] {
+      expect apart(turn, along, across).contains(" is {said} cm ")
+    }
+  }
+}
+
+test "a direction gives way to the next one halfway between them" {
+  for (turn, way) in [
+    (22, "to the right"),
+    (23, "down and to the right"),
+    (90, "down"),
+    (157, "down and to the left"),
+    (158, "to the left"),
+    (-158, "to the left"),
+    (-157, "up and to the left"),
+    (-90, "up"),
+    (-23, "up and to the right"),
+    (-22, "to the right"),
+  ] {
+    expect apart(turn, 30, 0) == "From the left wrist, the right wrist is 3 cm {way}."
+  }
+}
+
+// A palm's bones start at the wrist. Each word covers the 135° around its own way.
+test "the words for the wrists agree with where the palms are painted" (pair: Pair) {
+  gap = bones.palm_bones(pair.right)[0].from - bones.palm_bones(pair.left)[0].from
+  (_, some(rest)) = wrists(pair).cut_text(" is ") else {
+    expect gap.length() < 5.0
+    return
+  }
+
+  (number, some(way)) = rest.cut_text(" cm ") else panic("the sentence has a distance")
+  centimeters = number.to_float() else panic("the distance is a number")
+  expect centimeters >= 1.0 and (centimeters * 10.0 - gap.length()).abs() < 5.000001
+  for (word, along) in [("right", gap.x), ("left", -gap.x), ("down", gap.y), ("up", -gap.y)] {
+    // This is the sine of 22.5°, where two directions are as near as each other.
+    lead = along / gap.length() - 0.38268343
+    expect if way.contains(word) { lead > -0.000001 } else { lead < 0.000001 }
+  }
+}
+
 test "a change is given with its own unit" {
   expect describe(Change { side: :left, joint: :curl(:ring), from: 0, to: 7 })
     == "The left ring finger’s curl went from 0° to 7°."

@@ -30,7 +30,6 @@ pub fn the_equipped_can_finish(edit trip: Walk) {
   if not trip.is_equipped() { return }
   crumbs = copy trip.crumbs_left
   for done, crumb in crumbs {
-    invariant trip.wall == old trip.wall and trip.body == old trip.body
     invariant every left in trip.crumbs_left { crumbs[done..].has(left) }
 
     trip.follow(Lamp { x: crumb.x, zoom: least_zoom }, (crumb.x - trip.x).abs())

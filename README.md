@@ -74,6 +74,8 @@ A whole hand turns up to 180° either way, reaches from -75 to 15 mm, and shifts
   shadows are checked at each finger that shows, and the red outline all around the hand that a
   parent gives. Every kind of portrait and small picture of a hand is compared whole. Each is tried
   with a few animals at rest. Of the fidgets on screen, only the walker's is seen to happen.
+- *Only tested:* that the light's words for each hand's direction and for the wrists agree with the
+  bones.
 
 **Its abilities are judged from the outline alone.**
 - *Proved:* two pairs of hands whose outlines have the same grid of cells, wherever it lies, are the
@@ -109,12 +111,13 @@ A whole hand turns up to 180° either way, reaches from -75 to 15 mm, and shifts
 
 **Nothing that the player only looks at, introduces or breeds changes who is walking, or how far it
 has got.**
-- *Proved:* a walker is asked for only by the shelf at the Wall with the light off, or by the function
-  behind "Take … to the wall". No other screen than the Wall moves it, or starts the wall again, except
-  by asking for a new night.
-- *Only tested:* that only the Take buttons use that function, and that a change to the family doesn't
-  disturb the walk. Each button of the other screens and of the light is pressed in the middle of a
-  walk, and the walker, its place, its size and its crumbs are compared. So is whom the light shows.
+- *Proved:* only the shelf and the function behind "Take … to the wall" ask for a new walker, and only
+  at the Wall with the light off, or on the way there. No screen but the Wall moves the walker. None
+  but the Wall starts it again, except by asking for a new walker or a new night.
+- *Only tested:* that only the Take buttons use that function, and that the walk doesn't start again by
+  itself when the family changes. Each button of the other screens and of the light is pressed in the
+  middle of a walk, and the walker, its place, its size and its crumbs are compared. Whom the light
+  shows is only tested too.
 
 **An animal with every tick but the crumbs' can finish that wall, and one that lacks any other tick
 can't.**
@@ -122,9 +125,9 @@ can't.**
   lamp suits it. The least height that's given has it, and no smaller one does. On each of the seven
   walls, an animal that has the height and the features, and is a baby if there's a cradle, can be led
   to the end from wherever it is. No other ever finishes.
-- *Only tested:* that the list's ticks, its figures and the two buttons follow those rules, and that
-  the pointer and the keys can lead an animal as the proof does. So is that no animal is too tall for a
-  wall: none can be over 413 mm, and every wall takes that.
+- *Only tested:* that the list's ticks, its figures and the two buttons follow those rules, and, on the
+  first and last walls, that the pointer and the keys can lead an animal to bed. So is that no animal
+  is too tall for a wall: none can be over 413 mm, and every wall takes that.
 
 **A pose of the player's own isn't lost by starting on another.**
 - *Proved:* it's put aside, and stays there until it's brought back or a newer one of the player's
@@ -154,9 +157,10 @@ chimes.
 ## The code
 
 site/src/rules/ has the rules, with no vars or views. A pose (`hand`) becomes `bones`, which cast a
-`shadow`, in which `anatomy` finds the features. `family` has inheritance, `walk` has the game, and
-`bench` keeps the pose that's being made. site/src/paint/ draws things. In site/src/, `home`, `play`,
-`studio` and `nursery` hold the state, each `_scene` paints the canvas, and each `_screen` is a view.
+`shadow`, in which `anatomy` finds the features. `family` has inheritance, `walk` has the game,
+`finishing` proves who can finish a wall, and `bench` keeps the pose that's being made.
+site/src/paint/ draws things. In site/src/, `home`, `play`, `studio` and `nursery` hold the state, each
+`_scene` paints the canvas, and each `_screen` is a view.
 
 The page uses Stet's look, tabs, dialog and icons. It leaves out widgets/shortcuts, since the arrow
 keys are held and not pressed, and extra/gestures, since nothing is panned or pinched. It leaves out

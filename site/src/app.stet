@@ -78,6 +78,7 @@ claim before home.breed(left, right, _) {
 // Only the shelf and the buttons that take an animal to the wall change who is walking.
 claim never uses play.walk_with except [pick, take_to_wall]
 
+// They do that at the wall with the light off, or on the way there.
 claim before play.walk_with(_) { go_walking called or (@screen == :wall and not @is_light_on) }
 
 // No other screen moves the walker, or sends it back to the start, except for a new night.

@@ -64,7 +64,7 @@ pub type Walk {
       Int(@body.height) * 120 <= height * 500 or @x <= obstacle.x - obstacle.half_width()
     }
   }
-  // A crumb that no size would suit is never eaten.
+  // A crumb that no size would suit is never eaten, and no crumb is added.
   claim every crumb in @wall.crumbs {
     @crumbs_left.has(crumb) or (any zoom: Zoom { is_within_reach(crumb, @body.height, zoom) })
   }

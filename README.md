@@ -15,6 +15,8 @@ children, along seven stretches of a bedroom wall until morning.
   bite the ribbon, legs wade the milk, and a wing clears the blocks. "Wanted" gives the features and
   the least height that the present wall takes.
 - **Album.** Each mix of those five features is a species, so there are 32 to find.
+- **Dreams.** Once all seven walls are done, each page of the album has a "Dream" button, which starts
+  that species' own wall. An hour's button returns to the night.
 - **Turn on the light** to see the hands behind any animal, how to pose them, and what changed at its
   birth. At the Wall it shows the walker. Elsewhere it shows whoever was last opened, picked,
   introduced or born, or in the nursery the baby in the cradle.
@@ -23,8 +25,10 @@ Looking and walking are separate choices. To change the walker, pick another fro
 Wall with the light off, or press "Take … to the wall", under the light or beside a newborn. A new
 walker starts the wall again.
 
-The family, the hour and the pose that's being made are saved in the browser, and shared by its tabs.
-The walk isn't saved, so a reload starts the wall again with the rabbit.
+At the end of any wall, the lamp draws back until the sleeper fits its bed, clear of the card.
+
+The family, the hour, the stars and the pose that's being made are saved in the browser, and shared by
+its tabs. The walk isn't saved, so a reload starts the night's latest wall again with the rabbit.
 
 The page is written in Stet, whose pages are experimental. It has only been tried in Chromium.
 
@@ -32,6 +36,27 @@ The page is written in Stet, whose pages are experimental. It has only been trie
     stet prove          # proves the claims
     stet test           # runs the tests, of which the page tests need Chromium
     stet release        # writes the site to site/dist
+
+## Dreams
+
+A dream has one hazard for each of its species' features, a doorway or two, at least three crumbs and
+a cradle, laid out in the same way every time. It takes an animal of 150 mm, and none shorter. Its
+cradle takes only a baby of exactly that species.
+
+Finishing a dream puts a star on its page, and the first to finish keeps the credit. The walk that
+earns the last star has an ending of its own. A new night clears the stars and closes the dreams, in
+every tab.
+
+A dream's hint gives the first of these that applies.
+
+1. The earliest baby that can finish.
+2. Two parents whose baby could finish if nothing changed at birth. They're the earliest on the shelf
+   for the left hand, and then for the right, and neither is a baby.
+3. A friend to pose. It's the first classic that would alone let the hint name parents, or else a pose
+   of the hint's own, which isn't of the dream's species.
+
+From any family, following the hint leads to a baby that can finish, after at most two new friends and
+one birth with nothing changed.
 
 ## Limits
 

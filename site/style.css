@@ -154,14 +154,16 @@ p { margin: 0 }
 .light-switch { min-width: 11.5rem; border: 1px solid var(--lamplight); color: var(--lamplight); background: none }
 .light-switch.on { color: var(--ink); background: var(--lamplight) }
 
+.bright .panel { gap: 0.45rem }
 .bright .caption { color: var(--ink); text-shadow: none }
 .hand { display: block; width: 3.2rem; height: 3.2rem; stroke-width: 5; paint-order: stroke }
 
 .recipe { display: grid; grid-template-columns: auto 1fr; align-items: center; gap: 0.25rem 0.7rem }
+.recipe .hand { width: 2.2rem; height: 2.2rem }
 .recipe h3 { color: var(--lamplight); font-size: 1.15rem }
-.recipe ul { grid-column: 1 / -1; margin: 0; padding: 0; list-style: none; font-size: 0.85rem; line-height: 1.45 }
+.recipe ul { grid-column: 1 / -1; margin: 0; padding: 0; list-style: none; font-size: 0.85rem; line-height: 1.3 }
 .recipe li { margin: 0 }
-.wrists { font-size: 0.85rem }
+.wrists { font-size: 0.85rem; line-height: 1.3 }
 .record { padding: 0.5rem 0.7rem; border-radius: 10px; background: var(--edge); font-size: 0.9rem }
 
 [role="tabpanel"] { margin: 0; padding: 0 }

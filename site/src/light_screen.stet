@@ -40,9 +40,9 @@ pub view LightScreen(animal: Animal, on.walk: Id) {
           "Take {animal.name} to the wall"
         </button>
       }
+      if animal.birth is some(birth) { <BirthRecord birth={birth}/> }
       for side in Side.all { <Recipe animal={animal} side={side}/> }
       <p class="wrists">{recipe.wrists(animal.hands)}</p>
-      if animal.birth is some(birth) { <BirthRecord birth={birth}/> }
     </aside>
   </div>
 }

@@ -56,6 +56,23 @@ test "the light shows a baby's parents, and what changed" {
   ]
 }
 
+test "at 1280 by 800, a baby's birth record and recipe show without scrolling" {
+  (left, right) = each((0, 1), (1, 0))
+  var family = rabbit_with([:spider])
+  _ = family.breed("Pip", left, right, Nudge { side: :right, joint: :knuckle(:middle), amount: 5 })
+  tab = open_bedroom(family: family)
+  tab.click("Turn on the light")
+  tab.click(css(".shelf button", showing: "Pip"))
+  expect tab.is_visible("Take Pip to the wall")
+    and tab.has_text(css(".record"), "knuckle went from")
+
+  // These are measured together, so that nothing is scrolled into view in between.
+  [panel, heading, record, wrists] =
+    tab.bounding_boxes(css(".panel, .panel :is(h2, .record, .wrists)")) else panic("one is missing")
+  expect 0.0 <= panel.y <= heading.y and panel.y + panel.height <= 800.0
+  for box in [record, wrists] { expect box.y + box.height <= panel.y + panel.height }
+}
+
 // Whom the light shows on this screen, and who's marked on the shelf.
 fn lit_on(tab: BrowserTab, screen: Str) -> List<Text> {
   tab.click(screen)

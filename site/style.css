@@ -93,9 +93,10 @@ p { margin: 0 }
 .hours .done { border-color: var(--lamplight); color: var(--lamplight) }
 .hours [aria-pressed="true"] { background: var(--lamplight); color: var(--ink); font-weight: 600 }
 
+/* The card keeps out of the right third of the picture, where the bed is. */
 .goodnight {
   position: absolute;
-  inset: 17% 0 auto;
+  inset: 17% 34% auto 0;
   display: grid;
   justify-items: center;
   gap: 0.7rem;
@@ -203,6 +204,7 @@ p { margin: 0 }
   /* A swipe on the picture may be a drag, so it leaves some of the window to scroll by. */
   .stage canvas { max-width: calc(80svh * 960 / 620); margin-inline: auto }
   .stage .caption { position: static; min-height: 2.9em; padding-top: 0.4rem; color: var(--cream); font-size: 1rem }
+  .goodnight { position: static; width: auto; max-width: none; background: var(--dusk) }
 }
 
 @media (max-width: 40rem) {

@@ -169,6 +169,7 @@ pub fn advance(seconds: F64) {
   @step_owed -= steps
   (before, crumbs_before) = (@trip.x, copy @trip.crumbs_left)
   @trip.follow(@aim, steps.to_int_clamped())
+  @trip.settle((zoom_speed * seconds).ceil().to_int_clamped(0, greatest_zoom))
   @furthest_x = max(@furthest_x, @trip.x)
   @is_moving = @trip.x != before
   if @is_moving { @faces_left = @trip.x < before }

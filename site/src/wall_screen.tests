@@ -1,10 +1,11 @@
-import test_tabs { BrowserTab, css, wait }
+import test_tabs { BoundingBox, BrowserTab, css, wait }
 import ./helpers {
   clovers_height, color_at, expect_figure, expect_shadow, hold, is_alike, is_shadow, open_bedroom,
   point_at, press_at, rabbit_with, standing,
 }
 import ./rules/bones
 import ./rules/family { Family, Id }
+import ./rules/hand { Pair }
 import ./rules/patterns { Pattern }
 import ./rules/point { Point, point }
 import ./rules/walls
@@ -162,8 +163,8 @@ test "each animal that watches from the picture rail is the shadow of its own ha
   }
 }
 
-test "the last wall ends in the morning" {
-  set_time_limit(120s)
+// Tansy has the spider's left hand and the dove's right, and has eaten the last wall's crumbs.
+fn open_before_dawn() -> BrowserTab {
   var family = rabbit_with([:spider, :dove])
   _ = family.breed("Tansy", 1, 2, none)
   tab = open_bedroom(family: family, walls_done: 6)
@@ -177,12 +178,57 @@ test "the last wall ends in the morning" {
     hold(tab, "down", 2s)
   }
 
+  tab
+}
+
+test "the last wall ends in the morning" {
+  set_time_limit(120s)
+  tab = open_before_dawn()
   hold(tab, "right", 4s)
   expect tab.has_text(css(".goodnight"), "there are 4 shadows on the wall, with 1 baby among them")
   tab.click("Open the album")
   expect tab.texts(css("h2")) == ["4 of 32 species found"]
   tab.reload()
   expect tab.count(css(".hours .done")) == 7
+}
+
+// Tansy is 303 mm by 273, so she fits at a zoom of 183. The bed is 200 units from the right edge.
+test "a huge sleeper settles to fit the cradle, clear of the morning's card" {
+  set_time_limit(120s)
+  (width, height) = each((1280, 800), (940, 700), (390, 800))
+  tab = open_before_dawn()
+
+  // From 22 units away, one frame takes her to the very middle of the cradle.
+  for x in [900.0, 738.0] {
+    press_at(tab, x, 200.0)
+    wait(3s)
+  }
+
+  tab.resize(width, height)
+  hold(tab, "up", 2s)
+  expect not tab.is_visible("Good morning")
+  hold(tab, "right", 1s)
+  wait(2s)
+  [picture, card] = tab.bounding_boxes(css("#stage, .goodnight")) else panic("there's no card")
+
+  // A test measures every stage as 960 wide, though a phone's is 640 of its own units.
+  unit = if width < 640 { 1.5 } else { 1.0 }
+  hands = Pair { left: Pattern.spider.hands().left, right: Pattern.dove.hands().right }
+  feet = point(960.0 - 200.0 * unit, 415.0 * unit)
+  sleeper = standing(hands, feet, 0.366 * unit)
+
+  // The sun's glow reaches her thumb, and adds a little to the ink's red of 29.
+  expect_figure(tab, sleeper, color => color.0 < 60, blur: 1.5, is_covered: at => {
+    at.y > 396.0 * unit or (at.x > feet.x + 16.0 * unit and at.y > 324.0 * unit)
+  })
+
+  pixels = picture.width / 960.0 * unit
+  expect not card.overlaps(BoundingBox {
+    x: picture.x + picture.width - 294.0 * pixels,
+    y: picture.y + 300.0 * pixels,
+    width: 188.0 * pixels,
+    height: 170.0 * pixels,
+  })
 }
 
 test "an animal that can't finish a wall is pointed to the nursery" {

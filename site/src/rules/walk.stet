@@ -13,6 +13,10 @@ const start_zoom = 300
 const nibbling_distance = 45
 const bed_distance = 20
 
+// A sleeper fits its bed if it's no larger than this.
+const bed_width = 140
+const bed_height = 100
+
 // A hazard is shown to give way once an animal with the right feature is this close to its middle.
 const overcoming_distance = 60
 
@@ -245,6 +249,22 @@ pub fn Walk.follow(edit self, aim: Lamp, steps: Int) {
 fn Walk.is_at_bed(self) -> Bool { @x >= @wall.bed_x - bed_distance }
 pub fn Walk.suits_bed(self) -> Bool { @wall.bed == :slipper or @body.is_baby }
 pub fn Walk.is_over(self) -> Bool { @is_at_bed() and @suits_bed() and @crumbs_left.is_empty() }
+
+fn Walk.fits_bed_at(self, zoom: Zoom) -> Bool {
+  projected(@body.width, zoom) <= bed_width and projected(@body.height, zoom) <= bed_height
+}
+
+// Once the walk is over, draws the lamp back by up to `most`, until the sleeper fits its bed.
+pub fn Walk.settle(edit self, most: Size) {
+  claim identical(self, Walk { ..old self, zoom: @zoom })
+  claim old @zoom - most <= @zoom <= old @zoom
+  claim if not @is_over() or @fits_bed_at(old @zoom) { @zoom == old @zoom }
+  claim if @is_over() { @fits_bed_at(@zoom) or @zoom == max(old @zoom - most, 120) }
+
+  if not @is_over() { return }
+  furthest = max(@zoom - most, lamp.least_zoom)
+  while @zoom > furthest and not @fits_bed_at(@zoom) { @zoom -= 1 }
+}
 
 pub fn Walk.has_the_height(self) -> Bool { takes_height(@wall, @body.height) }
 

@@ -67,6 +67,20 @@ test "a walk is over once the animal is fed, and in a bed that suits it" {
   expect baby.lead(1000, 250) is none and baby.is_over()
 }
 
+test "the lamp draws back from a sleeper until it fits its bed, and no further" {
+  for (width, height, snug) in [(200, 300, 166), (350, 150, 200), (413, 413, 121), (90, 80, 600)] {
+    var walk = Walk(walk_past([]).wall, Body { ..block, width: u16(width), height: u16(height) })
+    _ = walk.lead(900, 600)
+    walk.settle(1000)
+    expect walk.zoom == 600
+    _ = walk.lead(1000, 600)
+    walk.settle(30)
+    expect walk.zoom == max(570, snug)
+    walk.settle(1000)
+    expect walk.zoom == snug and walk.is_over()
+  }
+}
+
 // Goes to each crumb as small as possible, and grows there until it's eaten.
 fn can_finish(wall: Wall, body: Body) -> Bool {
   var walk = Walk(wall, body)

@@ -84,7 +84,7 @@ view Wanted() {
     Feature.all.filter(feature => play.trip.wall.hazards().any(it => it.needs == feature))
 
   <div class="wanted">
-    <small>"Wanted for {play.trip.wall.hour.lower_ascii()}"</small>
+    <small>"Wanted for {play.trip.wall.title.lower_ascii()}"</small>
     <div class="traits">
       if not @needs.is_empty() { <Features features={@needs}/> }
       <span class="height">"at least {play.least_height} mm tall"</span>

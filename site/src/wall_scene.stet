@@ -38,7 +38,10 @@ fn place_of(crumb: Crumb) -> Point { point(F64(crumb.x), room.ground_y - F64(cru
 
 fn behind_the_shadow(pen: Pen) {
   wall = play.trip.wall
-  brush.within(pen, point(70.0, 175.0), () => furniture.clock(pen, wall.clock))
+  if wall.setting is :bedroom(clock, _) {
+    brush.within(pen, point(70.0, 175.0), () => furniture.clock(pen, clock))
+  }
+
   for crumb in wall.crumbs {
     brush.within(pen, place_of(crumb), () => furniture.shelf(pen))
   }

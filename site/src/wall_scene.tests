@@ -75,7 +75,7 @@ test "each hazard has its own picture, at the place where the rules have it" {
     obstacle = walls.all[number].obstacles[0]
     expect obstacle.barrier == :hazard(hazard)
     [bare, painted] = [0, number].map(shown => {
-      tab.click(walls.all[shown].hour)
+      tab.click(walls.all[shown].title)
       wait(500ms)
       colors_around(tab, F64(obstacle.x))
     }) else panic("two walls were visited")

@@ -37,7 +37,7 @@ pub view WallScreen(on.pose, on.breed, on.finish) {
     </div>
     <aside class="panel">
       <Hours/>
-      <h2>{play.trip.wall.hour}</h2>
+      <h2>{play.trip.wall.title}</h2>
       <p>{play.trip.wall.story}</p>
       <Nameplate animal={play.walker}/>
       <Tasks/>
@@ -47,10 +47,12 @@ pub view WallScreen(on.pose, on.breed, on.finish) {
           <button disabled={home.is_rabbit_alone} on.click={on.breed()}>"Visit the nursery"</button>
         </div>
       }
-      <details key={play.trip.wall.hour}>
-        <summary>"A hint"</summary>
-        <p>{play.trip.wall.hint}</p>
-      </details>
+      if play.trip.wall.setting is :bedroom(_, hint) {
+        <details key={play.trip.wall.title}>
+          <summary>"A hint"</summary>
+          <p>{hint}</p>
+        </details>
+      }
     </aside>
   </div>
 }
@@ -67,12 +69,12 @@ view Hours() {
       <button
         class="plain"
         class.done={number < home.walls_done}
-        aria-label={wall.hour}
+        aria-label={wall.title}
         aria-pressed={number == play.wall_number}
         disabled={number > home.walls_done}
         on.click={visit(number)}
       >
-        "{wall.clock}"
+        if wall.setting is :bedroom(clock, _) { "{clock}" }
       </button>
     }
   </div>
@@ -83,7 +85,7 @@ view Goodnight() {
     <h2>"Goodnight, {play.walker.name}"</h2>
     if walls.all.get(play.wall_number + 1) is some(next) {
       <button class="primary" autofocus on.click={visit(play.wall_number + 1)}>
-        "On to {next.hour.lower_ascii()}"
+        "On to {next.title.lower_ascii()}"
       </button>
     }
   </div>

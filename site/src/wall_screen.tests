@@ -278,7 +278,7 @@ test "the wolf is told that it's too short for seven o'clock, and offered help" 
 test "each wall gives the least height that it takes, and the rabbit has them all" {
   tab = open_bedroom(walls_done: 6)
   for i, least in [221, 231, 186, 216, 166, 211, 196] {
-    tab.click(walls.all[i].hour)
+    tab.click(walls.all[i].title)
     expect tab.texts(css(".tasks li.met"))[0] == "At least {least} mm tall (Clover is 290 mm)"
   }
 }

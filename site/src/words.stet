@@ -1,4 +1,5 @@
 // What the page says about a walk.
+import ./rules/species
 import ./rules/walk { Trouble, Walk }
 import ./rules/walls { Hazard }
 
@@ -20,7 +21,7 @@ table excuse(hazard: Hazard) -> Str {
 
 pub fn narration(name: Str, trip: Walk, trouble: Trouble?) -> Text {
   if trip.is_over() { return "{name} is fed and fast asleep." }
-  if trouble is some(found) { return complaint(name, found, trip.crumbs_left.size) }
+  if trouble is some(found) { return complaint(name, found, trip) }
   if trip.crumbs_left.is_empty() {
     return "That’s every crumb. Now lead {name} to the {trip.wall.bed.name}."
   }
@@ -28,7 +29,7 @@ pub fn narration(name: Str, trip: Walk, trouble: Trouble?) -> Text {
   "Drag the lamp, or use the arrow keys, to lead {name} to the crumbs."
 }
 
-fn complaint(name: Str, trouble: Trouble, crumbs_left: Int) -> Text {
+fn complaint(name: Str, trouble: Trouble, trip: Walk) -> Text {
   match trouble {
     :too_tall_for_doorway =>
       "{name} is too tall for this doorway. Pull the lamp back from the wall."
@@ -40,7 +41,12 @@ fn complaint(name: Str, trouble: Trouble, crumbs_left: Int) -> Text {
     :crumb_out_of_reach =>
       "{name} is the wrong shape for that crumb, at any size. Try another animal."
     :not_a_baby => "The cradle is for a baby, and {name} is grown up. Visit the nursery."
+    :not_the_dreamer(dreamer) => {
+      kind = species.with_features(trip.body.features)
+      fault = if kind == dreamer { "grown up" } else { kind.with_article() }
+      "The cradle is for a baby {dreamer.title}, and {name} is {fault}."
+    }
     :still_hungry =>
-      "{name} won’t sleep with {crumbs_left.with_noun("crumb", "crumbs")} left behind."
+      "{name} won’t sleep with {trip.crumbs_left.size.with_noun("crumb", "crumbs")} left behind."
   }
 }

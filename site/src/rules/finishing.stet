@@ -1,5 +1,6 @@
 // Proves that an animal can finish a wall just if it's said to be equipped for it. The page doesn't
 // use any of this.
+import ./dreams
 import ./lamp { Lamp, least_zoom }
 import ./walk { Walk, zoom_to_eat }
 import ./walls { Wall }
@@ -12,7 +13,7 @@ fn is_well_laid(wall: Wall) -> Bool {
   })
 }
 
-const are_all_well_laid: Bool = walls.all.all(is_well_laid)
+const are_all_well_laid: Bool = (walls.all + dreams.all).all(is_well_laid)
 
 pub proof fn every_wall_is_well_laid() { claim are_all_well_laid }
 

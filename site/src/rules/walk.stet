@@ -4,6 +4,7 @@ import ./hand { Pair }
 import ./lamp { Lamp, Zoom, projected }
 import ./look { Look }
 import ./shadow
+import ./species { Species }
 import ./walls { Crumb, Hazard, Obstacle, Wall }
 
 const start_x = 150
@@ -247,7 +248,13 @@ pub fn Walk.follow(edit self, aim: Lamp, steps: Int) {
 }
 
 fn Walk.is_at_bed(self) -> Bool { @x >= @wall.bed_x - bed_distance }
-pub fn Walk.suits_bed(self) -> Bool { @wall.bed == :slipper or @body.is_baby }
+
+// A dream's cradle takes only its own species, so extra features won't do.
+pub fn Walk.suits_bed(self) -> Bool {
+  if @wall.dreamer() is some(species) and @body.features != species.features { return false }
+  @wall.bed == :slipper or @body.is_baby
+}
+
 pub fn Walk.is_over(self) -> Bool { @is_at_bed() and @suits_bed() and @crumbs_left.is_empty() }
 
 fn Walk.fits_bed_at(self, zoom: Zoom) -> Bool {
@@ -293,6 +300,7 @@ pub type Trouble =
   | crumb_too_low
   | crumb_out_of_reach
   | not_a_baby
+  | not_the_dreamer(Species)
   | still_hungry
 
 // Why the animal isn't doing what the player may expect.
@@ -303,7 +311,10 @@ pub fn Walk.trouble(self, aim: Lamp) -> Trouble? {
   }
 
   if not @has_room_for(aim.zoom) { return :held_by_doorway }
-  if @is_at_bed() and not @suits_bed() { return :not_a_baby }
+  if @is_at_bed() and not @suits_bed() {
+    return :not_the_dreamer(@wall.dreamer() else return :not_a_baby)
+  }
+
   if @is_at_bed() and not @crumbs_left.is_empty() { return :still_hungry }
 
   crumb = try @crumbs_left.first_where(it => (it.x - @x).abs() <= 2 * nibbling_distance)

@@ -1,4 +1,5 @@
 import ./bones
+import ./dreams
 import ./hand { Finger, Hand }
 import ./patterns { Pattern }
 
@@ -123,6 +124,28 @@ test "an animal of any height can finish a wall just if it's said to be equipped
   expect misled == []
 }
 
+test "only a baby of a dream's own species can finish it, and only with 150 to 413 mm of height" {
+  set_time_limit(120s)
+  for dreamer in Species.all {
+    dream = dreams.of(dreamer)
+    expect least_height(dream) == 150
+    for height in [u16(100), 149, 150, 151, 290, 413] {
+      body = Body { features: dreamer.features, width: 400, height, is_baby: true }
+      expect can_finish(dream, body) == (height >= 150)
+      expect Walk(dream, body).is_equipped() == (height >= 150)
+    }
+
+    for kind in Species.all {
+      for is_baby in [false, true] {
+        body = Body { ..block, features: kind.features, is_baby }
+        is_welcome = is_baby and kind == dreamer
+        expect can_finish(dream, body) == is_welcome
+        expect Walk(dream, body).is_equipped() == is_welcome
+      }
+    }
+  }
+}
+
 // A wall's list gives no greatest height. No part of a hand is further out than the tip of a
 // straight finger at full reach, and an animal is judged at most 5.5 mm taller than it's drawn.
 test "no animal that two hands can make is too tall for a wall" {
@@ -140,7 +163,7 @@ test "no animal that two hands can make is too tall for a wall" {
 
   tallest = u16((2.0 * furthest + 5.5).ceil().to_int_clamped())
   expect tallest == 413
-  for wall in walls.all {
+  for wall in walls.all + dreams.all {
     for height in least_height(wall)..=tallest { expect takes_height(wall, height) }
   }
 }
@@ -153,8 +176,9 @@ test "each wall has a hazard that the one before it lacks" {
 }
 
 test "from nine o'clock, only a baby can finish a wall" {
-  expect walls.all.map(wall => wall.clock) == [7, 8, 9, 10, 11, 12, 5]
+  expect walls.all.size == 7
   for i, wall in walls.all {
+    expect wall.setting is :bedroom(clock, _) and clock == [7, 8, 9, 10, 11, 12, 5][i]
     expect Walk(wall, block).suits_bed() == (i < 2)
     expect Walk(wall, Body { ..block, is_baby: true }).suits_bed()
   }

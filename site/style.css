@@ -188,7 +188,9 @@ p { margin: 0 }
 .album header { display: flex; flex-wrap: wrap; align-items: start; justify-content: space-between; gap: 0.5rem }
 .album h2 { font-size: 1.45rem }
 .album ul { display: grid; grid-template-columns: repeat(auto-fill, minmax(8.6rem, 1fr)); gap: 0.5rem 0.25rem; margin: 0.75rem 0 0; padding: 0; list-style: none }
-.album li { margin: 0 }
+.album li { display: flex; flex-direction: column; align-items: center; margin: 0 }
+.album .dreams { margin-top: 0.5rem; color: var(--lamplight) }
+.album .dream { margin: auto 0 0.4rem }
 .album .tile { width: 100%; text-align: center }
 .album button.tile:hover { background: var(--edge) }
 .album .portrait { width: 6rem; height: 5.4rem }

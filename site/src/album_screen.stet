@@ -1,10 +1,11 @@
 // A page for every species, filled in as each is found.
+import icons { Icon }
 import ./home
 import ./portrait { Portrait }
 import ./rules/family { Id }
 import ./rules/species { Species }
 
-pub view AlbumScreen(on.open: Id, on.start_again) {
+pub view AlbumScreen(on.open: Id, on.dream: Species, on.start_again) {
   <div class="album">
     <header>
       <hgroup>
@@ -15,9 +16,24 @@ pub view AlbumScreen(on.open: Id, on.start_again) {
       </hgroup>
       <button class="ghost" on.click={on.start_again()}>"Start a new night"</button>
     </header>
+    if not home.are_dreams_open {
+      <p class="dreams">"Dreams open in the morning, once all seven walls are done."</p>
+    }
     <ul>
       for species in Species.all {
-        <li><Entry species={species} on.open={on.open(value)}/></li>
+        <li>
+          <Entry species={species} on.open={on.open(value)}/>
+          if home.are_dreams_open {
+            <button
+              class="small dream"
+              aria-label="Dream of the {species.title}"
+              on.click={on.dream(species)}
+            >
+              <Icon name={icons.cloud_moon}/>
+              "Dream"
+            </button>
+          }
+        </li>
       }
     </ul>
   </div>

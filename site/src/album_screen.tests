@@ -1,5 +1,5 @@
 import test_tabs { BrowserTab, css, wait }
-import ./helpers { clovers_height, hold, open_bedroom, rabbit_with }
+import ./helpers { clovers_height, hold, open_bedroom, rabbit_with, start_new_night }
 
 with test_tabs
 
@@ -40,12 +40,6 @@ test "another tab follows when a new night is started" {
   expect other.is_visible("Pose a friend")
   other.click("Wall")
   expect other.texts(css(".panel :is(h2, h3)")) == ["Seven o’clock", "Clover the Rabbit"]
-}
-
-fn start_new_night(tab: BrowserTab) {
-  tab.click("Album")
-  tab.click("Start a new night")
-  tab.click("Start again")
 }
 
 fn introduce(tab: BrowserTab) {

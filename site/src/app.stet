@@ -11,6 +11,7 @@ import ./play
 import ./portrait { Shelf }
 import ./rules/family { Id }
 import ./rules/hand { Side }
+import ./rules/species { Species }
 import ./studio
 import ./studio_screen { StudioScreen }
 import ./wall_screen { WallScreen }
@@ -52,6 +53,11 @@ fn take_to_wall(id: Id) {
   play.walk_with(id)
 }
 
+fn go_dreaming(species: Species) {
+  play.start(:dream(species))
+  go_walking()
+}
+
 // A new friend is taken to meet the rabbit.
 fn introduce() {
   friend = home.introduce(studio.draft)
@@ -81,9 +87,9 @@ claim never uses play.walk_with except [pick, take_to_wall]
 // They do that at the wall with the light off, or on the way there.
 claim before play.walk_with(_) { go_walking called or (@screen == :wall and not @is_light_on) }
 
-// No other screen moves the walker, or sends it back to the start, except for a new night.
+// No other screen moves the walker, or sends it back to the start, except for a dream or a new night.
 claim never uses play.advance except [WallScreen]
-claim never uses play.start except [WallScreen, play.start_over, ask_to_start_again]
+claim never uses play.start except [WallScreen, play.start_over, go_dreaming, ask_to_start_again]
 
 // A new night can't be undone, so no screen starts one without a yes.
 claim before home.start_again() { dialog.confirm returned true }
@@ -100,7 +106,7 @@ action ask_to_start_again() {
 
   if not is_sure { return }
   home.start_again()
-  play.start(0)
+  play.start(:hour(0))
   go_walking()
 }
 
@@ -164,7 +170,11 @@ view Page() {
         />
         :studio => <StudioScreen on.introduce={introduce()}/>
         :nursery => <NurseryScreen on.pose={show(:studio)} on.walk={take_to_wall(value)}/>
-        :album => <AlbumScreen on.open={reveal_hands(value)} on.start_again={ask_to_start_again()}/>
+        :album => <AlbumScreen
+          on.open={reveal_hands(value)}
+          on.dream={go_dreaming(value)}
+          on.start_again={ask_to_start_again()}
+        />
       }
     </tabs.Panel>
     if @screen != :album or @is_light_on {

@@ -2,12 +2,14 @@ import json
 import test_tabs { BrowserTab, css, open_blank_tab, wait }
 import ./paint/hands { Label }
 import ./rules/bones { Bone }
+import ./rules/dreams
 import ./rules/family { Family }
 import ./rules/hand { Finger, Pair, Side }
 import ./rules/look
 import ./rules/names { name_for }
 import ./rules/patterns { Pattern }
 import ./rules/point { Point, point }
+import ./rules/species { Species }
 
 pub const canvas = "#stage"
 
@@ -162,4 +164,41 @@ pub fn rabbit_with(friends: [Pattern]) -> Family {
   for i, friend in friends { _ = family.introduce(name_for(i + 1), friend.hands()) }
 
   family
+}
+
+// Clover, Barnaby the Spider, and their baby Pip, who is a Jackalope.
+pub fn family_with_pip() -> Family {
+  var family = rabbit_with([:spider])
+  _ = family.breed("Pip", 0, 1, none)
+  family
+}
+
+pub fn start_dream(tab: BrowserTab, species: Species) {
+  tab.click("Album")
+  tab.click("Dream of the {species.title}")
+  wait(500ms)
+}
+
+pub fn start_new_night(tab: BrowserTab) {
+  tab.click("Album")
+  tab.click("Start a new night")
+  tab.click("Start again")
+}
+
+// Leads the walker from the start of a dream to its cradle. It goes as small as it can, and grows
+// at each crumb. The view keeps it 403 units from the left edge.
+pub fn lead_through_dream(tab: BrowserTab, species: Species) {
+  dream = dreams.of(species)
+  var x = 150
+  for stop in dream.crumbs.map(crumb => crumb.x) + [dream.bed_x] {
+    while x < stop {
+      left = (x - 403).clamp(0, dream.length() - 960)
+      next = min(stop, left + 900)
+      press_at(tab, F64(next - left), 590.0)
+      wait(Duration.from_ms((next - x) * 1000 / 240 + 400))
+      x = next
+    }
+
+    hold(tab, "up", 1800ms)
+  }
 }

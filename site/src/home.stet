@@ -30,6 +30,7 @@ pub live animals = List.filled_by(@saved_family.value.members.size, id => {
 pub live is_family_unreadable = @saved_family.is_unreadable
 pub live species_found = Set.of(@animals.map(animal => animal.look.species)).size
 pub live walls_done = @saved_progress.value.clamp(0, walls.all.size)
+pub live are_dreams_open = @walls_done == walls.all.size
 
 // The animal that was last opened, picked, introduced or born. It needn't be the one who's walking.
 var chosen_id: Id = 0

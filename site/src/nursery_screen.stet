@@ -11,6 +11,7 @@ import ./rules/family { Id }
 import ./rules/hand { Side }
 import ./rules/recipe { capitalized }
 import ./stage { Stage }
+import ./words
 
 // A baby that was born on an earlier visit is shown as if this many seconds had gone by.
 const long_ago = 60.0
@@ -84,8 +85,9 @@ view Wanted() {
     Feature.all.filter(feature => play.trip.wall.hazards().any(it => it.needs == feature))
 
   <div class="wanted">
-    <small>"Wanted for {play.trip.wall.title.lower_ascii()}"</small>
+    <small>"Wanted for {words.mention(play.trip.wall)}"</small>
     <div class="traits">
+      if play.place is :dream(_) { <strong>"A {words.sleeper(play.trip.wall)}"</strong> }
       if not @needs.is_empty() { <Features features={@needs}/> }
       <span class="height">"at least {play.least_height} mm tall"</span>
     </div>

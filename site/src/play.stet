@@ -2,9 +2,11 @@
 import ./chimes
 import ./home
 import ./paint/room
+import ./rules/dreams
 import ./rules/family { Id }
 import ./rules/lamp { Lamp, greatest_zoom, least_zoom }
 import ./rules/point { Point }
+import ./rules/species { Species }
 import ./rules/walk { Walk, body_of }
 import ./rules/walls { Crumb }
 import ./stage
@@ -25,15 +27,28 @@ var walker_id: Id = 0
 // Another tab may have started the night again, and the rabbit is the one who's always there.
 pub live walker = home.animals.get(@walker_id) else home.animals[0]
 
-pub var wall_number = min(home.walls_done, walls.all.size - 1)
+// The hours of the night are numbered from 0.
+pub type Place = hour(Int) | dream(Species)
+
+pub var place = Place.hour(min(home.walls_done, walls.all.size - 1))
+
+live wall = match @place {
+  :hour(number) => walls.all[number]
+  :dream(species) => dreams.of(species)
+}
+
 pub var trip = new_trip()
 
 // Where the player wants the lamp. A doorway may hold its zoom back.
 pub var aim = Lamp { x: @trip.x, zoom: @trip.zoom }
 
-live is_locked = @wall_number > home.walls_done
-pub live is_morning = @trip.is_over() and @wall_number == walls.all.size - 1
-pub live least_height = walk.least_height(walls.all[@wall_number])
+live is_locked = match @place {
+  :hour(number) => number > home.walls_done
+  :dream(_) => not home.are_dreams_open
+}
+
+pub live is_morning = @trip.is_over() and @place == :hour(walls.all.size - 1)
+pub live least_height = walk.least_height(@wall)
 pub live trouble = @trip.trouble(@aim)
 
 // A ribbon stays bitten through, even if the animal goes back.
@@ -59,11 +74,11 @@ var grip: Grip? = none
 var held_keys = Set<Text>()
 
 fn new_trip() -> Walk {
-  Walk(walls.all[@wall_number], body_of(@walker.look, @walker.birth is not none))
+  Walk(@wall, body_of(@walker.look, @walker.birth is not none))
 }
 
-pub fn start(number: Int) {
-  @wall_number = number
+pub fn start(next: Place) {
+  @place = next
   @trip = new_trip()
   @aim = Lamp { x: @trip.x, zoom: @trip.zoom }
   @furthest_x = 0
@@ -83,18 +98,18 @@ task forget_last_night {
   @walker_id = 0
 }
 
-// Each animal has to go the whole way by itself. A wall is locked again if another tab starts a new
-// night.
+// Each animal has to go the whole way by itself. A wall or a dream is locked again if another tab
+// starts a new night.
 task start_over {
   restart on @walker, @is_locked
 
-  start(min(@wall_number, home.walls_done))
+  start(if @is_locked { :hour(home.walls_done) } else { @place })
 }
 
 task record_success {
   run while @trip.is_over()
 
-  home.finish_wall(@wall_number)
+  if @place is :hour(number) { home.finish_wall(number) }
   chimes.play(:lullaby)
 }
 

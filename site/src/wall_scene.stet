@@ -29,7 +29,7 @@ pub fn paint(frame: Frame) {
 
     glimmers(pen, frame.sway)
     room.night_light(pen, lamp_x, play.trip.zoom)
-    if play.wall_number == 0 { room.lamp_signs(pen, lamp_x, play.trip.zoom) }
+    if play.place == :hour(0) { room.lamp_signs(pen, lamp_x, play.trip.zoom) }
   })
 }
 

@@ -9,6 +9,8 @@ import ./wall_scene
 import ./words
 
 pub view WallScreen(on.pose, on.breed, on.finish) {
+  live scene = if play.place is :dream(_) { play.trip.wall.title } else { "The bedroom wall" }
+
   // A drag that was under way when this screen last went never heard its own end.
   task forget_old_gestures { play.let_go() }
 
@@ -16,7 +18,7 @@ pub view WallScreen(on.pose, on.breed, on.finish) {
     <div class="stage dragged">
       <Stage
         tabindex="0"
-        aria-label="The bedroom wall. Drag the lamp, or move it with the arrow keys."
+        aria-label="{@scene}. Drag the lamp, or move it with the arrow keys."
         on.frame={
           play.advance(value.elapsed)
           wall_scene.paint(value)
@@ -29,10 +31,12 @@ pub view WallScreen(on.pose, on.breed, on.finish) {
       <p class="caption" role="status">
         {words.narration(play.walker.name, play.trip, play.trouble)}
       </p>
-      if play.is_morning {
-        <Morning on.finish={on.finish()}/>
-      } else if play.trip.is_over() {
-        <Goodnight/>
+      if play.trip.is_over() {
+        match play.place {
+          _ if play.is_morning => <Morning on.finish={on.finish()}/>
+          :hour(number) => <Goodnight number={number}/>
+          :dream(_) => <SweetDreams on.finish={on.finish()}/>
+        }
       }
     </div>
     <aside class="panel">
@@ -58,7 +62,7 @@ pub view WallScreen(on.pose, on.breed, on.finish) {
 }
 
 fn visit(number: Int) {
-  play.start(number)
+  play.start(:hour(number))
   Window.focus("stage")
 }
 
@@ -70,7 +74,7 @@ view Hours() {
         class="plain"
         class.done={number < home.walls_done}
         aria-label={wall.title}
-        aria-pressed={number == play.wall_number}
+        aria-pressed={play.place == :hour(number)}
         disabled={number > home.walls_done}
         on.click={visit(number)}
       >
@@ -80,11 +84,11 @@ view Hours() {
   </div>
 }
 
-view Goodnight() {
+view Goodnight(number: Int) {
   <div class="goodnight">
     <h2>"Goodnight, {play.walker.name}"</h2>
-    if walls.all.get(play.wall_number + 1) is some(next) {
-      <button class="primary" autofocus on.click={visit(play.wall_number + 1)}>
+    if walls.all.get(number + 1) is some(next) {
+      <button class="primary" autofocus on.click={visit(number + 1)}>
         "On to {next.title.lower_ascii()}"
       </button>
     }
@@ -100,6 +104,14 @@ view Morning(on.finish) {
       "One rabbit slipped away last night. Now there are {home.animals.size} shadows on the wall, "
       "with {@babies.with_noun("baby", "babies")} among them, and every one is just two hands."
     </p>
+    <p>"Every page of the album now has a dream."</p>
+    <button class="primary" autofocus on.click={on.finish()}>"Open the album"</button>
+  </div>
+}
+
+view SweetDreams(on.finish) {
+  <div class="goodnight">
+    <h2>"Sweet dreams, {play.walker.name}"</h2>
     <button class="primary" autofocus on.click={on.finish()}>"Open the album"</button>
   </div>
 }
@@ -123,7 +135,7 @@ view Tasks() {
       <Task is_met={play.trip.body.features.has(hazard.needs)}>{words.requirement(hazard)}</Task>
     }
     if @wall.bed == :cradle {
-      <Task is_met={play.trip.suits_bed()}>"A baby, for the cradle"</Task>
+      <Task is_met={play.trip.suits_bed()}>"A {words.sleeper(@wall)}, for the cradle"</Task>
     }
   </ul>
 }

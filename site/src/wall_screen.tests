@@ -186,7 +186,9 @@ test "the last wall ends in the morning" {
   tab = open_before_dawn()
   hold(tab, "right", 4s)
   expect tab.has_text(css(".goodnight"), "there are 4 shadows on the wall, with 1 baby among them")
+  expect tab.has_text(css(".goodnight"), "Every page of the album now has a dream.")
   tab.click("Open the album")
+  expect tab.count(css(".album .dream")) == 32
   expect tab.texts(css("h2")) == ["4 of 32 species found"]
   tab.reload()
   expect tab.count(css(".hours .done")) == 7

@@ -1,7 +1,7 @@
 // What the page says about a walk.
 import ./rules/species
 import ./rules/walk { Trouble, Walk }
-import ./rules/walls { Hazard }
+import ./rules/walls { Hazard, Wall }
 
 pub table requirement(hazard: Hazard) -> Str {
   :cat    => "Ears, to hear when the cat’s asleep"
@@ -18,6 +18,14 @@ table excuse(hazard: Hazard) -> Str {
   :milk   => "has no legs long enough for the milk"
   :tower  => "has no wing to fly over the blocks"
 }
+
+// Whom a wall's cradle is for.
+pub fn sleeper(wall: Wall) -> Text {
+  if wall.dreamer() is some(dreamer) { "baby {dreamer.title}" } else { "baby" }
+}
+
+// A title as it's written in the middle of a sentence.
+pub fn mention(wall: Wall) -> Text { wall.title[..1].lower_ascii() + wall.title[1..] }
 
 pub fn narration(name: Str, trip: Walk, trouble: Trouble?) -> Text {
   if trip.is_over() { return "{name} is fed and fast asleep." }

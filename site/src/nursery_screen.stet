@@ -87,7 +87,7 @@ view Wanted() {
   <div class="wanted">
     <small>"Wanted for {words.mention(play.trip.wall)}"</small>
     <div class="traits">
-      if play.place is :dream(_) { <strong>"A {words.sleeper(play.trip.wall)}"</strong> }
+      if play.is_dreaming { <strong>"A {words.sleeper(play.trip.wall)}"</strong> }
       if not @needs.is_empty() { <Features features={@needs}/> }
       <span class="height">"at least {play.least_height} mm tall"</span>
     </div>

@@ -47,6 +47,7 @@ live is_locked = match @place {
   :dream(_) => not home.are_dreams_open
 }
 
+pub live is_dreaming = @place is :dream(_)
 pub live is_morning = @trip.is_over() and @place == :hour(walls.all.size - 1)
 pub live least_height = walk.least_height(@wall)
 pub live trouble = @trip.trouble(@aim)

@@ -1,5 +1,6 @@
-// The picture of the wall at night.
+// The picture of the wall, at night or in a dream.
 import ./paint/brush { Pen }
+import ./paint/dreamland
 import ./paint/furniture
 import ./paint/hazards
 import ./paint/room
@@ -13,8 +14,7 @@ pub fn paint(frame: Frame) {
   (pen, left) = (frame.pen, play.camera)
   lamp_x = F64(play.aim.x)
   brush.within(pen, point(-left, 0.0), () => {
-    room.backdrop(pen, left, frame.width)
-    behind_the_shadow(pen)
+    behind_the_shadow(frame, left)
     wall_animals.relatives(pen, frame.sway)
     wall_animals.walker(pen, frame.sway)
     in_front_of_the_shadow(pen, frame.sway)
@@ -23,6 +23,8 @@ pub fn paint(frame: Frame) {
     radius = 720.0 - F64(play.trip.zoom) * 0.3
     if play.is_morning {
       room.daybreak(pen, left, frame.width)
+    } else if play.is_dreaming {
+      room.haze(pen, left, frame.width, point(lamp_x, 320.0), radius)
     } else {
       room.nightfall(pen, left, frame.width, point(lamp_x, 320.0), radius)
     }
@@ -36,14 +38,20 @@ pub fn paint(frame: Frame) {
 fn on_ground(x: Int) -> Point { point(F64(x), room.ground_y) }
 fn place_of(crumb: Crumb) -> Point { point(F64(crumb.x), room.ground_y - F64(crumb.height)) }
 
-fn behind_the_shadow(pen: Pen) {
-  wall = play.trip.wall
-  if wall.setting is :bedroom(clock, _) {
-    brush.within(pen, point(70.0, 175.0), () => furniture.clock(pen, clock))
+fn behind_the_shadow(frame: Frame, left: F64) {
+  (pen, wall) = (frame.pen, play.trip.wall)
+  match wall.setting {
+    :bedroom(clock, _) => {
+      room.backdrop(pen, left, frame.width)
+      brush.within(pen, point(70.0, 175.0), () => furniture.clock(pen, clock))
+    }
+    :dream(dreamer) => dreamland.backdrop(pen, dreamer, left, frame.width, frame.sway)
   }
 
   for crumb in wall.crumbs {
-    brush.within(pen, place_of(crumb), () => furniture.shelf(pen))
+    brush.within(pen, place_of(crumb), () => {
+      if play.is_dreaming { dreamland.perch(pen) } else { furniture.shelf(pen) }
+    })
   }
 }
 
@@ -51,6 +59,7 @@ fn in_front_of_the_shadow(pen: Pen, sway: F64) {
   wall = play.trip.wall
   for obstacle in wall.obstacles {
     brush.within(pen, on_ground(obstacle.x), () => match obstacle.barrier {
+      :doorway(height) if play.is_dreaming => dreamland.toadstool(pen, F64(height))
       :doorway(height) => furniture.dolls_house(pen, F64(height))
       :hazard(hazard) => hazards.paint(
         pen,
@@ -67,7 +76,14 @@ fn in_front_of_the_shadow(pen: Pen, sway: F64) {
 // These shine by themselves, so the night doesn't dim them.
 fn glimmers(pen: Pen, sway: F64) {
   over_the_bed = point(F64(play.trip.wall.bed_x) + 90.0, 190.0)
-  brush.within(pen, over_the_bed, () => furniture.porthole(pen, play.is_morning))
+  brush.within(pen, over_the_bed, () => {
+    if play.is_dreaming {
+      dreamland.wishing_star(pen, play.trip.is_over())
+    } else {
+      furniture.porthole(pen, play.is_morning)
+    }
+  })
+
   for crumb in play.trip.crumbs_left {
     brush.within(pen, place_of(crumb), () => furniture.crumb(pen, sway + F64(crumb.x)))
   }

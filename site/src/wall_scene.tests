@@ -1,9 +1,11 @@
 import test_tabs { BrowserTab, wait }
 import ./helpers {
-  color_at, hold, is_alike, is_red, is_shadow, open_bedroom, press_at, rabbit_with, standing,
+  color_at, expect_shadow, hold, is_alike, is_red, is_shadow, open_bedroom, press_at, rabbit_with,
+  standing, start_dream,
 }
 import ./rules/look
 import ./rules/patterns { Pattern }
+import ./rules/species { Species }
 import ./rules/walls { Hazard }
 
 with test_tabs
@@ -96,4 +98,40 @@ test "in the dark an eye shines, and jaws don't" {
   })
 
   expect shining == [("eye", true), ("jaws", false)]
+}
+
+// These spots are around the walker.
+fn sky(tab: BrowserTab) -> List<(Int, Int, Int)> {
+  [(60.0, 400.0), (110.0, 290.0), (250.0, 380.0), (200.0, 150.0)].map(
+    ((x, y)) => color_at(tab, x, y)
+  )
+}
+
+test "every dream has a pale sky of its own, unlike the bedroom, and the shadow stands out" {
+  set_time_limit(120s)
+  tab = open_bedroom(walls_done: 7)
+  var skies = Set.of([sky(tab)])
+  for species in Species.all {
+    start_dream(tab, species)
+    colors = sky(tab)
+    skies.add(colors)
+    expect colors.all(((red, green, blue)) => red + green + blue > 480)
+    expect is_shadow(tab, 140.0, 400.0)
+
+    // There's a deep blue in place of the floorboards.
+    floor = color_at(tab, 700.0, 612.0)
+    expect floor.2 > 2 * floor.0
+  }
+
+  expect skies.size == 33
+  expect_shadow(tab, standing(Pattern.rabbit.hands(), point(150.0, 433.0), 0.6))
+}
+
+test "a dream's doorway and crumb are painted at the heights that the rules use" {
+  tab = open_bedroom(walls_done: 7)
+  start_dream(tab, :pebble)
+
+  // The doorway is 120 high, and has a stalk around it that's far less blue than the sky.
+  expect color_at(tab, 634.0, 432.0 - 117.0).2 > 190 and color_at(tab, 634.0, 432.0 - 128.0).2 < 175
+  expect color_at(tab, 382.0, 432.0 - 37.0 + 5.0) == (234, 178, 94)
 }

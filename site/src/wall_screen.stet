@@ -9,7 +9,7 @@ import ./wall_scene
 import ./words
 
 pub view WallScreen(on.pose, on.breed, on.finish) {
-  live scene = if play.place is :dream(_) { play.trip.wall.title } else { "The bedroom wall" }
+  live scene = if play.is_dreaming { play.trip.wall.title } else { "The bedroom wall" }
 
   // A drag that was under way when this screen last went never heard its own end.
   task forget_old_gestures { play.let_go() }

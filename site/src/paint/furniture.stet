@@ -6,10 +6,10 @@ import ../rules/walls { Bed }
 import ./brush { Pen, box, disc, glow, line, oval, shape }
 
 // The top of its doorway is exactly `height` above the skirting board.
-pub fn dolls_house(pen: Pen, height: F64) {
+pub fn archway(pen: Pen, color: Str, height: F64) {
   oval(pen, "rgb(40 20 20 / 0.3)", 0.0, 32.0, 86.0, 8.0)
   arch = "H54V{26.0 - height}Q54 {-height} 28 {-height}H-28Q-54 {-height} -54 {26.0 - height}V32"
-  shape(pen, "#7fb0b8", "M-70 32V-275H70V32{arch}Z")
+  shape(pen, color, "M-70 32V-275H70V32{arch}Z")
   line(
     pen,
     "#fdf5e3",
@@ -17,6 +17,10 @@ pub fn dolls_house(pen: Pen, height: F64) {
     "M57 30V{24.0 - height}Q57 {-3.0 - height} 28 {-3.0 - height}H-28"
       + "Q-57 {-3.0 - height} -57 {24.0 - height}V30",
   )
+}
+
+pub fn dolls_house(pen: Pen, height: F64) {
+  archway(pen, "#7fb0b8", height)
   box(pen, "#5f929d", -70.0, -168.0, 140.0, 7.0)
   box(pen, "#a8503f", 30.0, -338.0, 18.0, 45.0)
   shape(pen, "#c9604a", "M-84-272L0-345L84-272Z")

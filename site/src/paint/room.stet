@@ -75,6 +75,15 @@ pub fn nightfall(pen: Pen, left: F64, width: F64, center: Point, radius: F64) {
   tint(pen, pool, left, width)
 }
 
+// A dream is never dark, so its lamp only warms the haze.
+pub fn haze(pen: Pen, left: F64, width: F64, center: Point, radius: F64) {
+  pool = pen.create_radial_gradient(center.x, center.y, 0, center.x, center.y, radius)
+  pool.add_color_stop(0, "#fffdf2")
+  pool.add_color_stop(0.45, "#f7ecf7")
+  pool.add_color_stop(1, "#b0a6e6")
+  tint(pen, pool, left, width)
+}
+
 pub fn daybreak(pen: Pen, left: F64, width: F64) {
   sunrise = pen.create_linear_gradient(left + width, 0, left, stage.height)
   sunrise.add_color_stop(0, "#fffbe8")

@@ -188,8 +188,10 @@ p { margin: 0 }
 .album header { display: flex; flex-wrap: wrap; align-items: start; justify-content: space-between; gap: 0.5rem }
 .album h2 { font-size: 1.45rem }
 .album ul { display: grid; grid-template-columns: repeat(auto-fill, minmax(8.6rem, 1fr)); gap: 0.5rem 0.25rem; margin: 0.75rem 0 0; padding: 0; list-style: none }
-.album li { display: flex; flex-direction: column; align-items: center; margin: 0 }
-.album .dreams { margin-top: 0.5rem; color: var(--lamplight) }
+.album li { position: relative; display: flex; flex-direction: column; align-items: center; margin: 0 }
+.album .dreams { display: flex; align-items: center; gap: 0.4rem; margin-top: 0.5rem; color: var(--lamplight) }
+.album .star { margin-bottom: 0.3rem; color: var(--lamplight); font-size: 0.8rem; line-height: 1.25; text-align: center }
+.album .star svg { position: absolute; top: -0.1rem; left: calc(50% + 1.9rem); width: 1.8rem; height: 1.8rem; fill: #ffd24d; color: var(--ink); stroke-width: 1; pointer-events: none }
 .album .dream { margin: auto 0 0.4rem }
 .album .tile { width: 100%; text-align: center }
 .album button.tile:hover { background: var(--edge) }

@@ -4,6 +4,7 @@ import ./home
 import ./portrait { Portrait }
 import ./rules/family { Id }
 import ./rules/species { Species }
+import ./words
 
 pub view AlbumScreen(on.open: Id, on.dream: Species, on.start_again) {
   <div class="album">
@@ -16,13 +17,23 @@ pub view AlbumScreen(on.open: Id, on.dream: Species, on.start_again) {
       </hgroup>
       <button class="ghost" on.click={on.start_again()}>"Start a new night"</button>
     </header>
-    if not home.are_dreams_open {
-      <p class="dreams">"Dreams open in the morning, once all seven walls are done."</p>
+    <p class="dreams">
+      if home.are_dreams_open {
+        <Icon name={icons.star}/>{words.tally(home.stars)}
+      } else {
+        "Dreams open in the morning, once all seven walls are done."
+      }
+    </p>
+    if home.are_stars_unreadable {
+      <p class="alert warning" role="alert">"The saved stars couldn’t be read."</p>
     }
     <ul>
       for species in Species.all {
         <li>
           <Entry species={species} on.open={on.open(value)}/>
+          if home.stars.dreamer(species) is some(name) {
+            <p class="star"><Icon name={icons.star}/>"Dreamed by {name}"</p>
+          }
           if home.are_dreams_open {
             <button
               class="small dream"

@@ -91,6 +91,9 @@ claim before play.walk_with(_) { go_walking called or (@screen == :wall and not 
 claim never uses play.advance except [WallScreen]
 claim never uses play.start except [WallScreen, play.start_over, go_dreaming, ask_to_start_again]
 
+// A star is only ever asked for by the end of a walk.
+claim never uses home.finish_dream except [play.record_success]
+
 // A new night can't be undone, so no screen starts one without a yes.
 claim before home.start_again() { dialog.confirm returned true }
 

@@ -1,4 +1,4 @@
-// What the browser remembers: the family, and how much of the night has gone by.
+// What the browser remembers: the family, how much of the night has gone by, and the stars.
 import storage
 import ./rules/family { Birth, Family, Id, Nudge }
 import ./rules/hand { Pair }
@@ -6,6 +6,8 @@ import ./rules/look { Look }
 import ./rules/names { name_for }
 import ./rules/patterns { Pattern }
 import ./rules/species { Species }
+import ./rules/stars { Stars }
+import ./rules/walk { Walk }
 import ./rules/walls
 
 // A member of the family, with what can be seen in its shadow. The look is never saved.
@@ -15,6 +17,7 @@ fn first_family() -> Family { Family(name_for(0), Pattern.rabbit.hands()) }
 
 live saved_family = storage.slot("family", first_family())
 live saved_progress = storage.slot("walls_done", 0)
+live saved_stars = storage.slot("stars", Stars())
 
 pub live animals = List.filled_by(@saved_family.value.members.size, id => {
   member = @saved_family.value.members[id]
@@ -31,6 +34,8 @@ pub live is_family_unreadable = @saved_family.is_unreadable
 pub live species_found = Set.of(@animals.map(animal => animal.look.species)).size
 pub live walls_done = @saved_progress.value.clamp(0, walls.all.size)
 pub live are_dreams_open = @walls_done == walls.all.size
+pub live stars = @saved_stars.value
+pub live are_stars_unreadable = @saved_stars.is_unreadable
 
 // The animal that was last opened, picked, introduced or born. It needn't be the one who's walking.
 var chosen_id: Id = 0
@@ -68,7 +73,15 @@ pub fn first_of(kind: Species) -> Animal? {
 
 pub fn finish_wall(number: Int) { @saved_progress.change(done => done = max(done, number + 1)) }
 
+// Returns whether this earned the last star of all.
+pub fn finish_dream(trip: Walk, name: Str) -> Bool {
+  // Another tab may have only just started a new night, which mustn't get last night's star.
+  @saved_progress.read_again()
+  @are_dreams_open and @saved_stars.change(it => it.award(trip, name) and it.are_all_lit())
+}
+
 pub fn start_again() {
   @saved_family.set(first_family())
   @saved_progress.set(0)
+  @saved_stars.set(Stars())
 }

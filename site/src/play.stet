@@ -52,6 +52,9 @@ pub live is_morning = @trip.is_over() and @place == :hour(walls.all.size - 1)
 pub live least_height = walk.least_height(@wall)
 pub live trouble = @trip.trouble(@aim)
 
+// The walk that earns the last star has an ending of its own.
+pub var has_lit_last_star = false
+
 // A ribbon stays bitten through, even if the animal goes back.
 pub var furthest_x = 0
 
@@ -82,6 +85,7 @@ pub fn start(next: Place) {
   @place = next
   @trip = new_trip()
   @aim = Lamp { x: @trip.x, zoom: @trip.zoom }
+  @has_lit_last_star = false
   @furthest_x = 0
   @last_bite = none
   @faces_left = false
@@ -110,7 +114,11 @@ task start_over {
 task record_success {
   run while @trip.is_over()
 
-  if @place is :hour(number) { home.finish_wall(number) }
+  match @place {
+    :hour(number) => home.finish_wall(number)
+    :dream(_) => @has_lit_last_star = home.finish_dream(@trip, @walker.name)
+  }
+
   chimes.play(:lullaby)
 }
 

@@ -29,6 +29,7 @@ pub fn paint(frame: Frame) {
       room.nightfall(pen, left, frame.width, point(lamp_x, 320.0), radius)
     }
 
+    if play.has_lit_last_star { dreamland.constellation(pen, left, frame.width, frame.sway) }
     glimmers(pen, frame.sway)
     room.night_light(pen, lamp_x, play.trip.zoom)
     if play.place == :hour(0) { room.lamp_signs(pen, lamp_x, play.trip.zoom) }

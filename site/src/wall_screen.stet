@@ -3,6 +3,7 @@ import icons { Icon }
 import ./home
 import ./play
 import ./portrait { Nameplate }
+import ./rules/species { Species }
 import ./rules/walls { Hazard }
 import ./stage { Stage }
 import ./wall_scene
@@ -35,7 +36,8 @@ pub view WallScreen(on.pose, on.breed, on.finish) {
         match play.place {
           _ if play.is_morning => <Morning on.finish={on.finish()}/>
           :hour(number) => <Goodnight number={number}/>
-          :dream(_) => <SweetDreams on.finish={on.finish()}/>
+          :dream(_) if play.has_lit_last_star => <LastStar on.finish={on.finish()}/>
+          :dream(species) => <SweetDreams species={species} on.finish={on.finish()}/>
         }
       }
     </div>
@@ -109,9 +111,21 @@ view Morning(on.finish) {
   </div>
 }
 
-view SweetDreams(on.finish) {
+view SweetDreams(species: Species, on.finish) {
   <div class="goodnight">
     <h2>"Sweet dreams, {play.walker.name}"</h2>
+    <p>"The {species.title}’s page has its star. That’s {words.tally(home.stars)}."</p>
+    <button class="primary" autofocus on.click={on.finish()}>"Open the album"</button>
+  </div>
+}
+
+view LastStar(on.finish) {
+  <div class="goodnight">
+    <h2>"Every star is lit"</h2>
+    <p>
+      "{play.walker.name} has dreamed the last of the {Species.all.size} dreams. All of the rabbit’s "
+      "children are asleep, and two tired hands can rest at last."
+    </p>
     <button class="primary" autofocus on.click={on.finish()}>"Open the album"</button>
   </div>
 }

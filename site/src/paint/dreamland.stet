@@ -86,6 +86,15 @@ pub fn toadstool(pen: Pen, height: F64) {
   disc(pen, "#f6c667", point(0.0, -178.0), 16.0)
 }
 
+// Every species' star, in three waves across the sky.
+pub fn constellation(pen: Pen, left: F64, width: F64, sway: F64) {
+  for i, _ in Species.all {
+    across = left + width * (F64(i) + 0.5) / F64(Species.all.size)
+    at = point(across, 30.0 + F64(i % 3) * 40.0 + 10.0 * (sway + F64(i) * 0.5).sin())
+    within(pen, at, scale: 0.4, draw: () => wishing_star(pen, true))
+  }
+}
+
 // It hangs over the cradle, and lights up for a sleeper.
 pub fn wishing_star(pen: Pen, is_lit: Bool) {
   if is_lit {

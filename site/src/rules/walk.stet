@@ -249,9 +249,12 @@ pub fn Walk.follow(edit self, aim: Lamp, steps: Int) {
 
 fn Walk.is_at_bed(self) -> Bool { @x >= @wall.bed_x - bed_distance }
 
-// A dream's cradle takes only its own species, so extra features won't do.
+// A dream's cradle takes only a baby of its own species, so extra features won't do.
 pub fn Walk.suits_bed(self) -> Bool {
-  if @wall.dreamer() is some(species) and @body.features != species.features { return false }
+  if @wall.dreamer() is some(species) {
+    return @body.is_baby and @body.features == species.features
+  }
+
   @wall.bed == :slipper or @body.is_baby
 }
 

@@ -58,7 +58,7 @@ fn Pattern.loose_fingers(self) -> List<(Side, Finger, Int, Int)> {
 }
 
 // `bends` has a knuckle and a curl for each finger, starting at the thumb.
-fn posed(turn: Int, reach: Int, shift: Int, is_flipped: Bool, bends: [(Int, Int)]) -> Hand {
+pub fn posed(turn: Int, reach: Int, shift: Int, is_flipped: Bool, bends: [(Int, Int)]) -> Hand {
   [thumb, index, middle, ring, little] =
     bends.map(((knuckle, curl)) => Bend { knuckle, curl }) else panic("a hand has five fingers")
   Hand { turn, reach, shift, is_flipped, thumb, index, middle, ring, little }

@@ -87,6 +87,9 @@ p { margin: 0 }
 .tasks .unbroken { white-space: nowrap }
 .tasks .met, .tasks .met > span { color: #a9dfa8 }
 
+.hint { display: grid; gap: 0.5rem }
+.hint > * { margin-block: 0 }
+
 .hours { display: flex; justify-content: space-between }
 .hours button { width: 2.1rem; height: 2.1rem; border: 1px solid var(--edge); border-radius: 50%; text-align: center }
 .hours button:disabled { opacity: 0.4 }

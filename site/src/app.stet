@@ -10,6 +10,7 @@ import ./nursery_screen { NurseryScreen }
 import ./play
 import ./portrait { Shelf }
 import ./rules/family { Id }
+import ./rules/friends { Friend }
 import ./rules/hand { Side }
 import ./rules/species { Species }
 import ./studio
@@ -62,8 +63,17 @@ fn go_dreaming(species: Species) {
 fn introduce() {
   friend = home.introduce(studio.draft)
   home.choose(friend)
-  nursery.pair_up(0, friend)
+  pair_up(0, friend)
+}
+
+fn pair_up(left: Id, right: Id) {
+  nursery.pair_up(left, right)
   show(:nursery)
+}
+
+fn pose_friend(friend: Friend) {
+  studio.begin_friend(friend)
+  show(:studio)
 }
 
 fn look_at(id: Id) {
@@ -87,7 +97,8 @@ claim never uses play.walk_with except [pick, take_to_wall]
 // They do that at the wall with the light off, or on the way there.
 claim before play.walk_with(_) { go_walking called or (@screen == :wall and not @is_light_on) }
 
-// No other screen moves the walker, or sends it back to the start, except for a dream or a new night.
+// No other screen moves the walker, or sends it back to the start, except for a dream or a new
+// night.
 claim never uses play.advance except [WallScreen]
 claim never uses play.start except [WallScreen, play.start_over, go_dreaming, ask_to_start_again]
 
@@ -170,6 +181,9 @@ view Page() {
           on.pose={show(:studio)}
           on.breed={show(:nursery)}
           on.finish={show(:album)}
+          on.walk={take_to_wall(value)}
+          on.pair_up={pair_up(value.0, value.1)}
+          on.pose_friend={pose_friend(value)}
         />
         :studio => <StudioScreen on.introduce={introduce()}/>
         :nursery => <NurseryScreen on.pose={show(:studio)} on.walk={take_to_wall(value)}/>

@@ -19,6 +19,8 @@ live saved_family = storage.slot("family", first_family())
 live saved_progress = storage.slot("walls_done", 0)
 live saved_stars = storage.slot("stars", Stars())
 
+pub live members = @saved_family.value.members
+
 pub live animals = List.filled_by(@saved_family.value.members.size, id => {
   member = @saved_family.value.members[id]
   Animal {

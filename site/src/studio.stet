@@ -2,6 +2,7 @@
 import storage
 import ./paint/hands
 import ./rules/bench { Bench, Pose }
+import ./rules/friends { Friend }
 import ./rules/hand { Hand, Joint, Pair, Side }
 import ./rules/look
 import ./rules/patterns { Pattern }
@@ -21,7 +22,7 @@ pub live can_bring_back = @saved_bench.value.put_aside is not none
 pub var side = Side.right
 
 pub live seen = look.of(@draft)
-pub live guide = @pattern?.hands() else @draft
+pub live guide = @saved_bench.value.shown.guide() else @draft
 pub live strays = posing.strays(@draft, @guide)
 
 // A pointer that's pulling on a hand. `before` is the hand as it was when the pull began.
@@ -29,11 +30,18 @@ data Grip { pointer: Int, handle: Handle, from: Point, before: Hand }
 
 var grip: Grip? = none
 
-pub fn begin_pattern(chosen: Pattern) { start_from(chosen.unfinished(), chosen) }
-pub fn begin_copy(pair: Pair) { start_from(pair, none) }
+pub fn begin_friend(friend: Friend) {
+  start = friend.unfinished()
+  start_from(match friend {
+    :classic(chosen) => Pose { hands: start, pattern: chosen }
+    :donor(_, _) => Pose { hands: start, pattern: none, goal: friend.hands() }
+  })
+}
 
-fn start_from(pair: Pair, copied: Pattern?) {
-  @saved_bench.change(it => it.start_from(Pose { hands: pair, pattern: copied }))
+pub fn begin_copy(pair: Pair) { start_from(Pose { hands: pair, pattern: none }) }
+
+fn start_from(pose: Pose) {
+  @saved_bench.change(it => it.start_from(pose))
   let_go()
 }
 
@@ -42,7 +50,9 @@ pub fn bring_back() {
   let_go()
 }
 
-pub fn finish_pattern() { start_from(@guide, @pattern) }
+pub fn finish_pose() {
+  start_from(Pose { ..@saved_bench.value.shown, hands: @guide })
+}
 
 pub fn select(chosen: Side) {
   @side = chosen
@@ -72,7 +82,7 @@ pub fn grab(event: PointerEvent) {
 pub fn drag(event: PointerEvent) {
   held = @grip else return
   if held.pointer != event.id { return }
-  target = @pattern?.hands().hand(@side) else held.before
+  target = @saved_bench.value.shown.guide()?.hand(@side) else held.before
   set_hand(@side, posing.pulled(held.before, held.handle, held.from, locate(event), target))
 }
 

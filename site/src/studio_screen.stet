@@ -40,8 +40,8 @@ pub view StudioScreen(on.introduce) {
       <button class.primary={studio.strays.is_empty()} on.click={on.introduce()}>
         "Introduce the {studio.seen.species.title}"
       </button>
-      if studio.pattern is not none and studio.draft != studio.guide {
-        <button on.click={studio.finish_pattern()}>"Finish the pose for me"</button>
+      if studio.draft != studio.guide {
+        <button on.click={studio.finish_pose()}>"Finish the pose for me"</button>
       }
       if studio.can_bring_back {
         <button on.click={studio.bring_back()}>"Bring back my pose"</button>
@@ -60,7 +60,7 @@ view Patterns() {
       <button
         class="plain tile"
         aria-pressed={pattern == studio.pattern}
-        on.click={studio.begin_pattern(pattern)}
+        on.click={studio.begin_friend(:classic(pattern))}
       >
         <Portrait look={look.of(pattern.hands())}/>
         {capitalized(pattern.name)}

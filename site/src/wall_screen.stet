@@ -1,15 +1,25 @@
 // The wall, where an animal is led to bed with the lamp.
 import icons { Icon }
+import ./dream_hint { DreamHint }
 import ./home
 import ./play
 import ./portrait { Nameplate }
+import ./rules/family { Id }
+import ./rules/friends { Friend }
 import ./rules/species { Species }
 import ./rules/walls { Hazard }
 import ./stage { Stage }
 import ./wall_scene
 import ./words
 
-pub view WallScreen(on.pose, on.breed, on.finish) {
+pub view WallScreen(
+  on.pose,
+  on.breed,
+  on.finish,
+  on.walk: Id,
+  on.pair_up: (Id, Id),
+  on.pose_friend: Friend,
+) {
   live scene = if play.is_dreaming { play.trip.wall.title } else { "The bedroom wall" }
 
   // A drag that was under way when this screen last went never heard its own end.
@@ -53,11 +63,17 @@ pub view WallScreen(on.pose, on.breed, on.finish) {
           <button disabled={home.is_rabbit_alone} on.click={on.breed()}>"Visit the nursery"</button>
         </div>
       }
-      if play.trip.wall.setting is :bedroom(_, hint) {
-        <details key={play.trip.wall.title}>
+      match play.trip.wall.setting {
+        :bedroom(_, hint) => <details key={play.trip.wall.title}>
           <summary>"A hint"</summary>
           <p>{hint}</p>
         </details>
+        :dream(species) => <DreamHint
+          dream={species}
+          on.walk={on.walk(value)}
+          on.pair_up={on.pair_up(value)}
+          on.pose={on.pose_friend(value)}
+        />
       }
     </aside>
   </div>

@@ -62,10 +62,14 @@ fn twinkle(pen: Pen, i: Int, y: F64, sway: F64) {
   within(pen, point(40.0 * jitter(i + 5), y), scale: size, draw: () => shape(pen, "#fffbe0", star))
 }
 
-const star: Text = "M" + List.filled_by(10, i => {
-  corner = heading(F64(i) * 36.0 - 90.0) * (if i % 2 == 0 { 40.0 } else { 18.0 })
-  "{corner.x.to_fixed(1)} {corner.y.to_fixed(1)}"
-}).join("L") + "Z"
+const star: Text = "M"
+  + List
+    .filled_by(10, i => {
+      corner = heading(F64(i) * 36.0 - 90.0) * (if i % 2 == 0 { 40.0 } else { 18.0 })
+      "{corner.x.to_fixed(1)} {corner.y.to_fixed(1)}"
+    })
+    .join("L")
+  + "Z"
 
 fn cloud(pen: Pen, color: Str) {
   shape(pen, color, "M-26 10A10 10 0 0 1-22-9A15 15 0 0 1 6-13A12 12 0 0 1 24-6A8 8 0 0 1 26 10Z")

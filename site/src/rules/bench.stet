@@ -3,8 +3,12 @@ import json { Json }
 import ./hand { Hand, Pair, Side }
 import ./patterns { Pattern }
 
-// `pattern` is the classic pose that's being copied, if any.
-pub data Pose { hands: Pair, pattern: Pattern? }
+// `pattern` is the classic pose that's being copied, if any, and `goal` is a hint's own pose.
+pub data Pose { hands: Pair, pattern: Pattern?, goal: Pair? = none }
+
+pub fn Pose.guide(self) -> Pair? {
+  if @pattern is some(classic) { classic.hands() } else { @goal }
+}
 
 // `is_own` says whether the player has changed the pose that's shown.
 pub type Bench {

@@ -183,6 +183,7 @@ p { margin: 0 }
 .joints input { width: 72% }
 
 .wanted small { display: block; margin-bottom: 0.2rem; color: var(--hushed) }
+.wanted .features { display: contents }
 .parent { display: grid; grid-template-columns: auto minmax(0, 1fr); align-items: center; gap: 0.7rem }
 .parent label { gap: 0.15rem }
 .buttons { display: grid; grid-template-columns: auto 1fr; gap: 0.5rem }

@@ -29,11 +29,12 @@ pub fn backdrop(pen: Pen, dreamer: Species, left: F64, width: F64, sway: F64) {
   scatter(pen, left, width, 45.0, 1.3, i => twinkle(pen, i, 490.0 + 90.0 * jitter(i), sway))
   scatter(pen, left, width, 60.0, 1.0, i => {
     oval(pen, cloud_color, 0.0, rail_y + 9.0, 42.0, 9.0 + 4.0 * jitter(i))
-    oval(pen, "#d9c8f5", 30.0, ground_y + 32.0, 48.0, 16.0 + 10.0 * jitter(i + 1))
+    oval(pen, "#8a6fcb", 30.0, ground_y + 32.0, 48.0, 16.0 + 10.0 * jitter(i + 1))
   })
 
+  // The ground is lilac, so that the milk shows on it.
   scatter(pen, left, width, 60.0, 1.0, i => {
-    oval(pen, cloud_color, 0.0, ground_y + 16.0, 50.0, 18.0 + 5.0 * jitter(i))
+    oval(pen, "#c5a8ee", 0.0, ground_y + 16.0, 50.0, 18.0 + 5.0 * jitter(i))
   })
 }
 

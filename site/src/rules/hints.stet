@@ -32,22 +32,66 @@ pub fn can_be_parents(members: [Creature], left: Id, right: Id, dream: Species) 
 }
 
 // Whether this friend would be a match for one of the grown-ups, on either side.
-pub fn is_enough(members: [Creature], friend: Friend, dream: Species) -> Bool {
-  hands = friend.hands()
-  members.any(member => {
-    member.birth is none
-      and (are_a_match(member.hands, hands, dream) or are_a_match(hands, member.hands, dream))
-  })
+pub spec fn is_enough(members: [Creature], friend: Friend, dream: Species) -> Bool {
+  any id in 0..members.size {
+    members[id].birth is none
+      and (are_a_match(members[id].hands, friend.hands(), dream)
+        or are_a_match(friend.hands(), members[id].hands, dream))
+  }
+}
+
+pub spec fn has_able_baby(members: [Creature], dream: Species) -> Bool {
+  any member in members { is_able_baby(member, dream) }
+}
+
+pub spec fn has_parents(members: [Creature], dream: Species) -> Bool {
+  any left in 0..members.size {
+    any right in 0..members.size { can_be_parents(members, left, right, dream) }
+  }
+}
+
+spec fn are_first_parents(members: [Creature], left: Id, right: Id, dream: Species) -> Bool {
+  0 <= left < members.size
+    and 0 <= right < members.size
+    and can_be_parents(members, left, right, dream)
+    and (every earlier in 0..right { not can_be_parents(members, left, earlier, dream) })
+    and every earlier in 0..left {
+      every other in 0..members.size { not can_be_parents(members, earlier, other, dream) }
+    }
+}
+
+spec fn is_first_friend(members: [Creature], friend: Friend, dream: Species) -> Bool {
+  match friend {
+    :classic(pattern) => is_enough(members, friend, dream) and every other: Pattern {
+      Int(other) >= Int(pattern) or not is_enough(members, :classic(other), dream)
+    }
+    :donor(species, side) => species == dream
+      and (side == :right) == is_enough(members, :donor(dream, :right), dream)
+      and every classic: Pattern { not is_enough(members, :classic(classic), dream) }
+  }
 }
 
 // This may judge an outline for every two grown-ups, which takes seconds in a large family.
 pub fn for_dream(members: [Creature], dream: Species) -> Hint {
+  claim (result is :baby(_)) == has_able_baby(members, dream)
+  claim (result is :friend(_)) == not (has_able_baby(members, dream) or has_parents(members, dream))
+  claim match result {
+    :baby(id) => 0 <= id < members.size
+      and is_able_baby(members[id], dream)
+      and every earlier in 0..id { not is_able_baby(members[earlier], dream) }
+    :parents(left, right) => are_first_parents(members, left, right, dream)
+    :friend(friend) => is_first_friend(members, friend, dream)
+  }
+
   if members.find_where(member => is_able_baby(member, dream)) is some(id) { return :baby(id) }
   if first_parents(members, dream) is some((left, right)) { return :parents(left, right) }
   :friend(first_friend(members, dream))
 }
 
 fn first_parents(members: [Creature], dream: Species) -> (Id, Id)? {
+  claim (result is none) == not has_parents(members, dream)
+  claim if result is some((left, right)) { are_first_parents(members, left, right, dream) }
+
   for left in 0..members.size {
     for right in 0..members.size {
       if can_be_parents(members, left, right, dream) { return (left, right) }
@@ -59,9 +103,21 @@ fn first_parents(members: [Creature], dream: Species) -> (Id, Id)? {
 
 // The two donors are a match for each other, so once the left one has come, the right is enough.
 fn first_friend(members: [Creature], dream: Species) -> Friend {
-  if Pattern.all.first_where(it => is_enough(members, :classic(it), dream)) is some(pattern) {
+  claim is_first_friend(members, result, dream)
+
+  if Pattern.all.first_where(it => has_a_partner(members, :classic(it), dream)) is some(pattern) {
     return :classic(pattern)
   }
 
-  :donor(dream, if is_enough(members, :donor(dream, :right), dream) { :right } else { :left })
+  :donor(dream, if has_a_partner(members, :donor(dream, :right), dream) { :right } else { :left })
+}
+
+fn has_a_partner(members: [Creature], friend: Friend, dream: Species) -> Bool {
+  claim result == is_enough(members, friend, dream)
+
+  hands = friend.hands()
+  members.any(member => {
+    member.birth is none
+      and (are_a_match(member.hands, hands, dream) or are_a_match(hands, member.hands, dream))
+  })
 }

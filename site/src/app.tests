@@ -1,5 +1,7 @@
+import json
 import test_tabs { BrowserTab, css, wait }
-import ./helpers { canvas, open_bedroom, rabbit_with }
+import ./helpers { canvas, open_bedroom, rabbit_with, start_dream }
+import ./rules/patterns { Pattern }
 
 with test_tabs
 
@@ -14,6 +16,29 @@ test "every screen fits a phone" {
     wait(400ms)
     expect not tab.overflows_horizontally(css("html"))
   }
+}
+
+test "a dream, its hint and the album's stars fit a phone" {
+  tab = open_bedroom(walls_done: 7)
+  tab.store(:local, "stars", `{"dreamers":[["crocodile","Tuppence 12"]]}`)
+  tab.resize(360, 740)
+  for button in ["Album", "Dream of the Daddy Longwings", "A hint", "Nursery"] {
+    tab.click(button)
+    wait(400ms)
+    expect not tab.overflows_horizontally(css("html"))
+  }
+}
+
+test "a game that was saved before there were dreams loads as it was" {
+  tab = open_bedroom(family: rabbit_with([:goose]), walls_done: 7)
+  hands = json.encode(Pattern.wolf.unfinished())
+  tab.store(:local, "bench", `{"shown":{"hands":` + hands + `,"pattern":"wolf"},"is_own":true}`)
+  tab.reload()
+  expect tab.count(css(".shelf button")) == 2 and tab.count(css(".hours .done")) == 7
+  for button in ["Pose", "Finish the pose for me"] { tab.click(button) }
+  expect tab.is_visible("Introduce the Wolf") and tab.is_visible("Bring back my pose")
+  tab.click("Album")
+  expect tab.texts(css(".dreams")) == ["0 of 32 dreams"] and tab.count(css(".alert")) == 0
 }
 
 test "a saved family that can't be read leaves the rabbit" {
@@ -99,6 +124,14 @@ test "the music box can be muted in the middle of a tune, and stays muted" {
 test "nothing breaks under random use" {
   set_time_limit(120s)
   open_bedroom(family: rabbit_with([:goose, :dove]), walls_done: 4).run_random_steps(120)
+}
+
+test "nothing breaks under random use in a dream" {
+  set_time_limit(120s)
+  tab = open_bedroom(family: rabbit_with([:goose, :dove]), walls_done: 7)
+  start_dream(tab, :swan)
+  tab.click("A hint")
+  tab.run_random_steps(80)
 }
 
 // Whether a finger that's swiped up the middle of the picture scrolls the page.

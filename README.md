@@ -69,6 +69,10 @@ one birth with nothing changed.
 - **A damaged family is set aside whole.** One bad animal takes the others with it.
 - **A family has no limit.** Every outline is judged again when someone joins, which takes about 1.5 s
   with 600 animals.
+- **A hint takes longer with more friends.** It may judge a baby for every two of them, which takes
+  about 3 s with 40 and minutes with 600. A worker does that while the page goes on. If the worker's
+  script can't be loaded, the page does it, and stands still meanwhile.
+- **Damaged stars are set aside whole,** and the album says so.
 - **The light's words are rough, and its picture is exact.** The words give eight directions, a few
   kinds of bend, and the way from the left wrist to the right one to the nearest centimeter at life
   size. Wrists that are under 5 mm apart are said to be together.
@@ -138,21 +142,46 @@ A whole hand turns up to 180° either way, reaches from -75 to 15 mm, and shifts
 has got.**
 - *Proved:* only the shelf and the function behind "Take … to the wall" ask for a new walker, and only
   at the Wall with the light off, or on the way there. No screen but the Wall moves the walker. None
-  but the Wall starts it again, except by asking for a new walker or a new night.
-- *Only tested:* that only the Take buttons use that function, and that the walk doesn't start again by
-  itself when the family changes. Each button of the other screens and of the light is pressed in the
-  middle of a walk, and the walker, its place, its size and its crumbs are compared. Whom the light
-  shows is only tested too.
+  but the Wall starts it again, except by asking for a new walker, a dream or a new night.
+- *Only tested:* that only the Take buttons use that function, that only the Dream buttons ask for a
+  dream, and that the walk doesn't start again by itself when the family changes. Each button of the
+  other screens and of the light is pressed in the middle of a night's walk, and the walker, its place,
+  its size and its crumbs are compared. In a dream, that's tried with the hint's parents, a birth, the
+  album and a new friend. Whom the light shows is only tested too.
 
 **An animal with every tick but the crumbs' can finish that wall, and one that lacks any other tick
 can't.**
 - *Proved:* an animal has a wall's height just if, for each crumb and each doorway, some zoom of the
   lamp suits it. The least height that's given has it, and no smaller one does. On each of the seven
-  walls, an animal that has the height and the features, and is a baby if there's a cradle, can be led
-  to the end from wherever it is. No other ever finishes.
+  walls and the 32 dreams, an animal that has the height and the features, and suits the bed, can be
+  led to the end from wherever it is. No other ever finishes. An animal suits a dream's cradle just if
+  it's a baby of that species.
 - *Only tested:* that the list's ticks, its figures and the two buttons follow those rules, and, on the
-  first and last walls, that the pointer and the keys can lead an animal to bed. So is that no animal
-  is too tall for a wall: none can be over 413 mm, and every wall takes that.
+  first and last walls and in two dreams, that the pointer and the keys can lead an animal to bed. So
+  is that no animal is too tall for a wall: none can be over 413 mm, and every wall takes that. Each of
+  the 32 dreams is tested for its hazards, its 150 mm, a layout of its own and a pale sky.
+
+**A page has a star just when a baby of that species has finished its dream since the night began.**
+- *Proved:* a walk earns a page's star just if it's that species' dream, it's over, and the page has
+  none. Only a baby of that species that has eaten every crumb earns one. No walk takes away a star, or
+  changes its name. Only the task that waits for a walk's end asks for a star.
+- *Only tested:* that it passes on the right walk and name, that stars are saved and shared by tabs,
+  that a new night clears them, what the album shows, and who gets the ending.
+
+**From any family, following a dream's hint leads to a baby that can finish it, after at most two new
+friends and one birth with nothing changed.**
+- *Proved:* just that, for any dream whose two donors would have such a baby. The donors are the
+  hint's own two poses for that dream, and neither is of its species. The hint is the first of the
+  three kinds that applies, with the earliest baby, parents or classic.
+- *Only tested:* that the donors would have that baby, which is tried for all 32 dreams. So are that
+  the page shows the hint for the present dream and family, that its buttons do as they say, and that a
+  donor's fingers can be dragged into their rings. That the page keeps moving was measured by hand.
+
+**A sleeper fits its bed.**
+- *Proved:* settling only draws the lamp back, and only from a sleeper that doesn't fit. It goes on
+  until the sleeper fits, unless the frame's share of the way or the lamp's own limit comes first.
+- *Only tested:* that the largest animal fits by that limit, and, on the last wall at three sizes of
+  window, that the sleeper is painted at that size and clear of the card.
 
 **A pose of the player's own isn't lost by starting on another.**
 - *Proved:* it's put aside, and stays there until it's brought back or a newer one of the player's
@@ -163,8 +192,8 @@ can't.**
 If it breaks one, the page says so, and starts again with the rabbit. The damaged text stays in the
 browser's storage, under "family.unread".
 
-*Not checked:* the details of the hazards' pictures, most of the furniture, and the sound of the
-chimes.
+*Not checked:* the details of the hazards' pictures, most of the furniture and the dreams' scenery,
+and the sound of the chimes.
 
 ## Where the brief was silent
 
@@ -176,6 +205,11 @@ chimes.
 - Any animal can use its features, but from nine o'clock the bed is a cradle, and only a baby can
   finish the wall.
 - Two babies in three get a nudge to one joint, which can gain or lose them a feature.
+- "Dream" starts its dream from the beginning, even if that dream was under way.
+- A friend that the hint asked for is taken to meet the rabbit, like any other. The next hint is at the
+  Wall.
+- A sleeper fits if it's at most 140 of the picture's units wide and 100 tall. The card is to its left,
+  or in a narrow window under the picture.
 - Nobody leaves the family until a new night is started.
 - For someone who asks for less motion, the animals don't fidget.
 
@@ -183,9 +217,11 @@ chimes.
 
 site/src/rules/ has the rules, with no vars or views. A pose (`hand`) becomes `bones`, which cast a
 `shadow`, in which `anatomy` finds the features. `family` has inheritance, `walk` has the game,
-`finishing` proves who can finish a wall, and `bench` keeps the pose that's being made.
-site/src/paint/ draws things. In site/src/, `home`, `play`, `studio` and `nursery` hold the state, each
-`_scene` paints the canvas, and each `_screen` is a view.
+`finishing` proves who can finish a wall, and `bench` keeps the pose that's being made. `dreams` lays
+out the dreams, and `stars` keeps their credits. `hints` chooses a baby, parents or one of the
+`friends`, whose donors get their hands from `ideals`, and `following` proves where that leads.
+site/src/paint/ draws things. In site/src/, `home`, `play`, `studio`, `nursery` and `dream_hint` hold
+the state, each `_scene` paints the canvas, and each `_screen` is a view.
 
 The page uses Stet's look, tabs, dialog and icons. It leaves out widgets/shortcuts, since the arrow
 keys are held and not pressed, and extra/gestures, since nothing is panned or pinched. It leaves out

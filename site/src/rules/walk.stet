@@ -251,6 +251,12 @@ fn Walk.is_at_bed(self) -> Bool { @x >= @wall.bed_x - bed_distance }
 
 // A dream's cradle takes only a baby of its own species, so extra features won't do.
 pub fn Walk.suits_bed(self) -> Bool {
+  claim if @wall.setting is :dream(dreamer) {
+    every kind: Species {
+      if @body.features == kind.features { result == (@body.is_baby and kind == dreamer) }
+    }
+  }
+
   if @wall.dreamer() is some(species) {
     return @body.is_baby and @body.features == species.features
   }

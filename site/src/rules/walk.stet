@@ -236,6 +236,14 @@ pub fn Walk.follow(edit self, aim: Lamp, steps: Int) {
     @x == min(aim.x, @wall.bed_x).clamp(old @x - steps, old @x + steps)
   }
 
+  // One that's clear of every obstacle takes the size that the lamp asks for.
+  claim if not old @is_over()
+      and (every obstacle in @wall.obstacles {
+        (old @x - obstacle.x).abs() >= obstacle.half_width()
+      }) {
+    @zoom == aim.zoom
+  }
+
   if @is_over() { return }
   @resize(aim.zoom)
   @nibble()

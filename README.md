@@ -58,6 +58,21 @@ A dream's hint gives the first of these that applies.
 From any family, following the hint leads to a baby that can finish, after at most two new friends and
 one birth with nothing changed.
 
+## Goodbyes
+
+Under the light, every animal but Clover has a button such as "Let Barnaby go". It asks first, by name,
+and says that this can't be undone, and whether the animal is the only one of its species. After a yes:
+
+- The animal is gone from the shelf, the picture rail, the nursery's choices and the morning's counts,
+  and no hint names it or counts on its hands. The others keep their names and their order.
+- The light stays on, and shows the walker.
+- The album shows the earliest of that species who's still here, or else "?".
+- If it was walking, Clover starts the present wall or dream from the beginning.
+- If the nursery had it chosen, the earliest on the shelf who isn't chosen takes its place.
+- The hours and the stars stay. A star that it earned, and its babies' birth records, still name it.
+
+A newcomer gets the next name that hasn't been given tonight. A goodbye is saved, and shared by tabs.
+
 ## Limits
 
 - **A nearly closed hook may count as an eye.** The grid can miss a gap of up to 3.5 mm.
@@ -210,7 +225,8 @@ and the sound of the chimes.
   Wall.
 - A sleeper fits if it's at most 140 of the picture's units wide and 100 tall. The card is to its left,
   or in a narrow window under the picture.
-- Nobody leaves the family until a new night is started.
+- The question before a goodbye is withdrawn if another tab makes it untrue: the animal has gone, or it
+  has become or stopped being the only one of its species.
 - For someone who asks for less motion, the animals don't fidget.
 
 ## The code

@@ -5,7 +5,7 @@ import ./hand { Hand, Joint, Pair, Side, limits }
 // The furthest that a joint may move at birth, in degrees or millimeters.
 pub const largest_change = 12
 
-// An animal's place in the family's list. Nobody is ever removed, so it doesn't change.
+// An animal's place in the family's list. Those who have gone keep theirs, so it doesn't change.
 pub type Id = Int
 
 // One joint of one hand, before and after.
@@ -13,8 +13,9 @@ pub data Change { side: Side, joint: Joint, from: Int, to: Int }
 
 pub data Birth { left_from: Id, right_from: Id, change: Change? }
 
-// An animal that was posed by hand has no birth.
-pub data Creature { name: Text, hands: Pair, birth: Birth? = none }
+// An animal that was posed by hand has no birth. One that has been let go stays on record, since
+// its name is taken, and its babies' hands are checked against its own.
+pub data Creature { name: Text, hands: Pair, birth: Birth? = none, is_gone: Bool = false }
 
 // A nudge that chance gives to one of a baby's joints.
 pub data Nudge {
@@ -28,9 +29,17 @@ pub type Refusal = unknown_parent | same_parent
 pub type Family { pub readonly members: List<Creature> }
   claim @members.size >= 1
   claim every id in 0..@members.size { has_true_pedigree(@members, id) }
-  // Nobody leaves, and nobody's hands or record are ever rewritten.
-  claim every method {
+  // The rabbit never leaves.
+  claim not @members[0].is_gone
+  // Nothing but a goodbye changes anyone.
+  claim every method except [say_goodbye] {
     @members.size >= old @members.size and @members[..old @members.size] == old @members
+  }
+  // Nobody comes back, and nobody's name, hands or record are ever rewritten.
+  claim every method {
+    @members.size >= old @members.size and every id, was in old @members {
+      @members[id] == was or @members[id] == Creature { ..was, is_gone: true }
+    }
   }
 
 pub Family is Json
@@ -56,6 +65,10 @@ fn is_inherited(baby: Hand, parent: Hand, side: Side, recorded: Change?) -> Bool
     and baby == parent.moved(change.joint, change.to)
 }
 
+pub spec fn is_here(members: [Creature], id: Id) -> Bool {
+  0 <= id < members.size and not members[id].is_gone
+}
+
 pub fn Family.new(name: Str, hands: Pair) -> Family {
   claim result.members == [Creature { name, hands }]
 
@@ -72,9 +85,13 @@ pub fn Family.introduce(edit self, name: Str, hands: Pair) -> Id {
 
 pub fn Family.breed(edit self, name: Str, left_from: Id, right_from: Id, nudge: Nudge?) -> Id {
   spec count = old @members.size
-  claim succeeds == (0 <= left_from < count and 0 <= right_from < count and left_from != right_from)
+  spec are_here = is_here(old @members, left_from) and is_here(old @members, right_from)
+  claim succeeds == (are_here and left_from != right_from)
   claim if fails { identical(self, old self) }
-  claim if succeeds { result == count and @members.size == count + 1 }
+  claim if succeeds {
+    result == count and @members.size == count + 1 and is_here(@members, result)
+  }
+
   claim every id in 0..count { @members[id] == (old @members)[id] }
   claim if succeeds {
     @members[result].birth is some(birth)
@@ -101,12 +118,24 @@ pub fn Family.breed(edit self, name: Str, left_from: Id, right_from: Id, nudge: 
 
   left_parent = @members.get(left_from) else fail Refusal.unknown_parent
   right_parent = @members.get(right_from) else fail Refusal.unknown_parent
+  if left_parent.is_gone or right_parent.is_gone { fail Refusal.unknown_parent }
   if left_from == right_from { fail Refusal.same_parent }
 
   inherited = Pair { left: left_parent.hands.left, right: right_parent.hands.right }
   (hands, change) = nudged(inherited, nudge)
   @members.push(Creature { name, hands, birth: Birth { left_from, right_from, change } })
   @members.size - 1
+}
+
+// A new night gives out the same ids again, so this does nothing unless `meant` still has that id.
+pub fn Family.say_goodbye(edit self, id: Id, meant: Creature) {
+  claim @members.size == old @members.size
+  claim every other, was in old @members {
+    is_leaving = other == id and other != 0 and was == meant
+    @members[other] == if is_leaving { Creature { ..was, is_gone: true } } else { was }
+  }
+
+  if id != 0 and @members.get(id) == meant { @members[id].is_gone = true }
 }
 
 // A nudge against a joint's limit moves nothing, and so leaves no record.

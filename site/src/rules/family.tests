@@ -59,3 +59,40 @@ test "a saved family is refused if a change is too large, left out or made up" {
   expect json.try_decode<Family>(saved.replace(`"from":177`, `"from":176`)) is none
   expect json.try_decode<Family>(saved.replace(`"change":`, `"ignored":`)) is none
 }
+
+fn who_has_gone(family: Family) -> List<Text> {
+  family.members.filter(member => member.is_gone).map(member => member.name)
+}
+
+test "a parent who has gone has no more babies, and its baby's record still holds" {
+  var family = rabbit_and_goose()
+  _ = family.breed("Baby", 0, 1, none)
+  family.say_goodbye(1, family.members[1])
+  expect who_has_gone(family) == ["Goose"]
+  expect family.breed("Late", 0, 1, none) fails Refusal.unknown_parent
+  expect family.breed("Late", 1, 2, none) fails Refusal.unknown_parent
+  expect family.breed("Grandchild", 0, 2, none) == 3
+  expect json.try_decode<Family>(json.encode(family)) == family
+}
+
+test "a goodbye does nothing to the rabbit, or to anyone but the one who was meant" {
+  var family = rabbit_and_goose()
+  family.say_goodbye(0, family.members[0])
+  family.say_goodbye(1, Creature { name: "Goose", hands: Pattern.dove.hands() })
+  family.say_goodbye(each(-1, 0, 2), family.members[1])
+  expect family == rabbit_and_goose()
+}
+
+test "a family that was saved before there were goodbyes has everyone" {
+  hands = json.encode(Pattern.rabbit.hands())
+  saved = `{"members":[{"name":"A","hands":HANDS},{"name":"B","hands":HANDS}]}`
+  family = json.decode<Family>(saved.replace("HANDS", hands))
+  expect family.members.size == 2 and who_has_gone(family) == []
+}
+
+test "a saved family is refused if the rabbit has gone" {
+  hands = json.encode(Pattern.rabbit.hands())
+  is_gone = each(false, true)
+  saved = `{"members":[{"name":"A","hands":` + hands + `,"is_gone":` + "{is_gone}}]}"
+  expect (json.try_decode<Family>(saved) is none) == is_gone
+}

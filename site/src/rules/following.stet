@@ -41,7 +41,7 @@ fn introduce_if_hinted(edit family: Family, dream: Species) {
 
   // The left donor is a match for the right one.
   prove if friend == :donor(dream, :left) and has_matching_donors(dream) {
-    family.members[id].birth is none
+    hints.is_eligible(family.members[id])
       and are_a_match(family.members[id].hands, Friend.donor(dream, :right).hands(), dream)
   }
 

@@ -1,6 +1,6 @@
 // What a family should do next, to have a baby that can finish a dream.
 import ./dreams
-import ./family { Creature, Id }
+import ./family { Creature, Id, is_here }
 import ./friends { Friend }
 import ./hand { Pair }
 import ./look
@@ -16,8 +16,11 @@ pub fn could_finish(hands: Pair, dream: Species) -> Bool {
 }
 
 pub fn is_able_baby(member: Creature, dream: Species) -> Bool {
-  member.birth is not none and could_finish(member.hands, dream)
+  not member.is_gone and member.birth is not none and could_finish(member.hands, dream)
 }
+
+// Only the grown-ups who are still here are named as parents.
+pub fn is_eligible(member: Creature) -> Bool { not member.is_gone and member.birth is none }
 
 // Whether these two would have such a baby, if nothing changed at birth.
 pub fn are_a_match(left: Pair, right: Pair, dream: Species) -> Bool {
@@ -26,15 +29,15 @@ pub fn are_a_match(left: Pair, right: Pair, dream: Species) -> Bool {
 
 pub fn can_be_parents(members: [Creature], left: Id, right: Id, dream: Species) -> Bool {
   left != right
-    and members[left].birth is none
-    and members[right].birth is none
+    and is_eligible(members[left])
+    and is_eligible(members[right])
     and are_a_match(members[left].hands, members[right].hands, dream)
 }
 
 // Whether this friend would be a match for one of the grown-ups, on either side.
 pub spec fn is_enough(members: [Creature], friend: Friend, dream: Species) -> Bool {
   any id in 0..members.size {
-    members[id].birth is none
+    is_eligible(members[id])
       and (are_a_match(members[id].hands, friend.hands(), dream)
         or are_a_match(friend.hands(), members[id].hands, dream))
   }
@@ -83,6 +86,13 @@ pub fn for_dream(members: [Creature], dream: Species) -> Hint {
     :friend(friend) => is_first_friend(members, friend, dream)
   }
 
+  // The player is never sent to look for someone who has been let go.
+  claim match result {
+    :baby(id) => is_here(members, id)
+    :parents(left, right) => is_here(members, left) and is_here(members, right)
+    :friend(_) => true
+  }
+
   if members.find_where(member => is_able_baby(member, dream)) is some(id) { return :baby(id) }
   if first_parents(members, dream) is some((left, right)) { return :parents(left, right) }
   :friend(first_friend(members, dream))
@@ -117,7 +127,7 @@ fn has_a_partner(members: [Creature], friend: Friend, dream: Species) -> Bool {
 
   hands = friend.hands()
   members.any(member => {
-    member.birth is none
+    is_eligible(member)
       and (are_a_match(member.hands, hands, dream) or are_a_match(hands, member.hands, dream))
   })
 }

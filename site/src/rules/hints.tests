@@ -37,6 +37,21 @@ test "neither a baby nor one animal twice over is named as a parent" {
   expect for_dream(family.members, :spider) == :baby(4)
 }
 
+test "a baby or a parent who has gone isn't named, and no friend is offered as its partner" {
+  var family = family_of([:spider, :spider])
+  for name in ["Tansy", "Soot"] { _ = family.breed(name, 0, 1, none) }
+  for (id, hint) in [
+    (3, Hint.baby(4)), (4, Hint.parents(0, 1)), (1, Hint.parents(0, 2)),
+    (2, Hint.friend(:classic(:spider))),
+  ] {
+    family.say_goodbye(id, family.members[id])
+    expect for_dream(family.members, :jackalope) == hint
+  }
+
+  expect for_dream(family.members, :spider) == for_dream(family_of([]).members, :spider)
+  expect for_dream(family.members, :spider) != :friend(:classic(:crocodile))
+}
+
 test "a classic is offered for either hand, even if the family has one already" {
   expect for_dream(family_of([]).members, :jackalope) == :friend(:classic(:spider))
   expect for_dream(family_of([]).members, :peeper_crab) == :friend(:classic(:spider))
@@ -64,6 +79,7 @@ test "from Clover alone, the hint leads to a baby that can finish each dream" {
 // The ticket's words, with no help from the walls: it tries each classic by introducing it.
 fn plain_hint(family: Family, dream: Species) -> Hint? {
   for id, member in family.members {
+    if member.is_gone { continue }
     if member.birth is not none and plainly_suits(member.hands, dream) { return :baby(id) }
   }
 
@@ -85,6 +101,7 @@ fn plainly_suits(hands: Pair, dream: Species) -> Bool {
 fn plain_parents(family: Family, dream: Species) -> Hint? {
   for left, mother in family.members {
     for right, father in family.members {
+      if mother.is_gone or father.is_gone { continue }
       if left == right or mother.birth is not none or father.birth is not none { continue }
       hands = Pair { left: mother.hands.left, right: father.hands.right }
       if plainly_suits(hands, dream) { return :parents(left, right) }
@@ -98,6 +115,7 @@ type Arrival = classic(Pattern) | posed(Pair) | born(left: u8, right: u8, nudge:
 
 test "the hint is as the ticket says, and leads to a baby" (
   arrivals: [Arrival; 3],
+  goodbyes: [Bool; 3],
   dream: Species,
 ) {
   set_time_limit(120s)
@@ -114,6 +132,10 @@ test "the hint is as the ticket says, and leads to a baby" (
     }
   }
 
+  for id in 1..family.members.size {
+    if goodbyes[id - 1] { family.say_goodbye(id, family.members[id]) }
+  }
+
   hint = for_dream(family.members, dream)
   match plain_hint(family, dream) {
     some(expected) => expect hint == expected
@@ -121,5 +143,5 @@ test "the hint is as the ticket says, and leads to a baby" (
   }
 
   id = follow_hint(edit family, dream) else panic("no baby was named")
-  expect plainly_suits(family.members[id].hands, dream)
+  expect plainly_suits(family.members[id].hands, dream) and not family.members[id].is_gone
 }

@@ -30,7 +30,7 @@ var screen = Screen.wall
 var light = Light.off
 
 live is_light_on = @light != :off
-live under_light = if @light == :on_walker { play.walker } else { home.chosen }
+live under_light = if @light == :on_walker { play.walker } else { home.chosen else play.walker }
 
 fn show(next: Screen) {
   @screen = next
@@ -128,7 +128,7 @@ action ask_to_start_again() {
 fn pick(id: Id) {
   match @screen {
     :wall if not @is_light_on => play.walk_with(id)
-    :studio if not @is_light_on => studio.begin_copy(home.animals[id].hands)
+    :studio if not @is_light_on => studio.begin_copy(home.members[id].hands)
     :nursery if not @is_light_on => nursery.choose_next(id)
     else => look_at(id)
   }
@@ -171,7 +171,7 @@ view Page() {
     </header>
     if home.is_family_unreadable {
       <p class="alert warning" role="alert">
-        "The saved family couldn’t be read, so {home.chosen.name} is starting again alone."
+        "The saved family couldn’t be read, so {home.animals[0].name} is starting again alone."
       </p>
     }
     <tabs.Panel id="screens">

@@ -51,7 +51,7 @@ pub view DreamHint(dream: Species, on.walk: Id, on.pair_up: (Id, Id), on.pose: F
       match @hint {
         none => <p class="muted">"Thinking it over…"</p>
         some(:baby(id)) => {
-          name = home.animals[id].name
+          name = home.members[id].name
           <p>"{name} can finish this dream."</p>
           if id != play.walker.id {
             <button on.click={on.walk(id)}>"Take {name} to the wall"</button>
@@ -59,7 +59,7 @@ pub view DreamHint(dream: Species, on.walk: Id, on.pair_up: (Id, Id), on.pose: F
         }
         some(:parents(left, right)) => {
           <p>
-            "{home.animals[left].name}’s left hand and {home.animals[right].name}’s right would "
+            "{home.members[left].name}’s left hand and {home.members[right].name}’s right would "
             "make {dream.with_article()}. A birth may change things, so it could take another try."
           </p>
           <button on.click={on.pair_up((left, right))}>"Choose them in the nursery"</button>

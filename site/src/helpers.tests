@@ -3,7 +3,7 @@ import test_tabs { BrowserTab, css, open_blank_tab, wait }
 import ./paint/hands { Label }
 import ./rules/bones { Bone }
 import ./rules/dreams
-import ./rules/family { Family }
+import ./rules/family { Family, Id }
 import ./rules/hand { Finger, Pair, Side }
 import ./rules/look
 import ./rules/names { name_for }
@@ -162,6 +162,13 @@ pub const clovers_height = "At least 221 mm tall (Clover is 290 mm)"
 pub fn rabbit_with(friends: [Pattern]) -> Family {
   var family = Family(name_for(0), Pattern.rabbit.hands())
   for i, friend in friends { _ = family.introduce(name_for(i + 1), friend.hands()) }
+
+  family
+}
+
+// The family after these goodbyes.
+pub fn without(take family: Family, leaving: [Id]) -> Family {
+  for id in leaving { family.say_goodbye(id, family.members[id]) }
 
   family
 }

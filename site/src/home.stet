@@ -1,6 +1,6 @@
 // What the browser remembers: the family, how much of the night has gone by, and the stars.
 import storage
-import ./rules/family { Birth, Family, Id, Nudge }
+import ./rules/family { Birth, Creature, Family, Id, Nudge }
 import ./rules/hand { Pair }
 import ./rules/look { Look }
 import ./rules/names { name_for }
@@ -19,18 +19,24 @@ live saved_family = storage.slot("family", first_family())
 live saved_progress = storage.slot("walls_done", 0)
 live saved_stars = storage.slot("stars", Stars())
 
+// Everyone who has joined tonight, by id, including those who have gone.
 pub live members = @saved_family.value.members
 
-pub live animals = List.filled_by(@saved_family.value.members.size, id => {
-  member = @saved_family.value.members[id]
-  Animal {
-    id,
-    name: member.name,
-    hands: member.hands,
-    birth: member.birth,
-    look: look.of(member.hands),
+// Those who are still here, in order. An id isn't a position in this list.
+pub live animals = still_here(@members)
+
+fn still_here(everyone: [Creature]) -> List<Animal> {
+  var here = List<Animal>()
+  for id, member in everyone {
+    if member.is_gone { continue }
+    Creature { name, hands, birth, .. } = member
+    here.push(Animal { id, name, hands, birth, look: look.of(hands) })
   }
-})
+
+  here
+}
+
+pub fn find(id: Id) -> Animal? { @animals.first_where(animal => animal.id == id) }
 
 pub live is_family_unreadable = @saved_family.is_unreadable
 pub live species_found = Set.of(@animals.map(animal => animal.look.species)).size
@@ -42,8 +48,8 @@ pub live are_stars_unreadable = @saved_stars.is_unreadable
 // The animal that was last opened, picked, introduced or born. It needn't be the one who's walking.
 var chosen_id: Id = 0
 
-// Another tab may have started the night again, and the rabbit is the one who's always there.
-pub live chosen = @animals.get(@chosen_id) else @animals[0]
+// This is none if it has been let go, or another tab has started the night again.
+pub live chosen = find(@chosen_id)
 
 // A new night gives out the same ids again, so last night's mustn't be kept.
 pub live is_rabbit_alone = @animals.size == 1
@@ -60,7 +66,7 @@ pub fn introduce(hands: Pair) -> Id {
   @saved_family.change(it => it.introduce(name_for(it.members.size), hands))
 }
 
-// This is none if a parent has gone, because another tab has just started the night again.
+// This is none if a parent has gone, because another tab has just let it go or started a new night.
 pub fn breed(left_from: Id, right_from: Id, nudge: Nudge?) -> Id? {
   @saved_family.change(
     it => it.breed(name_for(it.members.size), left_from, right_from, nudge)
@@ -71,6 +77,10 @@ pub fn breed(left_from: Id, right_from: Id, nudge: Nudge?) -> Id? {
 
 pub fn first_of(kind: Species) -> Animal? {
   @animals.first_where(animal => animal.look.species == kind)
+}
+
+pub fn is_only_one(animal: Animal) -> Bool {
+  @animals.all(other => other.id == animal.id or other.look.species != animal.look.species)
 }
 
 pub fn finish_wall(number: Int) { @saved_progress.change(done => done = max(done, number + 1)) }

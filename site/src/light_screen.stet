@@ -71,8 +71,8 @@ view Recipe(animal: Animal, side: Side) {
 
 pub view BirthRecord(birth: Birth) {
   <p class="record">
-    "Left hand from {home.animals[birth.left_from].name}, and right hand from "
-    "{home.animals[birth.right_from].name}. "
+    "Left hand from {home.members[birth.left_from].name}, and right hand from "
+    "{home.members[birth.right_from].name}. "
     if birth.change is some(change) {
       {recipe.describe(change)}
     } else {

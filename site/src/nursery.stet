@@ -13,10 +13,13 @@ pub fn Parents.giver(self, side: Side) -> Animal {
   if side == :left { @left } else { @right }
 }
 
-// These may be out of date, if another tab has started the night again.
+// These may be out of date, if an animal has been let go or another tab has started a new night.
 var left_id: Id = 0
 var right_id: Id = 1
 var baby_id: Id? = none
+
+// Whether the baby was the only one of its species when it was born.
+pub var is_new_species = false
 
 // The shelf fills the two places by turns.
 var next_side = Side.right
@@ -34,8 +37,18 @@ task forget_last_night {
   pair_up(0, 1)
 }
 
+// Whoever takes a parent's place keeps it, even if the other parent goes too.
+task keep_stand_ins {
+  restart on @parents
+
+  now = @parents else return
+  @left_id = now.left.id
+  @right_id = now.right.id
+}
+
+// The place of a parent who has gone is taken by the earliest who isn't chosen.
 fn chosen_parents() -> Parents? {
-  left = home.animals.get(@left_id) else home.animals[0]
+  left = home.find(@left_id) else try home.animals.first_where(animal => animal.id != @right_id)
   others = home.animals.filter(animal => animal.id != left.id)
   Parents {
     left,
@@ -44,7 +57,7 @@ fn chosen_parents() -> Parents? {
 }
 
 fn their_baby() -> Animal? {
-  (now, child) = (try @parents, try home.animals.get(try @baby_id))
+  (now, child) = (try @parents, try home.find(try @baby_id))
   birth = try child.birth
   if (birth.left_from, birth.right_from) == (now.left.id, now.right.id) { child } else { none }
 }
@@ -79,6 +92,7 @@ pub action give_birth() {
   now = @parents else return
   id = home.breed(now.left.id, now.right.id, roll_nudge()) else return
   @baby_id = id
+  @is_new_species = home.find(id) is some(child) and home.is_only_one(child)
   home.choose(id)
   chimes.play(:birth)
   await sleep(birth_time)

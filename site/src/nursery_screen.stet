@@ -75,7 +75,7 @@ fn caption(newborn: Animal?) -> Text {
   if nursery.parents is none { return "It takes two." }
   baby = newborn else return "What will these two hands make together?"
   species = baby.look.species
-  if home.first_of(species)?.id != baby.id { return "It’s {species.with_article()}!" }
+  if not nursery.is_new_species { return "It’s {species.with_article()}!" }
   "It’s {species.with_article()}, a new species! Turn on the light to see how it’s posed."
 }
 

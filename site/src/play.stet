@@ -24,8 +24,9 @@ const leash = 50.0
 
 var walker_id: Id = 0
 
-// Another tab may have started the night again, and the rabbit is the one who's always there.
-pub live walker = home.animals.get(@walker_id) else home.animals[0]
+// The walker may have been let go, or lost to a new night. The rabbit is the one who's always
+// there.
+pub live walker = home.find(@walker_id) else home.animals[0]
 
 // The hours of the night are numbered from 0.
 pub type Place = hour(Int) | dream(Species)

@@ -1,7 +1,7 @@
 import test_tabs { BoundingBox, BrowserTab, css, wait }
 import ./helpers {
   clovers_height, color_at, expect_figure, expect_shadow, hold, is_alike, is_shadow, open_bedroom,
-  point_at, press_at, rabbit_with, standing,
+  point_at, press_at, rabbit_with, standing, without,
 }
 import ./rules/bones
 import ./rules/family { Family, Id }
@@ -163,10 +163,16 @@ test "each animal that watches from the picture rail is the shadow of its own ha
   }
 }
 
-// Tansy has the spider's left hand and the dove's right, and has eaten the last wall's crumbs.
-fn open_before_dawn() -> BrowserTab {
+// Tansy has the spider's left hand and the dove's right, and has eaten the last wall's crumbs. A
+// parent and a sibling have been let go, if `has_said_goodbyes`.
+fn open_before_dawn(has_said_goodbyes: Bool = false) -> BrowserTab {
   var family = rabbit_with([:spider, :dove])
   _ = family.breed("Tansy", 1, 2, none)
+  if has_said_goodbyes {
+    sibling = family.breed("Soot", 1, 2, none)
+    family = without(family, [1, sibling])
+  }
+
   tab = open_bedroom(family: family, walls_done: 6)
   tab.click("Tansy the Cricket")
 
@@ -179,6 +185,13 @@ fn open_before_dawn() -> BrowserTab {
   }
 
   tab
+}
+
+test "the morning doesn't count those who have gone" {
+  set_time_limit(120s)
+  tab = open_before_dawn(has_said_goodbyes: true)
+  hold(tab, "right", 4s)
+  expect tab.has_text(css(".goodnight"), "there are 3 shadows on the wall, with 1 baby among them")
 }
 
 test "the last wall ends in the morning" {

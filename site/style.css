@@ -160,6 +160,8 @@ p { margin: 0 }
 
 .bright .panel { gap: 0.45rem }
 .bright .caption { color: var(--ink); text-shadow: none }
+/* The panel has no room to spare, so this sits in a corner of the picture. */
+.goodbye { position: absolute; top: 0.7rem; right: 0.7rem }
 .hand { display: block; width: 3.2rem; height: 3.2rem; stroke-width: 5; paint-order: stroke }
 
 .recipe { display: grid; grid-template-columns: auto 1fr; align-items: center; gap: 0.25rem 0.7rem }
@@ -212,6 +214,7 @@ p { margin: 0 }
   /* A swipe on the picture may be a drag, so it leaves some of the window to scroll by. */
   .stage canvas { max-width: calc(80svh * 960 / 620); margin-inline: auto }
   .stage .caption { position: static; min-height: 2.9em; padding-top: 0.4rem; color: var(--cream); font-size: 1rem }
+  .goodbye { position: static; width: 100%; margin-top: 0.4rem }
   .goodnight { position: static; width: auto; max-width: none; background: var(--dusk) }
 }
 

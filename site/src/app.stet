@@ -3,7 +3,7 @@ import widgets/dialog
 import widgets/tabs
 import ./album_screen { AlbumScreen }
 import ./chimes
-import ./home
+import ./home { Animal }
 import ./light_screen { LightScreen }
 import ./nursery
 import ./nursery_screen { NurseryScreen }
@@ -124,6 +124,31 @@ action ask_to_start_again() {
   go_walking()
 }
 
+// Nor can a goodbye, so each one takes a yes to a question that names the animal.
+claim before home.say_goodbye(animal) {
+  dialog.confirm(title: "Let {animal.name} go?") returned true
+}
+
+action ask_to_let_go(animal: Animal) {
+  skip if running
+
+  warning = if home.is_only_one(animal) {
+    "{animal.name} is the only {animal.look.species.title}. "
+  } else {
+    ""
+  }
+
+  is_sure = await dialog.confirm(
+    "Let {animal.name} go?",
+    detail: "{warning}This can’t be undone.",
+    accept: "Say goodbye",
+    decline: "Keep {animal.name}",
+    is_destructive: true,
+  )
+
+  if is_sure { home.say_goodbye(animal) }
+}
+
 // What the shelf is for depends on the screen.
 fn pick(id: Id) {
   match @screen {
@@ -176,7 +201,11 @@ view Page() {
     }
     <tabs.Panel id="screens">
       match @screen {
-        _ if @is_light_on => <LightScreen animal={@under_light} on.walk={take_to_wall(value)}/>
+        _ if @is_light_on => <LightScreen
+          animal={@under_light}
+          on.walk={take_to_wall(value)}
+          on.let_go={ask_to_let_go(@under_light)}
+        />
         :wall => <WallScreen
           on.pose={show(:studio)}
           on.breed={show(:nursery)}

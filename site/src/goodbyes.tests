@@ -1,10 +1,10 @@
 import json
 import test_tabs { BrowserTab, css, wait }
 import ./helpers {
-  expect_figure, family_with_pip, open_bedroom, rabbit_with, saved_family, standing, start_dream,
-  without,
+  ask_to_let_go, expect_figure, expect_shadow, family_with_pip, say_goodbye, open_bedroom, press_at,
+  rabbit_with, saved_family, standing, start_dream, start_new_night, without,
 }
-import ./rules/family { Id }
+import ./rules/family { Id, Nudge }
 import ./rules/patterns { Pattern }
 import ./rules/point { point }
 
@@ -99,4 +99,127 @@ test "a species is new again once it has gone, but an elder's goodbye doesn't ma
   tab.click("Make a baby")
   wait(2s)
   expect tab.has_text(css(".caption"), "It’s a Snaphare, a new species!")
+}
+
+// Clover, Barnaby the Spider and Pip the Crocodile.
+fn open_with_three(walls_done: Int = 0) -> BrowserTab {
+  open_bedroom(family: rabbit_with([:spider, :crocodile]), walls_done: walls_done)
+}
+
+fn question(tab: BrowserTab) -> List<Text> { tab.texts(css("dialog :is(h2, p)")) }
+
+test "Barnaby goes only after a yes, and takes the Spider's page with him" {
+  set_time_limit(120s)
+  tab = open_with_three()
+  tab.click("Turn on the light")
+  expect tab.count(css("button", showing: "Let ")) == 0
+  ask_to_let_go(tab, "Barnaby")
+  expect question(tab) == ["Let Barnaby go?", "Barnaby is the only Spider. This can’t be undone."]
+  tab.click("Keep Barnaby")
+  for key in ["escape", "enter"] {
+    tab.click("Let Barnaby go")
+    tab.press(key)
+  }
+
+  expect shelf(tab) == ["Clover", "Barnaby", "Pip"]
+  expect tab.texts(css("h2")) == ["How to make Barnaby the Spider"]
+  expect saved_family(tab) == rabbit_with([:spider, :crocodile])
+
+  say_goodbye(tab, "Barnaby")
+  expect tab.texts(css("h2, .shelf [aria-pressed=true] span"))
+    == ["How to make Clover the Rabbit", "Clover"]
+  for _ in 0..2 {
+    expect shelf(tab) == ["Clover", "Pip"]
+    tab.click("Album")
+    expect tab.texts(css("h2")) == ["2 of 32 species found"]
+    expect tab.texts(css(".unknown")).has("? legs")
+    tab.reload()
+  }
+}
+
+fn introduce(tab: BrowserTab, classic: Str) {
+  for button in ["Pose", classic, "Finish the pose for me", "Introduce the {classic}"] {
+    tab.click(button)
+  }
+}
+
+test "a name isn't given again until a new night" {
+  set_time_limit(120s)
+  tab = open_with_three()
+  say_goodbye(tab, "Barnaby")
+  introduce(tab, "Dove")
+  expect shelf(tab) == ["Clover", "Pip", "Tansy"]
+  say_goodbye(tab, "Tansy")
+  tab.reload()
+  introduce(tab, "Wolf")
+  expect shelf(tab) == ["Clover", "Pip", "Soot"]
+  say_goodbye(tab, "Soot")
+  for button in ["Turn off the light", "Make a baby"] { tab.click(button) }
+  wait(2s)
+  expect shelf(tab) == ["Clover", "Pip", "Bramble"]
+  start_new_night(tab)
+  introduce(tab, "Goose")
+  expect shelf(tab) == ["Clover", "Barnaby"]
+}
+
+test "the album opens the next of a species, once the first has gone" {
+  set_time_limit(120s)
+  var family = rabbit_with([:spider])
+  _ = family.breed("Pip", 0, 1, Nudge { side: :right, joint: :knuckle(:middle), amount: 1 })
+  _ = family.breed("Tansy", 0, 1, none)
+  tab = open_bedroom(family: family)
+  for button in ["Turn on the light", "Pip the Jackalope"] { tab.click(button) }
+
+  // These are measured together, so that nothing is scrolled into view in between.
+  [button, panel, record] =
+    tab.bounding_boxes(css(".goodbye, .panel, .record")) else panic("one is missing")
+  for box in [button, panel] { expect box.y >= 0.0 and box.y + box.height <= 800.0 }
+  expect panel.y <= record.y and record.y + record.height <= panel.y + panel.height
+
+  tab.click("Let Pip go")
+  expect question(tab) == ["Let Pip go?", "This can’t be undone."]
+  for label in ["Say goodbye", "Album"] { tab.click(label) }
+  expect tab.texts(css("h2")) == ["3 of 32 species found"]
+  tab.click(css(".album .tile", showing: "Jackalope"))
+  expect tab.texts(css("h2")) == ["How to make Tansy the Jackalope"]
+  tab.click("Let Tansy go")
+  expect question(tab) == ["Let Tansy go?", "Tansy is the only Jackalope. This can’t be undone."]
+}
+
+test "Clover may be left all alone, and the hours, the dreams and the stars stay" {
+  set_time_limit(120s)
+  tab = open_with_three(walls_done: 7)
+  tab.store(:local, "stars", `{"dreamers":[["crocodile","Pip"]]}`)
+  tab.click("Nursery")
+  tab.type("Right hand from", "2")
+  tab.type("Left hand from", "1")
+  say_goodbye(tab, "Barnaby")
+  tab.click("Turn off the light")
+  expect parents(tab) == ["0", "2"]
+  choices: List<Text> = ["Clover the Rabbit", "Pip the Crocodile"]
+  expect tab.texts(css("option")) == choices + choices
+
+  say_goodbye(tab, "Pip")
+  tab.click("Turn off the light")
+  expect tab.has_text(css(".panel"), "Clover is all alone.")
+  tab.click("Wall")
+  expect tab.count(css(".hours .done")) == 7
+  tab.click("Album")
+  expect tab.count(css(".album .dream")) == 32
+  expect tab.texts(css(".album li:has(.star)")) == ["? jaws Dreamed by Pip Dream"]
+}
+
+test "a dreamer who's let go in another tab leaves Clover at the start of that dream" {
+  set_time_limit(120s)
+  tab = open_with_three(walls_done: 7)
+  tab.click("Barnaby the Spider")
+  start_dream(tab, :spider)
+  press_at(tab, 210.0, 517.0)
+  wait(2s)
+  expect_shadow(tab, standing(Pattern.spider.hands(), point(210.0, 433.0), 0.72))
+  say_goodbye(open_bedroom(walls_done: 7), "Barnaby")
+  wait(500ms)
+  expect tab.texts(css("h2, h3")) == ["The Spider’s dream", "Clover the Rabbit"]
+  expect shelf(tab) == ["Clover", "Pip"]
+  expect_shadow(tab, standing(Pattern.rabbit.hands(), point(150.0, 433.0), 0.6))
 }

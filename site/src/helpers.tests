@@ -192,6 +192,18 @@ pub fn start_new_night(tab: BrowserTab) {
   tab.click("Start again")
 }
 
+// This leaves the light on, and the question open.
+pub fn ask_to_let_go(tab: BrowserTab, name: Str) {
+  if tab.is_visible("Turn on the light") { tab.click("Turn on the light") }
+  tab.click(css(".shelf button", showing: name))
+  tab.click("Let {name} go")
+}
+
+pub fn say_goodbye(tab: BrowserTab, name: Str) {
+  ask_to_let_go(tab, name)
+  tab.click("Say goodbye")
+}
+
 // Leads the walker from the start of a dream to its cradle. It goes as small as it can, and grows
 // at each crumb. The view keeps it 403 units from the left edge.
 pub fn lead_through_dream(tab: BrowserTab, species: Species) {

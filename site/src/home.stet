@@ -75,6 +75,11 @@ pub fn breed(left_from: Id, right_from: Id, nudge: Nudge?) -> Id? {
   }
 }
 
+pub fn say_goodbye(animal: Animal) {
+  meant = Creature { name: animal.name, hands: animal.hands, birth: animal.birth }
+  @saved_family.change(it => it.say_goodbye(animal.id, meant))
+}
+
 pub fn first_of(kind: Species) -> Animal? {
   @animals.first_where(animal => animal.look.species == kind)
 }

@@ -13,7 +13,7 @@ import ./stage { Frame, Stage }
 // The hands take this many seconds to come out from behind their shadow.
 const unveiling_time = 0.9
 
-pub view LightScreen(animal: Animal, on.walk: Id) {
+pub view LightScreen(animal: Animal, on.walk: Id, on.let_go) {
   var seconds_shown = 0.0
 
   live title = "{animal.name} the {animal.look.species.title}"
@@ -32,6 +32,9 @@ pub view LightScreen(animal: Animal, on.walk: Id) {
         }
       />
       <p class="caption">"It was two hands all along. Try it on your own wall!"</p>
+      if animal.id != 0 {
+        <button class="goodbye" on.click={on.let_go()}>"Let {animal.name} go"</button>
+      }
     </div>
     <aside class="panel" tabindex="0">
       <h2>"How to make {@title}"</h2>

@@ -1,5 +1,7 @@
 import test_tabs { BrowserTab, css, wait }
-import ./helpers { expect_shadow, is_shadow, open_bedroom, press_at, rabbit_with, standing }
+import ./helpers {
+  expect_shadow, is_shadow, say_goodbye, open_bedroom, press_at, rabbit_with, standing,
+}
 import ./rules/patterns { Pattern }
 import ./rules/point { point }
 
@@ -82,6 +84,27 @@ test "taking a baby to the wall when it's already there doesn't start the wall a
   expect progress(tab)[1] == "1 of 3 crumbs eaten"
 }
 
+test "a goodbye leaves the walk as it was, unless it's the walker's" {
+  set_time_limit(120s)
+  tab = open_bedroom(family: rabbit_with([:spider, :crocodile]))
+  tab.click("Pip the Crocodile")
+  press_at(tab, 210.0, 517.0)
+  wait(2s)
+  say_goodbye(tab, "Barnaby")
+  expect tab.texts(css("h2")) == ["How to make Pip the Crocodile"]
+  tab.click("Turn off the light")
+  wait(500ms)
+  expect_shadow(tab, standing(Pattern.crocodile.hands(), point(210.0, 433.0), 0.72))
+
+  say_goodbye(tab, "Pip")
+  expect tab.texts(css("h2")) == ["How to make Clover the Rabbit"]
+  tab.click("Turn off the light")
+  wait(500ms)
+  expect progress(tab) == ["Clover the Rabbit", "0 of 3 crumbs eaten"]
+  expect tab.texts(css("h2")) == ["Seven o’clock"]
+  expect_shadow(tab, standing(Pattern.rabbit.hands(), point(150.0, 433.0), 0.6))
+}
+
 // A slanting line of spots through a walker at the first crumb, which tells its place and its size.
 fn cross_section(tab: BrowserTab) -> List<Bool> {
   List.filled_by(12, i => is_shadow(tab, 300.0 + F64(i) * 15.0, 425.0 - F64(i) * 12.0))
@@ -92,7 +115,8 @@ fn go_to(tab: BrowserTab, screen: Str, is_lit: Bool) {
   if tab.is_visible("Turn off the light") != is_lit { tab.click(css(".light-switch")) }
 }
 
-// It presses whichever buttons the page has, so it covers those that are added later.
+// It presses whichever buttons the page has, so it covers those that are added later. It says no to
+// any question.
 test "away from the wall or under the light, only a Take button changes the walk" {
   set_time_limit(120s)
   screen = each("Wall", "Pose", "Nursery", "Album")
@@ -116,7 +140,7 @@ test "away from the wall or under the light, only a Take button changes the walk
       tab.click(
         if is_introduction { css(buttons, showing: "Introduce") } else { css(buttons, text: label) }
       )
-      if tab.is_visible("Start again") { tab.press("escape") }
+      if tab.is_visible("Start again") or tab.is_visible("Say goodbye") { tab.press("escape") }
       go_to(tab, "Wall", false)
       wait(500ms)
       expect progress(tab) == ["Barnaby the Spider", "1 of 3 crumbs eaten"]

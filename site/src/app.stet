@@ -31,6 +31,7 @@ var light = Light.off
 
 live is_light_on = @light != :off
 live under_light = if @light == :on_walker { play.walker } else { home.chosen else play.walker }
+live is_last_of_its_kind = home.is_only_one(@under_light)
 
 fn show(next: Screen) {
   @screen = next
@@ -147,6 +148,13 @@ action ask_to_let_go(animal: Animal) {
   )
 
   if is_sure { home.say_goodbye(animal) }
+}
+
+// Another tab may let that animal go, start a new night, or change whether it's the only one.
+task withdraw_stale_question {
+  restart on @under_light, @is_last_of_its_kind
+
+  ask_to_let_go.stop()
 }
 
 // What the shelf is for depends on the screen.

@@ -29,6 +29,17 @@ test "a dream, its hint and the album's stars fit a phone" {
   }
 }
 
+test "a goodbye and its question fit a phone" {
+  tab = open_bedroom(family: rabbit_with([:crocodile]))
+  tab.resize(360, 740)
+  for button in ["Barnaby the Crocodile", "Turn on the light", "Let Barnaby go", "Say goodbye"] {
+    tab.click(button)
+    expect not tab.overflows_horizontally(css("html"))
+  }
+
+  expect tab.texts(css(".shelf button")) == ["Clover Rabbit"]
+}
+
 test "a game that was saved before there were dreams loads as it was" {
   tab = open_bedroom(family: rabbit_with([:goose]), walls_done: 7)
   hands = json.encode(Pattern.wolf.unfinished())

@@ -223,3 +223,54 @@ test "a dreamer who's let go in another tab leaves Clover at the start of that d
   expect shelf(tab) == ["Clover", "Pip"]
   expect_shadow(tab, standing(Pattern.rabbit.hands(), point(150.0, 433.0), 0.6))
 }
+
+test "a question that another tab has made untrue is withdrawn, and nobody else goes" {
+  set_time_limit(120s)
+  tab = open_bedroom(family: rabbit_with([:spider, :crocodile, :spider, :dove]))
+  other = open_bedroom()
+  tab.click("Pip the Crocodile")
+  ask_to_let_go(tab, "Barnaby")
+  say_goodbye(other, "Soot")
+  expect question(tab) == ["Let Barnaby go?", "This can’t be undone."]
+  say_goodbye(other, "Tansy")
+  expect question(tab) == [] and shelf(tab) == ["Clover", "Barnaby", "Pip"]
+
+  tab.click("Let Barnaby go")
+  say_goodbye(other, "Barnaby")
+  expect question(tab) == [] and shelf(tab) == ["Clover", "Pip"]
+  expect tab.texts(css("h2")) == ["How to make Pip the Crocodile"]
+
+  tab.click("Let Pip go")
+  start_new_night(other)
+  expect question(tab) == [] and shelf(tab) == ["Clover"]
+}
+
+test "a yes to last night's Barnaby doesn't send tonight's away" {
+  tab = open_with_three()
+  ask_to_let_go(tab, "Barnaby")
+  tonight = rabbit_with([:goose])
+  tab.store(:local, "family", json.encode(tonight), is_heard: false)
+  tab.click("Say goodbye")
+  expect saved_family(tab) == tonight
+}
+
+test "a tab that hasn't heard of a goodbye doesn't undo it, or give its name again" {
+  set_time_limit(120s)
+  tab = open_with_three()
+  ask_to_let_go(tab, "Barnaby")
+  let_go_elsewhere(tab, 2, is_heard: false)
+  tab.click("Say goodbye")
+  expect shelf(tab) == ["Clover"]
+
+  elsewhere = without(rabbit_with([:spider, :crocodile, :dove]), [1, 2, 3])
+  tab.store(:local, "family", json.encode(elsewhere), is_heard: false)
+  introduce(tab, "Wolf")
+  expect shelf(tab) == ["Clover", "Soot"] and parents(tab) == ["0", "4"]
+}
+
+test "a goodbye holds for now when the browser has no room to save" {
+  tab = open_with_three()
+  tab.set_storage_full(true)
+  for name in ["Barnaby", "Pip"] { say_goodbye(tab, name) }
+  expect shelf(tab) == ["Clover"]
+}

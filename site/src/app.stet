@@ -9,9 +9,10 @@ import ./nursery
 import ./nursery_screen { NurseryScreen }
 import ./play
 import ./portrait { Shelf }
-import ./rules/family { Id }
+import ./rules/family { Family, Id }
 import ./rules/friends { Friend }
 import ./rules/hand { Side }
+import ./rules/names { name_for }
 import ./rules/species { Species }
 import ./studio
 import ./studio_screen { StudioScreen }
@@ -92,6 +93,10 @@ claim before home.breed(left, right, _) {
   nursery.parents is some(shown) and left == shown.left.id and right == shown.right.id
 }
 
+// A newcomer's name follows those of everyone who has joined tonight, even if they've gone.
+claim before Family.introduce(family, name, _) { name == name_for(family.members.size) }
+claim before Family.breed(family, name, _, _, _) { name == name_for(family.members.size) }
+
 // Only the shelf and the buttons that take an animal to the wall change who is walking.
 claim never uses play.walk_with except [pick, take_to_wall]
 
@@ -126,8 +131,8 @@ action ask_to_start_again() {
 }
 
 // Nor can a goodbye, so each one takes a yes to a question that names the animal.
-claim before home.say_goodbye(animal) {
-  dialog.confirm(title: "Let {animal.name} go?") returned true
+claim before Family.say_goodbye(_, _, meant) {
+  dialog.confirm(title: "Let {meant.name} go?") returned true
 }
 
 action ask_to_let_go(animal: Animal) {

@@ -19,7 +19,8 @@ children, along seven stretches of a bedroom wall until morning.
   that species' own wall. An hour's button returns to the night.
 - **Turn on the light** to see the hands behind any animal, how to pose them, and what changed at its
   birth. At the Wall it shows the walker. Elsewhere it shows whoever was last opened, picked,
-  introduced or born, or in the nursery the baby in the cradle.
+  introduced or born, or in the nursery the baby in the cradle. If that one has gone, it shows the
+  walker.
 
 Looking and walking are separate choices. To change the walker, pick another from the shelf at the
 Wall with the light off, or press "Take … to the wall", under the light or beside a newborn. A new
@@ -47,7 +48,7 @@ Finishing a dream puts a star on its page, and the first to finish keeps the cre
 earns the last star has an ending of its own. A new night clears the stars and closes the dreams, in
 every tab.
 
-A dream's hint gives the first of these that applies.
+A dream's hint gives the first of these that applies, among the animals who are still here.
 
 1. The earliest baby that can finish.
 2. Two parents whose baby could finish if nothing changed at birth. They're the earliest on the shelf
@@ -82,8 +83,11 @@ A newcomer gets the next name that hasn't been given tonight. A goodbye is saved
 - **A doorway holds only an animal's middle.** It has to shrink to get through, but can grow while its
   tail is still inside.
 - **A damaged family is set aside whole.** One bad animal takes the others with it.
-- **A family has no limit.** Every outline is judged again when someone joins, which takes about 1.5 s
-  with 600 animals.
+- **A family has no limit.** Every outline is judged again when someone joins or goes, which takes
+  about 2 s with 600 on the shelf. Those who have gone aren't judged, but stay in the saved family
+  until a new night, for their names and their babies' pedigrees.
+- **A version from before goodbyes doesn't know of them.** If a tab that's still running one adds an
+  animal, those who had gone come back.
 - **A hint takes longer with more friends.** It may judge a baby for every two of them, which takes
   about 3 s with 40 and minutes with 600. A worker does that while the page goes on. If the worker's
   script can't be loaded, the page does it, and stands still meanwhile.
@@ -145,8 +149,8 @@ A whole hand turns up to 180° either way, reaches from -75 to 15 mm, and shifts
 - *Proved:* every baby in the family has two different, older parents. Its left hand is one's left,
   and its right hand is the other's right, apart from at most one joint. That joint moves by at most
   12 degrees or millimeters, and the record has its true value before and after. A nudge moves just
-  its own joint, by its full amount or as far as the limit. Any two different members can have a
-  baby, and adding to a family never removes or changes anyone.
+  its own joint, by its full amount or as far as the limit. Any two different members who are
+  still here can have a baby, and no others. Adding to a family never removes or changes anyone.
 - *Proved:* every screen asks for a baby only from the nursery's two parents, each on its own side,
   and asks for a new night only after a yes.
 - *Only tested:* that the nursery's parents are those who were picked, that the saved family changes
@@ -157,12 +161,31 @@ A whole hand turns up to 180° either way, reaches from -75 to 15 mm, and shifts
 has got.**
 - *Proved:* only the shelf and the function behind "Take … to the wall" ask for a new walker, and only
   at the Wall with the light off, or on the way there. No screen but the Wall moves the walker. None
-  but the Wall starts it again, except by asking for a new walker, a dream or a new night.
+  but the Wall starts it again, except by asking for a new walker, a dream or a new night, or by letting
+  the walker go.
 - *Only tested:* that only the Take buttons use that function, that only the Dream buttons ask for a
-  dream, and that the walk doesn't start again by itself when the family changes. Each button of the
-  other screens and of the light is pressed in the middle of a night's walk, and the walker, its place,
-  its size and its crumbs are compared. In a dream, that's tried with the hint's parents, a birth, the
-  album and a new friend. Whom the light shows is only tested too.
+  dream, and that the walk doesn't start again by itself when the family changes, unless the walker has
+  gone. Each button of the other screens and of the light is pressed in the middle of a night's walk,
+  with a no to any question, and the walker, its place, its size and its crumbs are compared. In a
+  dream, that's tried with the hint's parents, a birth, the album and a new friend. Whom the light
+  shows is only tested too.
+
+**Short of a new night, nobody leaves without a yes to a question that names them, and Clover never
+leaves.**
+- *Proved:* every screen asks for a goodbye only after a yes to "Let … go?", with that animal's name. A
+  goodbye takes just the animal that was meant, if it's still in its place and isn't Clover, and
+  changes nobody else. Nothing else that can be done to a family takes anyone away, and every family
+  has Clover.
+- *Only tested:* that the saved family changes just as was asked, the rest of the question's words, and
+  that it's withdrawn when another tab makes it untrue. A damaged save is the exception (see below).
+
+**An animal that has been let go stays off the shelf, and its name isn't given again that night.**
+- *Proved:* nothing that can be done to a family brings anyone back, renames them or changes their
+  order. A newcomer gets the name whose number is the count of all who have joined, including those
+  who have gone. No hint names an animal that has gone.
+- *Only tested:* that different numbers have different names, for the first 200. So are that a goodbye
+  is saved and shared by tabs, that the shelf, the rail, the nursery, the album and the morning leave
+  the animal out, and who takes its place as the walker or a parent.
 
 **An animal with every tick but the crumbs' can finish that wall, and one that lacks any other tick
 can't.**
@@ -227,14 +250,17 @@ and the sound of the chimes.
   or in a narrow window under the picture.
 - The question before a goodbye is withdrawn if another tab makes it untrue: the animal has gone, or it
   has become or stopped being the only one of its species.
+- "Let … go" is in the corner of the picture, or under it in a narrow window, since the panel is full.
+- The nursery calls a baby a new species if no other of that species was here when it was born. If a
+  parent is let go, the cradle is emptied, as for any change of parents, and the baby stays on the shelf.
 - For someone who asks for less motion, the animals don't fidget.
 
 ## The code
 
 site/src/rules/ has the rules, with no vars or views. A pose (`hand`) becomes `bones`, which cast a
-`shadow`, in which `anatomy` finds the features. `family` has inheritance, `walk` has the game,
-`finishing` proves who can finish a wall, and `bench` keeps the pose that's being made. `dreams` lays
-out the dreams, and `stars` keeps their credits. `hints` chooses a baby, parents or one of the
+`shadow`, in which `anatomy` finds the features. `family` has inheritance and goodbyes, `walk` has the
+game, `finishing` proves who can finish a wall, and `bench` keeps the pose that's being made. `dreams`
+lays out the dreams, and `stars` keeps their credits. `hints` chooses a baby, parents or one of the
 `friends`, whose donors get their hands from `ideals`, and `following` proves where that leads.
 site/src/paint/ draws things. In site/src/, `home`, `play`, `studio`, `nursery` and `dream_hint` hold
 the state, each `_scene` paints the canvas, and each `_screen` is a view.

@@ -80,8 +80,8 @@ A newcomer gets the next name that hasn't been given tonight. A goodbye is saved
 - **A fidget may hide a feature for a moment.** An animal is judged at rest.
 - **Each joint is limited alone.** Fingers curl in the plane of the palm, and may cross as if at
   different depths, so some poses are beyond a real hand.
-- **A doorway holds only an animal's middle.** It has to shrink to get through, but can grow while its
-  tail is still inside.
+- **A doorway or a hazard holds only an animal's middle.** It has to shrink to get through a doorway,
+  but can grow while its tail is still inside. A long nose can reach over a hazard that stops it.
 - **A damaged family is set aside whole.** One bad animal takes the others with it.
 - **A family has no limit.** Every outline is judged again when someone joins or goes, which takes
   about 2 s with 600 on the shelf. Those who have gone aren't judged, but stay in the saved family
@@ -98,8 +98,15 @@ A newcomer gets the next name that hasn't been given tonight. A goodbye is saved
 
 ## The rules that it keeps
 
-A proof here covers calls that return, and doesn't rule out a panic. No proof says which animal a
-screen is given, or what it paints, so those are left to the page tests.
+Three gaps are shared by all of these rules.
+
+- **A proof doesn't rule out a crash.** It says what's true when the code finishes.
+- **The proofs about screens say only when a screen may ask for something,** such as a baby, a new
+  walker or a goodbye. It's only tested that the page then does as it was asked, that nothing else makes
+  the same change, and that each screen shows the right animal.
+- **No proof covers saving.** A damaged save loses the family or the stars. A change, even a goodbye,
+  can be lost if the browser has no room, if two tabs save at the same instant, or to an older version
+  of the page.
 
 **Every creature is the true shadow of two hands, each with five fingers bent within their limits.**
 
@@ -111,9 +118,9 @@ screen is given, or what it paints, so those are left to the page tests.
 A whole hand turns up to 180° either way, reaches from -75 to 15 mm, and shifts up to 20 mm either way.
 
 - *Proved:* every joint of every hand is within these limits, and can be moved anywhere between them.
-  Moving one joint moves no other, a dragged handle moves only its own joints, and fidgeting moves
-  only knuckles, and nothing while the clock is stopped. The outline that's judged and the shape
-  that's kept for portraits come from the same pair of hands.
+  Moving one joint moves no other. Dragging a fingertip, a palm or a wrist moves only its own joints,
+  and fidgeting moves only knuckles. An animal's portrait and the outline that's judged come from the
+  same pair of hands.
 - *Only tested:* the geometry. Fingers keep their lengths and stay on their palms, the two hands
   always overlap, a fidget is at most 9°, and the outline is dark just where a bone stops the light.
 - *Only tested:* that each picture is of the right hands. The canvas is compared with the bones, at a
@@ -130,20 +137,21 @@ A whole hand turns up to 180° either way, reaches from -75 to 15 mm, and shifts
   same species, have the same height and width, and are alike to every wall, except that a cradle
   asks who was born. A species has just the features that were found in its outline. An animal's
   height and width are those of its outline's dark cells, plus one cell, rounded up to a millimeter.
-  Of the holes that were found, as many count as eyes as are 60 mm² or more.
-- *Proved:* a walking animal never gets into a hazard, or past it, without the feature that it takes.
-  Its middle is never in a doorway that's too low for it, and never skips one. Until it's in bed, it
+  The check for eyes counts just the holes that cover 60 mm² or more of the grid.
+- *Proved:* a walking animal's middle never gets into a hazard, or past it, without the feature that it
+  takes. It's never in a doorway that's too low, and never skips one. Until it's in bed, the animal
   eats a crumb just when it comes within 45 units, and the crumb is at 35% to 85% of its height. One
   that can pass everything on the wall goes toward the lamp at full speed. Its features and its life
   size don't change on the way. Only an animal with jaws counts as having bitten the ribbon.
 - *Proved:* a shadow has one label for each of its features, which names that feature and points to a
   place where it was found. That the labels reach the canvas is only tested.
-- *Only tested:* finding holes and the other features, on shapes that are drawn without hands, with
-  each measurement tried from both sides. So are that the judged size is from 0.1 mm under to 5.5 mm
-  over the drawn one, that sliding both hands together changes neither species nor size, that each
-  hazard has its own picture and gives way to its own feature, that the ribbon is painted whole or
-  bitten, that it's an eye that shines in the dark, that the page walks the animal that it shows,
-  that all 32 species can be posed, and that each hint's animal can finish its wall.
+- *Only tested:* finding each of the five features, eyes included. That's tried on shapes that are
+  drawn without hands, just inside and outside each limit. The judged size is from 0.1 mm under to
+  5.5 mm over the drawn one, and sliding both hands together changes neither species nor size. All 32
+  species can be posed.
+- *Only tested:* each hazard has its own picture, and gives way to its own feature. The ribbon is
+  painted whole or bitten, and it's an eye that shines in the dark. The animal that each of the seven
+  walls' hints describes can finish that wall.
 
 **A baby always receives exactly one hand from each parent, with any small change recorded.**
 - *Proved:* every baby in the family has two different, older parents. Its left hand is one's left,
@@ -151,41 +159,40 @@ A whole hand turns up to 180° either way, reaches from -75 to 15 mm, and shifts
   12 degrees or millimeters, and the record has its true value before and after. A nudge moves just
   its own joint, by its full amount or as far as the limit. Any two different members who are
   still here can have a baby, and no others. Adding to a family never removes or changes anyone.
-- *Proved:* every screen asks for a baby only from the nursery's two parents, each on its own side,
-  and asks for a new night only after a yes.
-- *Only tested:* that the nursery's parents are those who were picked, that the saved family changes
-  just as was asked, and that the record is printed rightly. So is chance: two babies in three get a
-  nudge, and each hand, joint and amount is as likely as another.
+- *Proved:* every screen asks for a baby only from the nursery's two parents, each on its own side.
+- *Only tested:* that the nursery's parents are those who were picked, and that the record is printed
+  rightly. So is chance: two babies in three get a nudge, and each hand, joint and amount is as likely
+  as another.
 
 **Nothing that the player only looks at, introduces or breeds changes who is walking, or how far it
 has got.**
-- *Proved:* only the shelf and the function behind "Take … to the wall" ask for a new walker, and only
-  at the Wall with the light off, or on the way there. No screen but the Wall moves the walker. None
-  but the Wall starts it again, except by asking for a new walker, a dream or a new night, or by letting
-  the walker go.
-- *Only tested:* that only the Take buttons use that function, that only the Dream buttons ask for a
-  dream, and that the walk doesn't start again by itself when the family changes, unless the walker has
+- *Proved:* a new walker is asked for only by picking one from the shelf or taking one to the wall, and
+  only at the Wall with the light off, or on the way there. Only the Wall asks the walker to move.
+  Other screens ask for a fresh start only for a dream or a new night.
+- *Only tested:* that only the Take buttons take an animal to the wall, that only the Dream buttons
+  start a dream, and that a change to the family doesn't start the walk again, unless the walker has
   gone. Each button of the other screens and of the light is pressed in the middle of a night's walk,
   with a no to any question, and the walker, its place, its size and its crumbs are compared. In a
-  dream, that's tried with the hint's parents, a birth, the album and a new friend. Whom the light
-  shows is only tested too.
+  dream, that's tried with the hint's parents, a birth, the album and a new friend.
+- *Known to fail:* a tab that was away during a new night may come back with a newcomer as its walker
+  (see REVIEWS.md).
 
 **Short of a new night, nobody leaves without a yes to a question that names them, and Clover never
 leaves.**
 - *Proved:* every screen asks for a goodbye only after a yes to "Let … go?", with that animal's name. A
   goodbye takes just the animal that was meant, if it's still in its place and isn't Clover, and
   changes nobody else. Nothing else that can be done to a family takes anyone away, and every family
-  has Clover.
-- *Only tested:* that the saved family changes just as was asked, the rest of the question's words, and
-  that it's withdrawn when another tab makes it untrue. A damaged save is the exception (see below).
+  has Clover. A new night is asked for only after a yes to some question.
+- *Only tested:* that a new night has a question of its own. So are the rest of a goodbye's question,
+  and that it's withdrawn when another tab makes it untrue.
 
 **An animal that has been let go stays off the shelf, and its name isn't given again that night.**
 - *Proved:* nothing that can be done to a family brings anyone back, renames them or changes their
-  order. A newcomer gets the name whose number is the count of all who have joined, including those
-  who have gone. No hint names an animal that has gone.
-- *Only tested:* that different numbers have different names, for the first 200. So are that a goodbye
-  is saved and shared by tabs, that the shelf, the rail, the nursery, the album and the morning leave
-  the animal out, and who takes its place as the walker or a parent.
+  order. The name that's chosen for a newcomer is the next on the list, counting those who have gone,
+  and a posed friend gets that name. No hint names an animal that has gone.
+- *Only tested:* that a baby gets the name that was chosen, and that the first 200 names all differ. So
+  are that a goodbye is saved and shared by tabs, that the shelf, the rail, the nursery, the album and
+  the morning leave the animal out, and who takes its place as the walker or a parent.
 
 **An animal with every tick but the crumbs' can finish that wall, and one that lacks any other tick
 can't.**
@@ -194,36 +201,42 @@ can't.**
   walls and the 32 dreams, an animal that has the height and the features, and suits the bed, can be
   led to the end from wherever it is. No other ever finishes. An animal suits a dream's cradle just if
   it's a baby of that species.
-- *Only tested:* that the list's ticks, its figures and the two buttons follow those rules, and, on the
-  first and last walls and in two dreams, that the pointer and the keys can lead an animal to bed. So
-  is that no animal is too tall for a wall: none can be over 413 mm, and every wall takes that. Each of
-  the 32 dreams is tested for its hazards, its 150 mm, a layout of its own and a pale sky.
+- *Only tested:* that the night's cradles take only babies, and that the list's ticks and figures and
+  the offers of help follow these rules. The pointer and the keys lead an animal to bed on the first
+  and last walls and in two dreams. No animal is too tall for a wall: none can be over 413 mm, and
+  every wall takes that. Each of the 32 dreams is tested for its hazards, its 150 mm, a layout of its
+  own and a pale sky.
 
 **A page has a star just when a baby of that species has finished its dream since the night began.**
 - *Proved:* a walk earns a page's star just if it's that species' dream, it's over, and the page has
   none. Only a baby of that species that has eaten every crumb earns one. No walk takes away a star, or
-  changes its name. Only the task that waits for a walk's end asks for a star.
-- *Only tested:* that it passes on the right walk and name, that stars are saved and shared by tabs,
-  that a new night clears them, what the album shows, and who gets the ending.
+  changes its name.
+- *Only tested:* that a finished dream gets its star with the walker's name, that stars are saved and
+  shared by tabs, that a new night clears them, what the album shows, and who gets the ending.
 
 **From any family, following a dream's hint leads to a baby that can finish it, after at most two new
 friends and one birth with nothing changed.**
-- *Proved:* just that, for any dream whose two donors would have such a baby. The donors are the
-  hint's own two poses for that dream, and neither is of its species. The hint is the first of the
-  three kinds that applies, with the earliest baby, parents or classic.
-- *Only tested:* that the donors would have that baby, which is tried for all 32 dreams. So are that
-  the page shows the hint for the present dream and family, that its buttons do as they say, and that a
-  donor's fingers can be dragged into their rings. That the page keeps moving was measured by hand.
+
+For each dream, the hint has two poses of its own to offer, called donors.
+- *Proved:* if the donors' baby could finish the dream, following the hint leads within those steps to
+  an animal with the hands to finish it. The hint is the first of the three kinds that applies, with the
+  earliest baby, parents or classic.
+- *Checked on every call:* neither donor is of the dream's species.
+- *Only tested:* that the donors' baby can finish, which is tried for all 32 dreams, and that the hint
+  tells babies from grown-ups. So are that the page shows the hint for the present dream and family,
+  that its buttons do as they say, and that a donor's fingers can be dragged into their rings. That the
+  page keeps moving meanwhile was measured by hand.
 
 **A sleeper fits its bed.**
-- *Proved:* settling only draws the lamp back, and only from a sleeper that doesn't fit. It goes on
-  until the sleeper fits, unless the frame's share of the way or the lamp's own limit comes first.
-- *Only tested:* that the largest animal fits by that limit, and, on the last wall at three sizes of
-  window, that the sleeper is painted at that size and clear of the card.
+- *Proved:* once the walk is over, the lamp draws back a step at a time, until the sleeper fits or the
+  lamp can go no further. It leaves a sleeper that already fits as it is.
+- *Only tested:* what size counts as fitting, and that even the largest animal can shrink to it. On the
+  last wall, at three sizes of window, the sleeper is painted at that size and clear of the card.
 
 **A pose of the player's own isn't lost by starting on another.**
 - *Proved:* it's put aside, and stays there until it's brought back or a newer one of the player's
-  takes its place. Only one is kept aside.
+  takes its place. Only one is kept aside, and any pose that the player has changed counts as their
+  own. So moving one finger of a classic, and then finishing or leaving it, loses the older pose.
 - *Only tested:* that every button in the studio goes by this, and that it outlasts a reload.
 
 *Checked at run time:* a saved family is checked against the limits and the pedigrees when it's read.

@@ -66,3 +66,62 @@ I planted eight slips together in a copy, and all 135 claims were still proved. 
 could offer a grown-up as the baby, or a baby as a parent. The night's cradles took anyone. A bed was nine times as
 wide. No hole was an eye. A yes to a goodbye started a new night. Looking at an animal made it the walker.
 README.md now says that these parts are only tested.
+
+## 2027-01-09, at e463f5d
+
+This second review looked where the first didn't, mostly at what one player meets in one tab. I found three small
+bugs, and none loses saved work. I didn't try the first review's two again, and the code hasn't changed since.
+
+### What I tried
+
+I played the built page in Chromium, with a mouse, keys and touch.
+
+- The whole night, three times: with storage working, full from the start, and blocked by the browser's settings.
+  Each reached the morning and earned a star, and the last two said that they couldn't save.
+- All 32 dreams by their hints, from Clover alone to the last star. None took more than two friends and one birth.
+  Each of the 32 babies differed from its parents by just what was recorded, and the stars outlasted a reload.
+- Pose: dragging a wrist with a mouse and a finger, and the sliders' values for both hands of four classics.
+- Doing things twice: a double click on "Dream" doesn't pick the animal that appears under it. Holding Enter
+  introduces one friend, and lets nobody go.
+- Interruptions: a key or a drag that's let go elsewhere, a resize during a drag, and storage cleared during a
+  birth. The hint still came when its worker's script was missing, was the wrong file, or was cut off.
+- Layout: the morning's card in seven windows from 320 to 2,560 wide, and the other screens in three.
+
+### Bugs
+
+**1. Dragging the wrist marked "R" can slide the left hand.**
+
+- *Input:* in a new game, open Pose, which starts on the crocodile. Press the upper half of the disc marked "R",
+  and drag it to the left. At 1280 by 800, 2 pixels above its middle is enough. A finger on a phone does it too.
+- *Right answer:* the right hand slides, as it does from the middle or the lower half. "R" is the only wrist that
+  shows, and README.md says that dragging a wrist moves only its own joints.
+- *What it did:* the right hand stayed still, and the left one slid, from a reach of -5 mm to 15 mm.
+
+**2. One feature's label can cover another's.**
+
+- *Input:* with all seven walls done and Clover alone, follow the hint in the Cockatrice's dream to two friends and
+  their baby. Turn on the light, at 1280 by 800. It happens with nothing changed at birth.
+- *Right answer:* "eye", "jaws", "legs" and "wing" can each be read. README.md says that a shadow has one label for
+  each feature, which names it and points to where it was found.
+- *What it did:* "jaws" covers most of the word "eye", so the line from the eye seems to lead to "jaws". On a phone,
+  the same two labels overlap on the hint's Dream Dragon.
+
+**3. The light doesn't show an animal that was just picked in Pose or the nursery.**
+
+- *Input:* the family is Clover, Barnaby the Spider and Pip the Crocodile. Load the page, open Pose or the Nursery,
+  pick Pip from the shelf, and turn on the light.
+- *Right answer:* Pip. README.md says that away from the Wall, the light shows "whoever was last opened, picked,
+  introduced or born".
+- *What it did:* it showed "How to make Clover the Rabbit". The ticket "Don't lose my walk" asked to keep what the
+  light showed then, which was this, so the owner may prefer to change README.md.
+
+### For the owner to decide
+
+- **After a click on the "Wall" tab, the arrow keys don't lead the animal.** The caption says "use the arrow keys",
+  but Right opens Pose, since the tabs still have the focus.
+- **Stepping through one parent's list with the arrow keys changes the other parent.** With Clover on the left and
+  Barnaby on the right, press Down twice in "Left hand from" to reach Pip. The two swap as Barnaby is passed, so the
+  parents end up as Pip and Clover.
+- **Damaged hours are dropped without a word.** With "7x" saved as the hours, the night starts again at seven
+  o'clock. A damaged pose gets no notice either, though a damaged family and damaged stars do. That took an edit
+  by hand.

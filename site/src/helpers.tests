@@ -155,6 +155,14 @@ pub fn hold(tab: BrowserTab, key: Str, time: Duration) {
   tab.key_up(key)
 }
 
+// Leads Clover from the start of the first wall to its bed.
+pub fn finish_seven_oclock(tab: BrowserTab) {
+  press_at(tab, 590.0, 200.0)
+  wait(3s)
+  for (key, time) in [("up", 1s), ("down", 2s), ("right", 6s)] { hold(tab, key, time) }
+  expect tab.is_visible("On to eight o’clock")
+}
+
 // The line for height in the list at seven o'clock.
 pub const clovers_height = "At least 221 mm tall (Clover is 290 mm)"
 

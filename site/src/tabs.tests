@@ -1,5 +1,7 @@
 import test_tabs { BrowserTab, css, wait }
-import ./helpers { expect_shadow, hold, is_shadow, open_bedroom, press_at, standing }
+import ./helpers {
+  expect_shadow, finish_seven_oclock, hold, is_shadow, open_bedroom, press_at, standing,
+}
 import ./rules/patterns { Pattern }
 import ./rules/point { point }
 
@@ -38,4 +40,49 @@ test "the arrow keys step past Wall, until Enter is pressed on it" {
   tab.press("enter")
   hold(tab, "right", 1500ms)
   expect screen(tab) == "Wall" and crumbs(tab) == ["1 of 3 crumbs eaten"]
+}
+
+test "however Wall is pressed, from any screen and in any light, the arrow keys move the lamp" {
+  set_time_limit(120s)
+  way = each("click", "tap", "enter", "space")
+  tab = open_bedroom()
+  for from in ["Wall", "Pose", "Nursery", "Album"] {
+    for is_lit in [false, true] {
+      tab.reload()
+      tab.click(from)
+      if is_lit { tab.click("Turn on the light") }
+      match way {
+        "click" => tab.click("Wall")
+        "tap" => tab.tap("Wall")
+        key => tab.press_in("Wall", key)
+      }
+
+      hold(tab, "right", 1500ms)
+      expect screen(tab) == "Wall" and crumbs(tab) == ["1 of 3 crumbs eaten"]
+    }
+  }
+}
+
+test "stepping through the tabs never stops at Wall, even where a sleeper's card takes the focus" {
+  set_time_limit(120s)
+  tab = open_bedroom()
+  if each(false, true) { finish_seven_oclock(tab) }
+  before = crumbs(tab)
+  tab.focus("Wall")
+  for (key, stops) in [
+    ("right", ["Pose", "Nursery", "Album", "Wall"]),
+    ("left", ["Album", "Nursery", "Pose", "Wall"]),
+  ] {
+    for stop in stops {
+      hold(tab, key, 400ms)
+      expect screen(tab) == stop and tab.is_focused(stop)
+    }
+  }
+
+  for (key, stop) in [("end", "Album"), ("home", "Wall"), ("right", "Pose"), ("left", "Wall")] {
+    tab.press(key)
+    expect screen(tab) == stop and tab.is_focused(stop)
+  }
+
+  expect crumbs(tab) == before
 }

@@ -6,7 +6,8 @@ children, along seven stretches of a bedroom wall until morning.
 - **Wall.** Drag the lamp, or use the arrow keys. The animal follows it, grows as it nears the wall
   and shrinks as it comes back. Eat every crumb, fit through every doorway, and get to bed. A
   list ticks off what the wall asks for, including a height. An animal that lacks something is offered
-  a new friend or the nursery.
+  a new friend or the nursery. Pressing the "Wall" tab turns off the light and gives the arrow keys to
+  the lamp. Stepping onto it with the arrow keys leaves them with the tabs.
 - **Pose.** Drag the fingers of two hands to make a new animal. Copy one of six classic poses, or
   make up your own. Sliders do the same from the keyboard. If you start on another pose, "Bring back
   my pose" returns the last one that you changed.

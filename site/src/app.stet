@@ -1,3 +1,4 @@
+import browser
 import icons { Icon }
 import widgets/dialog
 import widgets/tabs
@@ -189,12 +190,21 @@ fn press(event: KeyEvent) {
   }
 }
 
+// A click, a tap, Enter or Space on Wall hands the arrow keys to the lamp, and stepping onto it
+// doesn't. The tabs report both alike, and stop their clicks, so this hears a click on its way down.
+fn walk_when_wall_is_pressed(nav: HTMLElement) {
+  nav.on_click(event => {
+    pressed = event.target?.as<Element>()?.closest("[role=tab]") else return
+    if pressed.text_content == Screen.wall.title { go_walking() }
+  }, capture: true)
+}
+
 view Page() {
   <main class="bedroom dark" on.keydown={press(event)} on.keyup={play.release_key(event.key)}>
     <header id="masthead">
       <h1>"The Shadow Rabbit’s Children"</h1>
       // The arrow keys belong to the tabs while one has the focus.
-      <nav on.keydown={event.stop_propagation()}>
+      <nav on.keydown={event.stop_propagation()} on.mount={walk_when_wall_is_pressed(element)}>
         <tabs.Tabs
           id="screens"
           aria-label="Screens"

@@ -17,9 +17,12 @@ test "after a click on Wall the arrow keys lead Clover, and another click leaves
   hold(tab, "right", 1500ms)
   expect screen(tab) == "Wall" and crumbs(tab) == ["1 of 3 crumbs eaten"]
 
-  // A press on the wall calls her to a known place, without changing her size.
-  press_at(tab, 390.0, 200.0)
-  wait(2s)
+  // Presses on the wall call her to a known place, by way of one where the view hasn't slid.
+  for x in [100.0, 390.0] {
+    press_at(tab, x, 200.0)
+    wait(2s)
+  }
+
   tab.click("Wall")
   wait(500ms)
   expect_shadow(tab, standing(Pattern.rabbit.hands(), point(390.0, 433.0), 0.6))

@@ -1,13 +1,16 @@
+import json
 import test_tabs { BrowserTab, css, wait }
 import ./helpers {
-  expect_hands_and_shadow, is_shadow, open_bedroom, point_at, rabbit_with, saved_family,
+  canvas, expect_hands_and_shadow, is_shadow, open_bedroom, point_at, rabbit_with, saved_family,
 }
+import ./rules/bench { Bench }
 import ./rules/bones
 import ./rules/family { Creature }
-import ./rules/hand { Finger, Hand, Pair }
+import ./rules/hand { Finger, Hand, Pair, Side }
 import ./rules/look
 import ./rules/patterns { Pattern }
 import ./rules/point { Point, point }
+import ./rules/posing
 
 with test_tabs
 
@@ -159,5 +162,44 @@ test "no button of the studio's loses the player's pose, even with a reload afte
     tab.click("Pose")
     if not label.starts_with("Introduce") { tab.click("Bring back my pose") }
     expect introduce_shown(tab) == own
+  }
+}
+
+fn draft(tab: BrowserTab) -> Pair {
+  json.decode<Bench>(tab.stored(:local, "bench") else panic("no pose has been saved")).shown.hands
+}
+
+// On a phone, the stage is 640 units wide, and the hands have another place on it.
+fn swipe(tab: BrowserTab, from: Point, to: Point) {
+  pixels_per_unit = tab.bounding_box(css(canvas)).width / 640.0
+  [start, end] = [from, to].map(spot => (point(225.0, 320.0) + spot * 1.05) * pixels_per_unit)
+    else panic("a swipe has two ends")
+  tab.finger_down(css(canvas), start.x, start.y)
+  tab.finger_move(css(canvas), end.x, end.y)
+  tab.finger_up()
+}
+
+test "either half of the crocodile's front wrist slides that hand, with a mouse or a finger" {
+  set_time_limit(120s)
+  is_phone = each(false, true)
+  tab = open_bedroom()
+  if is_phone { tab.resize(390, 800) }
+  start = Pattern.crocodile.unfinished()
+  expect (start.left.reach, start.right.reach) == (-5, 5)
+  palm = bones.place(start.left, point(50.0, 0.0))
+  for (side, across, reach, shift) in [(Side.right, -20.0, -15, 3), (Side.left, 20.0, -25, -2)] {
+    for down in [-6.0, 6.0] {
+      tab.store(:local, "bench", none)
+      tab.reload()
+      tab.click("Pose")
+      from = posing.wrist(start.hand(side)) + point(0.0, down)
+      var moves: List<(Point, Point)> = [(from, from + point(across, 0.0))]
+      if side == :left { moves.insert(0, (palm, palm)) }
+      for (here, there) in moves {
+        if is_phone { swipe(tab, here, there) } else { pull(tab, here, there) }
+      }
+
+      expect draft(tab) == start.with_hand(side, Hand { ..start.hand(side), reach, shift })
+    }
   }
 }

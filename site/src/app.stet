@@ -191,7 +191,8 @@ fn press(event: KeyEvent) {
 }
 
 // A click, a tap, Enter or Space on Wall hands the arrow keys to the lamp, and stepping onto it
-// doesn't. The tabs report both alike, and stop their clicks, so this hears a click on its way down.
+// doesn't. The tabs report both alike, and stop their clicks, so this hears a click on its way
+// down.
 fn walk_when_wall_is_pressed(nav: HTMLElement) {
   nav.on_click(event => {
     pressed = event.target?.as<Element>()?.closest("[role=tab]") else return

@@ -74,7 +74,7 @@ fn locate(event: PointerEvent) -> Point {
 
 pub fn grab(event: PointerEvent) {
   if @grip is not none or event.button != 0 { return }
-  (touched, handle) = posing.handle_at(@draft, @side, locate(event)) else return
+  (touched, handle) = posing.handle_at(@draft, @side, locate(event), dotted: @strays) else return
   @side = touched
   @grip = Grip { pointer: event.id, handle, from: locate(event), before: @draft.hand(touched) }
 }

@@ -32,7 +32,7 @@ fn knobs(pen: Pen, side: Side) {
   for finger in Finger.all { ring(pen, "#fffaf0", bones.fingertip(held, finger), 7.0) }
 
   brush.within(pen, posing.wrist(held), () => {
-    brush.disc(pen, hands.skin(side).crease, Point {}, 12.0)
+    brush.disc(pen, hands.skin(side).crease, Point {}, posing.disc_radius)
     brush.words(pen, "#fffaf0", if side == :left { "L" } else { "R" }, Point {}, size: 15)
   })
 }
@@ -46,7 +46,7 @@ fn guide(pen: Pen, side: Side, finger: Finger, sway: F64) {
   pen.line_dash_offset = sway * -14.0
   brush.line(pen, guide_color, 3.0, "M{from.x} {from.y}L{to.x} {to.y}")
   pen.set_line_dash(List<F64>())
-  brush.disc(pen, guide_color, from, 6.0)
+  brush.disc(pen, guide_color, from, posing.dot_radius)
   ring(pen, guide_color, to, 12.0 + (sway * 4.0).sin())
 }
 

@@ -1,15 +1,16 @@
 import json
 import test_tabs { BrowserTab, css, wait }
 import ./helpers {
-  canvas, expect_hands_and_shadow, is_shadow, open_bedroom, point_at, rabbit_with, saved_family,
+  canvas, color_at, expect_hands_and_shadow, is_shadow, open_bedroom, point_at, rabbit_with,
+  saved_family,
 }
-import ./rules/bench { Bench }
+import ./rules/bench { Bench, Pose }
 import ./rules/bones
 import ./rules/family { Creature }
 import ./rules/hand { Finger, Hand, Pair, Side }
 import ./rules/look
-import ./rules/patterns { Pattern }
-import ./rules/point { Point, point }
+import ./rules/patterns { Pattern, posed }
+import ./rules/point { Point, heading, point }
 import ./rules/posing
 
 with test_tabs
@@ -201,5 +202,62 @@ test "either half of the crocodile's front wrist slides that hand, with a mouse 
 
       expect draft(tab) == start.with_hand(side, Hand { ..start.hand(side), reach, shift })
     }
+  }
+}
+
+// The wrist or the green fingertip that's painted here, going only by the canvas's color.
+fn painted_at(tab: BrowserTab, spot: Point) -> Text? {
+  match color_at(tab, 255.0 + spot.x * 1.15, 300.0 + spot.y * 1.15) {
+    (185, 118, 79) => "left wrist"
+    (116, 70, 42) => "right wrist"
+    (142, 240, 208) => "finger"
+    else => none
+  }
+}
+
+// Pulls from this spot, and says what that moved.
+fn moved_from(tab: BrowserTab, spot: Point, before: Pair) -> Text {
+  pull(tab, spot, spot + point(-12.0, 16.0))
+  after = draft(tab)
+  slid = Side.all.first_where(it => posing.wrist(after.hand(it)) != posing.wrist(before.hand(it)))
+  if slid is some(side) and after.hand(side).turn == before.hand(side).turn {
+    return "{side.name} wrist"
+  }
+
+  if posing.strays(after, before).is_empty() { "something else" } else { "finger" }
+}
+
+test "a press anywhere around a wrist's disc takes hold of whatever is painted there" {
+  set_time_limit(120s)
+
+  // The left little finger's tip lies on the right wrist, where it's green if there's a goal.
+  straight = [(0, 0); 5]
+  left = posed(0, -75, 0, false, straight)
+  crossed = Pair { left, right: posed(180, -75, -20, false, straight) }
+  goal = Pair { ..crossed, left: left.moved(:knuckle(:little), 60) }
+  (pose, kinds) = each(
+    (Pose { hands: Pattern.wolf.hands(), pattern: none }, 2),
+    (Pose { hands: crossed, pattern: none }, 2),
+    (Pose { hands: crossed, pattern: none, goal }, 3),
+  )
+
+  tab = open_bedroom()
+  for button in ["Pose", "Move one joint at a time"] { tab.click(button) }
+  spots = Side.all.flat_map(side => {
+    List.filled_by(8, i => posing.wrist(pose.hands.hand(side)) + heading(F64(i) * 45.0) * 9.5)
+  })
+
+  for front in ["Left", "Right"] {
+    var seen = Set<Text>()
+    for spot in spots {
+      tab.store(:local, "bench", json.encode(Bench(pose)))
+      tab.click(front)
+      wait(300ms)
+      painted = painted_at(tab, spot) else continue
+      seen.add(painted)
+      expect moved_from(tab, spot, pose.hands) == painted
+    }
+
+    expect seen.size == kinds
   }
 }

@@ -17,10 +17,44 @@ spec fn Handle.moves(self, joint: Joint) -> Bool {
 const grabbing_distance = 24.0
 const snapping_distance = 14.0
 
+// Each wrist is marked by a disc, with the front hand's on top. A stray fingertip has a dot, which
+// is on top of both.
+pub const disc_radius = 12.0
+pub const dot_radius = 6.0
+
 pub fn wrist(hand: Hand) -> Point { bones.place(hand, Point {}) }
 
+fn is_on_disc(hand: Hand, spot: Point) -> Bool { wrist(hand).distance(spot) <= disc_radius }
+
+fn is_on_dot(pair: Pair, dotted: [(Side, Finger)], spot: Point) -> Bool {
+  dotted.any(((side, finger)) => {
+    bones.fingertip(pair.hand(side), finger).distance(spot) <= dot_radius
+  })
+}
+
+fn do_discs_overlap(pair: Pair) -> Bool {
+  wrist(pair.left).distance(wrist(pair.right)) < 2.0 * disc_radius
+}
+
 // What a press at this spot takes hold of. Where the hands overlap, the front one comes first.
-pub fn handle_at(pair: Pair, front: Side, spot: Point) -> (Side, Handle)? {
+pub fn handle_at(
+  pair: Pair,
+  front: Side,
+  spot: Point,
+  dotted: [(Side, Finger)] = [],
+) -> (Side, Handle)? {
+  // A wrist that shows at the spot is taken, whatever else is near.
+  claim every side: Side {
+    is_covered =
+      is_on_dot(pair, dotted, spot) or (side != front and is_on_disc(pair.hand(front), spot))
+    if is_on_disc(pair.hand(side), spot) and not is_covered { result == some((side, :wrist)) }
+  }
+
+  // A wrist that's partly under the other is never taken by a near miss.
+  claim if result == some((front.other(), :wrist)) and do_discs_overlap(pair) {
+    is_on_disc(pair.hand(front.other()), spot)
+  }
+
   sides = [front, front.other()]
   var knobs = List<(Side, Handle, F64)>()
   for side in sides {

@@ -122,6 +122,9 @@ A whole hand turns up to 180° either way, reaches from -75 to 15 mm, and shifts
   Moving one joint moves no other. Dragging a fingertip, a palm or a wrist moves only its own joints,
   and fidgeting moves only knuckles. An animal's portrait and the outline that's judged come from the
   same pair of hands.
+- *Proved:* a press on a wrist's disc takes that wrist, unless the front hand's disc or a green
+  fingertip covers the spot. Where the discs overlap, a near miss never takes the lower one. That the
+  discs are painted there, in that order, and that the drag then slides that hand, is only tested.
 - *Only tested:* the geometry. Fingers keep their lengths and stay on their palms, the two hands
   always overlap, a fidget is at most 9°, and the outline is dark just where a bone stops the light.
 - *Only tested:* that each picture is of the right hands. The canvas is compared with the bones, at a
@@ -267,6 +270,8 @@ and the sound of the chimes.
 - "Let … go" is in the corner of the picture, or under it in a narrow window, since the panel is full.
 - The nursery calls a baby a new species if no other of that species was here when it was born. If a
   parent is let go, the cradle is emptied, as for any change of parents, and the baby stays on the shelf.
+- A press on a wrist's disc takes the wrist even inside a fingertip's white ring. That finger can
+  be taken from just beside the disc, or moved with the sliders.
 - For someone who asks for less motion, the animals don't fidget.
 
 ## The code

@@ -56,6 +56,11 @@ pub fn handle_at(
   }
 
   sides = [front, front.other()]
+  if sides.first_where(it => is_on_disc(pair.hand(it), spot)) is some(side)
+      and not is_on_dot(pair, dotted, spot) {
+    return (side, :wrist)
+  }
+
   var knobs = List<(Side, Handle, F64)>()
   for side in sides {
     held = pair.hand(side)
@@ -68,7 +73,7 @@ pub fn handle_at(
 
   if knobs.min_by(knob => knob.2) is some((side, handle, distance))
       and distance <= grabbing_distance {
-    return (side, handle)
+    return (if handle == :wrist and do_discs_overlap(pair) { front } else { side }, handle)
   }
 
   (try sides.first_where(it => bones.of_hand(pair.hand(it)).any(bone => bone.covers(spot))), :palm)

@@ -29,10 +29,21 @@ test "a hand turns the short way round, and slides along its own length" {
 test "a press finds the nearest knob, then the front hand, and otherwise nothing" {
   tip = bones.fingertip(wolf.right, :little)
   expect handle_at(wolf, :left, tip) == (Side.right, Handle.tip(:little))
-  expect handle_at(wolf, :left, wrist(wolf.right)) == (Side.right, Handle.wrist)
   expect handle_at(wolf, :left, point(25.0, 0.0)) == (Side.left, Handle.palm)
   expect handle_at(wolf, :right, point(25.0, 0.0)) == (Side.right, Handle.palm)
   expect handle_at(wolf, :left, point(-150.0, 0.0)) is none
+}
+
+test "beside two wrists, a near miss takes the top one if they overlap, and otherwise the nearer" {
+  // The wolf's wrists are 11 mm apart, so the middle of each is under the other's disc.
+  expect handle_at(wolf, :left, wrist(wolf.right)) == (Side.left, Handle.wrist)
+  expect handle_at(wolf, :left, wrist(wolf.right) + point(0.0, 11.0)) == (Side.right, Handle.wrist)
+  expect handle_at(wolf, :left, wrist(wolf.right) + point(0.0, 20.0)) == (Side.left, Handle.wrist)
+
+  // The spider's are 27 mm apart.
+  spider = Pattern.spider.hands()
+  expect handle_at(spider, :left, wrist(spider.right) + point(0.0, -20.0))
+    == (Side.right, Handle.wrist)
 }
 
 test "every pattern can be finished by dragging each loose fingertip near its ring" {

@@ -1,0 +1,72 @@
+import test_tabs { BrowserTab, css, wait }
+import ./helpers { color_at, open_bedroom, rabbit_with }
+import ./paint/hands { Label }
+import ./rules/family { Family }
+import ./rules/friends { Friend }
+import ./rules/hand { Pair }
+import ./rules/hints
+import ./rules/look
+import ./rules/names { name_for }
+import ./rules/point { Point, point }
+import ./rules/species { Species }
+
+// The family once a dream's hint has been followed from Clover alone, with its baby last.
+fn after_hint(dream: Species) -> Family {
+  var family = rabbit_with([])
+  loop {
+    name = name_for(family.members.size)
+    match hints.for_dream(family.members, dream) {
+      :friend(friend) => _ = family.introduce(name, friend.hands())
+      :parents(left, right) => _ = family.breed(name, left, right, none)
+      :baby(_) => return family
+    }
+  }
+}
+
+// A label is painted 52 units wide and 25 tall.
+fn expect_whole_and_apart(labels: [Label], width: F64) {
+  for i, label in labels {
+    expect 26.0 <= label.at.x <= width - 26.0 and 12.0 <= label.at.y <= 607.0
+    covered = labels[..i].filter(other => {
+      (other.at.x - label.at.x).abs() <= 52.0 and (other.at.y - label.at.y).abs() <= 25.0
+    })
+
+    expect covered.map(other => "{label.text} over {other.text}") == []
+  }
+}
+
+test "the labels of the baby of each dream's two donors are whole and apart, at both sizes" {
+  for species in Species.all {
+    (left, right) = (Friend.donor(species, :left).hands(), Friend.donor(species, :right).hands())
+    baby = look.of(Pair { left: left.left, right: right.right })
+    for width in [960.0, 640.0] { expect_whole_and_apart(hands.labels(baby, width), width) }
+  }
+}
+
+// Looks for each label's own color around its word. A test measures any stage as 960 wide.
+fn expect_painted(tab: BrowserTab, labels: [Label], width: F64) {
+  wait(500ms)
+  for label in labels {
+    for edge in [point(-23.0, 0.0), point(23.0, 0.0), point(-12.0, -10.0), point(12.0, -10.0)] {
+      at = (label.at + edge) * (960.0 / width)
+      expect color_at(tab, at.x, at.y) == (185, 60, 52)
+    }
+  }
+}
+
+test "a hint's baby has whole labels, under the light and in Pose" with test_tabs {
+  set_time_limit(120s)
+  (dream, window, width) =
+    each((Species.cockatrice, 1280, 960.0), (Species.dream_dragon, 390, 640.0))
+  family = after_hint(dream)
+  labels = hands.labels(look.of(family.members[3].hands), width)
+  expect labels.size == dream.features.size
+  expect_whole_and_apart(labels, width)
+
+  tab = open_bedroom(family: family, walls_done: 7)
+  tab.resize(window, 800)
+  for screen in [css(".light-switch"), "Pose"] {
+    for button in [screen, "Tansy the {dream.title}"] { tab.click(button) }
+    expect_painted(tab, labels, width)
+  }
+}

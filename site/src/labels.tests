@@ -1,5 +1,5 @@
 import test_tabs { BrowserTab, css, wait }
-import ./helpers { color_at, open_bedroom, rabbit_with }
+import ./helpers { canvas, color_at, open_bedroom, rabbit_with }
 import ./paint/hands { Label }
 import ./rules/family { Family }
 import ./rules/friends { Friend }
@@ -7,6 +7,7 @@ import ./rules/hand { Pair }
 import ./rules/hints
 import ./rules/look
 import ./rules/names { name_for }
+import ./rules/patterns { posed }
 import ./rules/point { Point, point }
 import ./rules/species { Species }
 
@@ -39,7 +40,32 @@ test "the labels of the baby of each dream's two donors are whole and apart, at 
   for species in Species.all {
     (left, right) = (Friend.donor(species, :left).hands(), Friend.donor(species, :right).hands())
     baby = look.of(Pair { left: left.left, right: right.right })
-    for width in [960.0, 640.0] { expect_whole_and_apart(hands.labels(baby, width), width) }
+    for width in [960.0, 640.0] {
+      expect_whole_and_apart(hands.labels(baby, width), width)
+      expect_clear_lines(hands.labels(baby, width))
+    }
+  }
+}
+
+// Goes along each line from its dot. The dot is in the open, and the only label that the line meets
+// is its own.
+fn expect_clear_lines(labels: [Label]) {
+  for label in labels {
+    for step in 0..=50 {
+      spot = label.target + (label.at - label.target) * (F64(step) / 50.0)
+      over =
+        labels.filter(it => (it.at.x - spot.x).abs() < 27.0 and (it.at.y - spot.y).abs() < 14.0)
+      expect over.all(other => step > 0 and other.text == label.text)
+    }
+  }
+}
+
+test "for any pose, the labels are whole and apart, and each line can be followed" (pair: Pair) {
+  set_time_limit(120s)
+  seen = look.of(pair)
+  for width in [960.0, 640.0] {
+    expect_whole_and_apart(hands.labels(seen, width), width)
+    expect_clear_lines(hands.labels(seen, width))
   }
 }
 
@@ -68,5 +94,28 @@ test "a hint's baby has whole labels, under the light and in Pose" with test_tab
   for screen in [css(".light-switch"), "Pose"] {
     for button in [screen, "Tansy the {dream.title}"] { tab.click(button) }
     expect_painted(tab, labels, width)
+  }
+}
+
+// The picture is smallest, and so the button largest on it, just before the panel goes under it.
+test "the goodbye's button doesn't cover the label of a tall ear" with test_tabs {
+  tall = Pair {
+    left: posed(-74, 15, -17, false, [(25, 0), (-35, 0), (5, 0), (-11, 0), (-6, 0)]),
+    right: posed(135, 15, 9, false, [(20, 0), (16, 0), (13, 0), (-28, 0), (-7, 0)]),
+  }
+
+  var family = rabbit_with([])
+  _ = family.introduce("Tuppence 12", tall)
+  tab = open_bedroom(family: family)
+  tab.resize(929, 800)
+  for button in ["Turn on the light", css(".shelf button", showing: "Tuppence")] {
+    tab.click(button)
+  }
+
+  labels = hands.labels(look.of(tall), 960.0)
+  expect_painted(tab, labels, 960.0)
+  [picture, button] = tab.bounding_boxes(css("{canvas}, .goodbye")) else panic("one is missing")
+  for label in labels {
+    expect picture.y + (label.at.y - 12.0) * picture.width / 960.0 >= button.y + button.height
   }
 }

@@ -102,6 +102,14 @@ pub fn labels(seen: Look, width: F64) -> List<Label> {
     })
   }
 
+  // Each is inside the picture, and clear of the others. A label is 52 units wide and 25 tall.
+  claim every label in result { 32.0 <= label.at.x <= width - 32.0 and 18.0 <= label.at.y <= 550.0 }
+  claim every i, label in result {
+    every other in result[..i] {
+      (label.at.x - other.at.x).abs() >= 54.0 or (label.at.y - other.at.y).abs() >= 27.0
+    }
+  }
+
   seen.species.features.map(feature => {
     marks = seen.marks.filter(mark => mark.feature == feature)
     target = shadow_placement(width).place(marks[marks.size / 2].at)

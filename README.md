@@ -149,6 +149,9 @@ A whole hand turns up to 180° either way, reaches from -75 to 15 mm, and shifts
   size don't change on the way. Only an animal with jaws counts as having bitten the ribbon.
 - *Proved:* a shadow has one label for each of its features, which names that feature and points to a
   place where it was found. That the labels reach the canvas is only tested.
+- *Checked on every call:* each label is inside the picture, and clear of the others.
+- *Only tested:* that there's always room for that, that no label hides a line or the dot that it leads
+  to, and that nothing else covers a label.
 - *Only tested:* finding each of the five features, eyes included. That's tried on shapes that are
   drawn without hands, just inside and outside each limit. The judged size is from 0.1 mm under to
   5.5 mm over the drawn one, and sliding both hands together changes neither species nor size. All 32

@@ -160,8 +160,8 @@ p { margin: 0 }
 
 .bright .panel { gap: 0.45rem }
 .bright .caption { color: var(--ink); text-shadow: none }
-/* The panel has no room to spare, so this sits in a corner of the picture. */
-.goodbye { position: absolute; top: 0.7rem; right: 0.7rem }
+/* The panel has no room to spare, so this sits in a corner of the picture, above the labels. */
+.goodbye { position: absolute; top: 0.5rem; right: 0.5rem }
 .hand { display: block; width: 3.2rem; height: 3.2rem; stroke-width: 5; paint-order: stroke }
 
 .recipe { display: grid; grid-template-columns: auto 1fr; align-items: center; gap: 0.25rem 0.7rem }

@@ -60,6 +60,7 @@ fn paint(frame: Frame, animal: Animal, progress: F64) {
   origin = from.origin + (to.origin - from.origin) * share
   scale = from.scale + (to.scale - from.scale) * share
   brush.within(pen, origin, scale: scale, draw: () => hands.paint_pair(pen, animal.hands, :left))
+  hands.paint_labels(pen, animal.look, frame.width)
 }
 
 view Recipe(animal: Animal, side: Side) {

@@ -25,6 +25,8 @@ pub fn paint(frame: Frame) {
 
     for (side, finger) in studio.strays { guide(pen, side, finger, frame.sway) }
   })
+
+  hands.paint_labels(pen, studio.seen, frame.width)
 }
 
 fn knobs(pen: Pen, side: Side) {

@@ -1,7 +1,7 @@
 import json
 import test_tabs { BrowserTab, css, wait }
 import ./helpers {
-  ask_to_let_go, expect_figure, expect_shadow, family_with_pip, say_goodbye, open_bedroom, press_at,
+  ask_to_let_go, expect_figure, expect_shadow, family_with_pip, introduce, say_goodbye, open_bedroom, press_at,
   rabbit_with, saved_family, standing, start_dream, start_new_night, without,
 }
 import ./rules/family { Id, Nudge }
@@ -134,12 +134,6 @@ test "Barnaby goes only after a yes, and takes the Spider's page with him" {
     expect tab.texts(css("h2")) == ["2 of 32 species found"]
     expect tab.texts(css(".unknown")).has("? legs")
     tab.reload()
-  }
-}
-
-fn introduce(tab: BrowserTab, classic: Str) {
-  for button in ["Pose", classic, "Finish the pose for me", "Introduce the {classic}"] {
-    tab.click(button)
   }
 }
 

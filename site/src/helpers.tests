@@ -13,17 +13,21 @@ import ./rules/species { Species }
 
 pub const canvas = "#stage"
 
-// With less motion asked for, nothing sways, so a picture depends only on what the test does.
 pub fn open_bedroom(family: Family? = none, walls_done: Int = 0) -> BrowserTab {
   tab = open_blank_tab()
+  if family is some(saved) { tab.store(:local, "family", json.encode(saved)) }
+  tab.store(:local, "walls_done", "{walls_done}")
+  visit_bedroom(tab)
+  tab
+}
+
+// With less motion asked for, nothing sways, so a picture depends only on what the test does.
+pub fn visit_bedroom(tab: BrowserTab) {
   tab.resize(1280, 800)
   tab.set_reduced_motion(true)
   tab.set_frame_rate(5)
-  if family is some(saved) { tab.store(:local, "family", json.encode(saved)) }
-  tab.store(:local, "walls_done", "{walls_done}")
   tab.visit("/")
   wait(500ms)
-  tab
 }
 
 pub fn saved_family(tab: BrowserTab) -> Family {
@@ -198,6 +202,12 @@ pub fn start_new_night(tab: BrowserTab) {
   tab.click("Album")
   tab.click("Start a new night")
   tab.click("Start again")
+}
+
+pub fn introduce(tab: BrowserTab, classic: Str) {
+  for button in ["Pose", classic, "Finish the pose for me", "Introduce the {classic}"] {
+    tab.click(button)
+  }
 }
 
 // This leaves the light on, and the question open.

@@ -159,11 +159,15 @@ pub fn hold(tab: BrowserTab, key: Str, time: Duration) {
   tab.key_up(key)
 }
 
-// Leads Clover from the start of the first wall to its bed.
-pub fn finish_seven_oclock(tab: BrowserTab) {
+// Leads Clover from near the start of the first wall to its bed.
+pub fn lead_to_first_bed(tab: BrowserTab) {
   press_at(tab, 590.0, 200.0)
   wait(3s)
   for (key, time) in [("up", 1s), ("down", 2s), ("right", 6s)] { hold(tab, key, time) }
+}
+
+pub fn finish_seven_oclock(tab: BrowserTab) {
+  lead_to_first_bed(tab)
   expect tab.is_visible("On to eight o’clock")
 }
 

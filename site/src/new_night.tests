@@ -1,7 +1,8 @@
 import test_tabs { BrowserTab, css, open_blank_tab, wait }
 import ./helpers {
-  expect_shadow, finish_seven_oclock, introduce, open_bedroom, press_at, rabbit_with, say_goodbye,
-  standing, start_new_night, visit_bedroom,
+  ask_to_let_go, expect_shadow, hold, lead_to_first_bed, saved_family, start_dream,
+  finish_seven_oclock, introduce, open_bedroom, press_at, rabbit_with, say_goodbye, standing,
+  start_new_night, visit_bedroom,
 }
 import ./rules/patterns { Pattern }
 import ./rules/point { point }
@@ -9,8 +10,10 @@ import ./rules/point { point }
 with test_tabs
 
 // The family comes last here, and first when a tab starts a new night, so both orders are tried.
-fn copy_saves(from: BrowserTab, to: BrowserTab) {
-  for key in ["stars", "walls_done", "family"] { to.store(:local, key, from.stored(:local, key)) }
+fn copy_saves(from: BrowserTab, to: BrowserTab, is_heard: Bool = true) {
+  for key in ["stars", "walls_done", "family"] {
+    to.store(:local, key, from.stored(:local, key), is_heard: is_heard)
+  }
 }
 
 // Takes steps in a second tab. A tab that's frozen or away hears of none of them, and finds only
@@ -92,5 +95,109 @@ test "a goodbye that leaves Clover alone, and then a newcomer, aren't taken for 
   })
 
   expect shelf(tab) == ["Clover Rabbit", "Pip Dove"]
+  expect_clover_at_seven(tab, 390.0, 0.72, 1)
+}
+
+// Brings in Barnaby the Spider and Pip the Dove, and leaves their baby Tansy in the cradle.
+fn raise_family(tab: BrowserTab) {
+  for classic in ["Spider", "Dove"] { introduce(tab, classic) }
+  tab.type("Left hand from", "1")
+  tab.click("Make a baby")
+  wait(2s)
+}
+
+// All that each screen and the light show, and then whom a pick from the shelf makes a parent.
+fn tour(tab: BrowserTab) -> List<Text> {
+  var seen = List<Text>()
+  for screen in ["Pose", "Nursery", "Album", "Wall"] {
+    for button in [screen, "Turn on the light"] {
+      tab.click(button)
+      seen.extend([tab.screen()] + tab.texts(css("[aria-pressed=true]")))
+    }
+  }
+
+  tab.click("Nursery")
+  tab.click(css(".shelf button:last-child"))
+  seen + tab.texts(css(".shelf [aria-pressed=true], option:checked"))
+}
+
+// Tonight may repeat last night so closely that each of last night's choices would still fit.
+test "whatever was chosen last night, and whatever has happened since, a tab is like a new one" {
+  set_time_limit(120s)
+  (is_away, is_repeated, is_dreaming) =
+    each((false, true, false), (true, false, true), (true, true, false), (true, true, true))
+  tab = open_bedroom(walls_done: 7)
+  raise_family(tab)
+  for button in ["Wall", "Pip the Dove", "Nursery", "Pip the Dove"] { tab.click(button) }
+  tab.click("Make a baby")
+  wait(2s)
+  if is_dreaming { start_dream(tab, :dove) } else { tab.click("Wall") }
+  hold(tab, "right", 1s)
+  ask_to_let_go(tab, "Barnaby")
+
+  meanwhile(tab, is_away, other => {
+    start_new_night(other)
+    if not is_repeated { return }
+    raise_family(other)
+    other.click("Make a baby")
+    other.store(:local, "walls_done", "7")
+  })
+
+  expect not tab.is_visible("Say goodbye")
+  tab.click("Wall")
+  expect_fresh_walk(tab)
+  after = tour(tab)
+  tab.reload()
+  tab.click("Seven o’clock")
+  expect after == tour(tab)
+}
+
+test "a new night in another tab leaves the pose that's being made" {
+  tab = open_bedroom()
+  for button in ["Pose", "Wolf", "Finish the pose for me"] { tab.click(button) }
+  meanwhile(tab, false, other => start_new_night(other))
+  expect tab.is_visible("Introduce the Wolf")
+}
+
+test "a tab that hasn't yet heard of a new night doesn't finish, breed or let go in it" {
+  set_time_limit(120s)
+  deed = each("finish", "breed", "let go")
+  tab = open_bedroom(family: rabbit_with([:spider]))
+  match deed {
+    "finish" => eat_first_crumb(tab)
+    "breed" => tab.click("Nursery")
+    else => ask_to_let_go(tab, "Barnaby")
+  }
+
+  other = open_blank_tab(browser: "elsewhere")
+  visit_bedroom(other)
+  start_new_night(other)
+  introduce(other, "Spider")
+  copy_saves(other, tab, is_heard: false)
+  match deed {
+    "finish" => lead_to_first_bed(tab)
+    "breed" => tab.click("Make a baby")
+    else => tab.click("Say goodbye")
+  }
+
+  expect saved_family(tab) == saved_family(other) and tab.stored(:local, "walls_done") == "0"
+  tab.click("Wall")
+  expect tab.texts(css("h2")) == ["Seven o’clock"]
+}
+
+test "after a new night, nothing else that another tab does starts the walk again" {
+  set_time_limit(120s)
+  tab = open_bedroom()
+  start_new_night(tab)
+  eat_first_crumb(tab)
+  meanwhile(tab, each(false, true), other => {
+    finish_seven_oclock(other)
+    raise_family(other)
+    for button in ["Take Tansy to the wall", "Mute"] { other.click(button) }
+    for name in ["Tansy", "Barnaby", "Pip"] { say_goodbye(other, name) }
+    other.reload()
+  })
+
+  expect shelf(tab) == ["Clover Rabbit"] and tab.texts(css(".done")) == ["7"]
   expect_clover_at_seven(tab, 390.0, 0.72, 1)
 }

@@ -32,6 +32,10 @@ At the end of any wall, the lamp draws back until the sleeper fits its bed, clea
 The family, the hour, the stars and the pose that's being made are saved in the browser, and shared by
 its tabs. The walk isn't saved, so a reload starts the night's latest wall again with the rabbit.
 
+Once a tab learns of a new night, even if it was frozen or away, it has Clover at the start of seven
+o'clock, an empty cradle, no goodbye's question and none of last night's choices. It stays on its
+screen, and keeps the pose that's being made.
+
 The page is written in Stet, whose pages are experimental. It has only been tried in Chromium.
 
     stet run --watch    # serves it at http://127.0.0.1:8080, with Node 22.15 or later
@@ -89,6 +93,8 @@ A newcomer gets the next name that hasn't been given tonight. A goodbye is saved
   until a new night, for their names and their babies' pedigrees.
 - **A version from before goodbyes doesn't know of them.** If a tab that's still running one adds an
   animal, those who had gone come back.
+- **A version from before nights were counted doesn't count them.** Newer tabs may miss a new night
+  that it starts, or take its save for one. A damaged family loses the count too.
 - **A hint takes longer with more friends.** It may judge a baby for every two of them, which takes
   about 3 s with 40 and minutes with 600. A worker does that while the page goes on. If the worker's
   script can't be loaded, the page does it, and stands still meanwhile.
@@ -181,8 +187,14 @@ has got.**
   gone. Each button of the other screens and of the light is pressed in the middle of a night's walk,
   with a no to any question, and the walker, its place, its size and its crumbs are compared. In a
   dream, that's tried with the hint's parents, a birth, the album and a new friend.
-- *Known to fail:* a tab that was away during a new night may come back with a newcomer as its walker
-  (see REVIEWS.md).
+
+**A new night starts every tab afresh, and nothing else that another tab does restarts the walk, unless
+it lets the walker go.**
+- *Proved:* no introduction, birth or goodbye changes the count of nights that's saved with the family.
+- *Only tested:* that a new night does change it, and all that a tab does then. Each screen is compared
+  with a reloaded tab's, for a tab that hears every save and one that finds only the last. One that
+  hasn't yet heard doesn't finish a wall, breed or let anyone go in the new night. Chromium's own Back
+  and freezing were tried by hand.
 
 **Short of a new night, nobody leaves without a yes to a question that names them, and Clover never
 leaves.**

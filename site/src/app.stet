@@ -107,7 +107,13 @@ claim before play.walk_with(_) { go_walking called or (@screen == :wall and not 
 // No other screen moves the walker, or sends it back to the start, except for a dream or a new
 // night.
 claim never uses play.advance except [WallScreen]
-claim never uses play.start except [WallScreen, play.start_over, go_dreaming, ask_to_start_again]
+
+claim never uses play.start except [
+  WallScreen,
+  play.start_over,
+  go_dreaming,
+  play.forget_last_night,
+]
 
 // A star is only ever asked for by the end of a walk.
 claim never uses home.finish_dream except [play.record_success]
@@ -127,7 +133,6 @@ action ask_to_start_again() {
 
   if not is_sure { return }
   home.start_again()
-  play.start(:hour(0))
   go_walking()
 }
 

@@ -1,8 +1,9 @@
 import json
 import test_tabs { BrowserTab, css, wait }
 import ./helpers {
-  ask_to_let_go, expect_figure, expect_shadow, family_with_pip, introduce, say_goodbye, open_bedroom, press_at,
-  rabbit_with, saved_family, standing, start_dream, start_new_night, without,
+  ask_to_let_go, expect_figure, expect_shadow, family_with_pip, introduce, say_goodbye,
+  open_bedroom, press_at, rabbit_with, saved_family, standing, start_dream, start_new_night,
+  without,
 }
 import ./rules/family { Id, Nudge }
 import ./rules/patterns { Pattern }

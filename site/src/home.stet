@@ -13,11 +13,14 @@ import ./rules/walls
 // A member of the family, with what can be seen in its shadow. The look is never saved.
 pub data Animal { key id: Id, name: Text, hands: Pair, birth: Birth?, look: Look }
 
-fn first_family() -> Family { Family(name_for(0), Pattern.rabbit.hands()) }
+fn first_family(night: Int) -> Family { Family(name_for(0), Pattern.rabbit.hands(), night: night) }
 
-live saved_family = storage.slot("family", first_family())
+live saved_family = storage.slot("family", first_family(0))
 live saved_progress = storage.slot("walls_done", 0)
 live saved_stars = storage.slot("stars", Stars())
+
+// This changes when any tab starts a new night, and whatever was chosen before is then forgotten.
+pub live night = @saved_family.value.night
 
 // Everyone who has joined tonight, by id, including those who have gone.
 pub live members = @saved_family.value.members
@@ -51,10 +54,16 @@ var chosen_id: Id = 0
 // This is none if it has been let go, or another tab has started the night again.
 pub live chosen = find(@chosen_id)
 
-// A new night gives out the same ids again, so last night's mustn't be kept.
+task forget_last_night {
+  restart on @night
+
+  @chosen_id = 0
+}
+
+// A family that's lost or damaged gives out the same ids again, maybe without a new night.
 pub live is_rabbit_alone = @animals.size == 1
 
-task forget_last_night {
+task forget_the_others {
   run while @is_rabbit_alone
 
   @chosen_id = 0
@@ -62,12 +71,20 @@ task forget_last_night {
 
 pub fn choose(id: Id) { @chosen_id = id }
 
+// Another tab may have only just started a new night, in which last night's deeds don't count.
+fn is_same_night() -> Bool {
+  known = copy @night
+  @saved_family.read_again()
+  @night == known
+}
+
 pub fn introduce(hands: Pair) -> Id {
   @saved_family.change(it => it.introduce(name_for(it.members.size), hands))
 }
 
 // This is none if a parent has gone, because another tab has just let it go or started a new night.
 pub fn breed(left_from: Id, right_from: Id, nudge: Nudge?) -> Id? {
+  if not is_same_night() { return none }
   @saved_family.change(
     it => it.breed(name_for(it.members.size), left_from, right_from, nudge)
   ) catch _ {
@@ -76,6 +93,7 @@ pub fn breed(left_from: Id, right_from: Id, nudge: Nudge?) -> Id? {
 }
 
 pub fn say_goodbye(animal: Animal) {
+  if not is_same_night() { return }
   meant = Creature { name: animal.name, hands: animal.hands, birth: animal.birth }
   @saved_family.change(it => it.say_goodbye(animal.id, meant))
 }
@@ -88,17 +106,19 @@ pub fn is_only_one(animal: Animal) -> Bool {
   @animals.all(other => other.id == animal.id or other.look.species != animal.look.species)
 }
 
-pub fn finish_wall(number: Int) { @saved_progress.change(done => done = max(done, number + 1)) }
+pub fn finish_wall(number: Int) {
+  if is_same_night() { @saved_progress.change(done => done = max(done, number + 1)) }
+}
 
 // Returns whether this earned the last star of all.
 pub fn finish_dream(trip: Walk, name: Str) -> Bool {
-  // Another tab may have only just started a new night, which mustn't get last night's star.
+  if not is_same_night() { return false }
   @saved_progress.read_again()
   @are_dreams_open and @saved_stars.change(it => it.award(trip, name) and it.are_all_lit())
 }
 
 pub fn start_again() {
-  @saved_family.set(first_family())
+  @saved_family.change(it => it = first_family(it.night + 1))
   @saved_progress.set(0)
   @saved_stars.set(Stars())
 }

@@ -1,3 +1,4 @@
+import json
 import test_tabs { BrowserTab, css, open_blank_tab, wait }
 import ./helpers {
   ask_to_let_go, expect_shadow, hold, lead_to_first_bed, saved_family, start_dream,
@@ -20,11 +21,16 @@ fn copy_saves(from: BrowserTab, to: BrowserTab, is_heard: Bool = true) {
 // how they ended, so for that the second tab is in another browser.
 fn meanwhile(tab: BrowserTab, is_away: Bool, steps: fn(BrowserTab)) {
   other = open_blank_tab(browser: if is_away { "elsewhere" } else { "tab" })
-  if is_away { copy_saves(tab, other) }
+  if is_away {
+    copy_saves(tab, other)
+    tab.hide()
+  }
+
   visit_bedroom(other)
   steps(other)
   if is_away { copy_saves(other, tab) }
   other.close()
+  tab.show()
   wait(500ms)
 }
 
@@ -200,4 +206,29 @@ test "after a new night, nothing else that another tab does starts the walk agai
 
   expect shelf(tab) == ["Clover Rabbit"] and tab.texts(css(".done")) == ["7"]
   expect_clover_at_seven(tab, 390.0, 0.72, 1)
+}
+
+test "a new night goes on as usual when the browser has no room to save it" {
+  set_time_limit(120s)
+  tab = open_bedroom(family: rabbit_with([:goose]), walls_done: 3)
+  tab.set_storage_full(true)
+  start_new_night(tab)
+  finish_seven_oclock(tab)
+  expect tab.texts(css(".done")) == ["7"]
+  raise_family(tab)
+  expect tab.is_visible("Take Tansy to the wall")
+}
+
+test "a family that was saved before nights were counted loads as it was, and hears of the next" {
+  set_time_limit(120s)
+  tab = open_bedroom(walls_done: 2)
+  hands = json.encode(Pattern.rabbit.hands())
+  saved = `{"members":[{"name":"Clover","hands":` + hands + `,"birth":null}]}`
+  tab.store(:local, "family", saved)
+  tab.reload()
+  expect tab.texts(css("h2, .alert")) == ["Nine o’clock"] and tab.stored(:local, "family") == saved
+  tab.click("Seven o’clock")
+  eat_first_crumb(tab)
+  meanwhile(tab, true, other => start_new_night(other))
+  expect_fresh_walk(tab)
 }

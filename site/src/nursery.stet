@@ -32,6 +32,13 @@ pub live baby = their_baby()
 pub live arriving = if give_birth.running { @baby?.id } else { none }
 
 task forget_last_night {
+  restart on home.night
+
+  pair_up(0, 1)
+  @next_side = :right
+}
+
+task forget_the_others {
   run while home.is_rabbit_alone
 
   pair_up(0, 1)

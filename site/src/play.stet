@@ -98,14 +98,25 @@ pub fn walk_with(id: Id) {
   home.choose(id)
 }
 
+// The night that this walk belongs to.
+var night = home.night
+
 task forget_last_night {
+  run while @night != home.night
+
+  @walker_id = 0
+  start(:hour(0))
+  @night = home.night
+}
+
+task forget_the_others {
   run while home.is_rabbit_alone
 
   @walker_id = 0
 }
 
-// Each animal has to go the whole way by itself. A wall or a dream is locked again if another tab
-// starts a new night.
+// Each animal has to go the whole way by itself. A wall or a dream is locked again if the saved
+// hours go back.
 task start_over {
   restart on @walker, @is_locked
 

@@ -26,7 +26,11 @@ pub data Nudge {
 
 pub type Refusal = unknown_parent | same_parent
 
-pub type Family { pub readonly members: List<Creature> }
+// `night` counts the new nights before this one. Each gives out the same ids and names again, so
+// it's saved with them, to tell tonight's from last night's.
+pub type Family { pub readonly members: List<Creature>, pub readonly night: Int = 0 }
+  // Nothing that's done to a family looks like a new night.
+  claim every method { @night == old @night }
   claim @members.size >= 1
   claim every id in 0..@members.size { has_true_pedigree(@members, id) }
   // The rabbit never leaves.
@@ -69,10 +73,10 @@ pub spec fn is_here(members: [Creature], id: Id) -> Bool {
   0 <= id < members.size and not members[id].is_gone
 }
 
-pub fn Family.new(name: Str, hands: Pair) -> Family {
-  claim result.members == [Creature { name, hands }]
+pub fn Family.new(name: Str, hands: Pair, night: Int = 0) -> Family {
+  claim result.members == [Creature { name, hands }] and result.night == night
 
-  Family { members: [Creature { name, hands }] }
+  Family { members: [Creature { name, hands }], night }
 }
 
 pub fn Family.introduce(edit self, name: Str, hands: Pair) -> Id {

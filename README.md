@@ -19,9 +19,10 @@ children, along seven stretches of a bedroom wall until morning.
 - **Dreams.** Once all seven walls are done, each page of the album has a "Dream" button, which starts
   that species' own wall. An hour's button returns to the night.
 - **Turn on the light** to see the hands behind any animal, how to pose them, and what changed at its
-  birth. At the Wall it shows the walker. Elsewhere it shows whoever was last opened, picked,
-  introduced or born, or in the nursery the baby in the cradle. If that one has gone, it shows the
-  walker.
+  birth. At the Wall it shows the walker. Elsewhere it shows whoever was last introduced, born, opened
+  in the album, picked under the light or chosen to walk, or in the nursery the baby in the cradle. If
+  that one has gone, it shows the walker. Picking from the shelf in Pose or the nursery doesn't change
+  whom it shows.
 
 Looking and walking are separate choices. To change the walker, pick another from the shelf at the
 Wall with the light off, or press "Take … to the wall", under the light or beside a newborn. A new
@@ -99,6 +100,9 @@ A newcomer gets the next name that hasn't been given tonight. A goodbye is saved
   about 3 s with 40 and minutes with 600. A worker does that while the page goes on. If the worker's
   script can't be loaded, the page does it, and stands still meanwhile.
 - **Damaged stars are set aside whole,** and the album says so.
+- **Damaged hours or a damaged pose start afresh without a notice.**
+- **Stepping through a parent's list past the other parent swaps them.** Each step with an arrow key is
+  a choice, and nobody can give both hands.
 - **The light's words are rough, and its picture is exact.** The words give eight directions, a few
   kinds of bend, and the way from the left wrist to the right one to the nearest centimeter at life
   size. Wrists that are under 5 mm apart are said to be together.

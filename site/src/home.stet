@@ -48,7 +48,7 @@ pub live are_dreams_open = @walls_done == walls.all.size
 pub live stars = @saved_stars.value
 pub live are_stars_unreadable = @saved_stars.is_unreadable
 
-// The animal that was last opened, picked, introduced or born. It needn't be the one who's walking.
+// The animal that was last introduced, born, looked at or chosen to walk. It needn't be the walker.
 var chosen_id: Id = 0
 
 // This is none if it has been let go, or another tab has started the night again.

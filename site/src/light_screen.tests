@@ -101,6 +101,14 @@ test "the light shows the walker at the wall, and elsewhere whoever was chosen l
   expect lit_on(tab, "Pose") == clover
 }
 
+test "a pick from the shelf in Pose or the nursery doesn't change whom the light shows" {
+  tab = open_bedroom(family: rabbit_with([:spider, :crocodile]))
+  for screen in ["Pose", "Nursery"] {
+    for button in [screen, "Pip the Crocodile"] { tab.click(button) }
+    expect lit_on(tab, screen) == ["How to make Clover the Rabbit", "Clover"]
+  }
+}
+
 test "the walk waits while the light is on" {
   tab = open_bedroom()
   hold(tab, "right", 1500ms)

@@ -82,18 +82,27 @@ A newcomer gets the next name that hasn't been given tonight. A goodbye is saved
 
 ## Limits
 
-- **A nearly closed hook may count as an eye.** The grid can miss a gap of up to 3.5 mm.
+- **The grid can misjudge an eye.** It can miss a gap of up to 3.5 mm, so a nearly closed hook may
+  count as one. It has also missed closed holes of up to 80 mm².
 - **A fidget may hide a feature for a moment.** An animal is judged at rest.
 - **Each joint is limited alone.** Fingers curl in the plane of the palm, and may cross as if at
   different depths, so some poses are beyond a real hand.
 - **A doorway or a hazard holds only an animal's middle.** It has to shrink to get through a doorway,
   but can grow while its tail is still inside. A long nose can reach over a hazard that stops it.
-- **A damaged family is set aside whole.** One bad animal takes the others with it.
+- **A damaged family is set aside whole.** One bad animal takes the others with it, and the page can't
+  bring them back. The notice goes at the next save. The hours and the stars stay and the names are
+  given again, so a newcomer may seem to have earned a star.
+- **If the family is damaged while a tab is open,** that tab shows the notice but keeps the family
+  that it had. If another tab then starts a family afresh, the first tab's choices can pass to the
+  newcomers.
+- **A change that can't be saved is lost at a reload,** even a goodbye. The page says that it couldn't
+  save.
+- **If two tabs save at the same instant,** one change can be lost without warning.
 - **A family has no limit.** Every outline is judged again when someone joins or goes, which takes
   about 2 s with 600 on the shelf. Those who have gone aren't judged, but stay in the saved family
   until a new night, for their names and their babies' pedigrees.
-- **A version from before goodbyes doesn't know of them.** If a tab that's still running one adds an
-  animal, those who had gone come back.
+- **A version from before goodbyes doesn't know of them.** It shows those who have gone, and if it
+  adds an animal, they're back for good.
 - **A version from before nights were counted doesn't count them.** Newer tabs may miss a new night
   that it starts, or take its save for one. A damaged family loses the count too.
 - **A hint takes longer with more friends.** It may judge a baby for every two of them, which takes

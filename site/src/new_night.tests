@@ -1,9 +1,9 @@
 import json
 import test_tabs { BrowserTab, css, open_blank_tab, wait }
 import ./helpers {
-  ask_to_let_go, expect_shadow, hold, lead_to_first_bed, saved_family, start_dream,
-  finish_seven_oclock, introduce, open_bedroom, press_at, rabbit_with, say_goodbye, standing,
-  start_new_night, visit_bedroom,
+  ask_to_let_go, clovers_height, expect_shadow, finish_seven_oclock, hold, introduce,
+  lead_to_first_bed, open_bedroom, press_at, rabbit_with, saved_family, say_goodbye, standing,
+  start_dream, start_new_night, visit_bedroom,
 }
 import ./rules/patterns { Pattern }
 import ./rules/point { point }
@@ -231,4 +231,70 @@ test "a family that was saved before nights were counted loads as it was, and he
   eat_first_crumb(tab)
   meanwhile(tab, true, other => start_new_night(other))
   expect_fresh_walk(tab)
+}
+
+test "another tab follows when a new night is started" {
+  set_time_limit(120s)
+  other = open_bedroom(family: rabbit_with([:goose]), walls_done: 3)
+  other.click("Nursery")
+  other.click("Make a baby")
+  tab = open_bedroom(walls_done: 3)
+  start_new_night(tab)
+  wait(2s)
+  expect other.is_visible("Pose a friend")
+  other.click("Wall")
+  expect other.texts(css(".panel :is(h2, h3)")) == ["Seven o’clock", "Clover the Rabbit"]
+}
+
+// Pose starts on an unfinished crocodile, which is a Pebble.
+fn introduce_pebble(tab: BrowserTab) {
+  tab.click("Pose")
+  tab.click("Introduce the Pebble")
+}
+
+test "after a new night, a stranger from another tab doesn't take over the walk" {
+  set_time_limit(120s)
+  walker = open_bedroom(family: rabbit_with([:goose]))
+  walker.click("Barnaby the Goose")
+  other = open_bedroom()
+  start_new_night(other)
+  hold(walker, "right", 1500ms)
+  introduce_pebble(other)
+  wait(500ms)
+  expect walker.texts(css(".nameplate h3, .tasks li"))
+    == ["Clover the Rabbit", "1 of 3 crumbs eaten", clovers_height]
+}
+
+// Who's walking, who's under the light, who the parents are, and whether anyone is in the cradle.
+fn choices(tab: BrowserTab) -> List<Text> {
+  tab.click("Wall")
+  walker = tab.texts(css(".nameplate h3"))
+  tab.click("Pose")
+  tab.click("Turn on the light")
+  lit = tab.texts(css("h2"))
+  tab.click("Nursery")
+  walker
+    + lit
+    + [tab.value("Left hand from"), tab.value("Right hand from")]
+    + tab.texts(css(".record"))
+}
+
+test "nobody who joins in another tab changes this tab's choices, whatever they were last night" {
+  set_time_limit(120s)
+  tab = open_bedroom(family: rabbit_with([:goose, :dove]))
+  other = open_bedroom()
+  for left in ["0", "2"] {
+    tab.click("Nursery")
+    tab.type("Left hand from", left)
+    tab.click("Make a baby")
+    wait(2s)
+    tab.click(css("button", showing: "Take"))
+    start_new_night(other)
+    introduce_pebble(other)
+    for _ in 0..3 {
+      other.click("Make a baby")
+      wait(2s)
+      expect choices(tab) == ["Clover the Rabbit", "How to make Clover the Rabbit", "0", "1"]
+    }
+  }
 }

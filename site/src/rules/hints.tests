@@ -76,7 +76,8 @@ test "from Clover alone, the hint leads to a baby that can finish each dream" {
   }
 }
 
-// The ticket's words, with no help from the walls: it tries each classic by introducing it.
+// README.md's rule for a hint, with no help from the walls. It tries each classic by introducing
+// it.
 fn plain_hint(family: Family, dream: Species) -> Hint? {
   for id, member in family.members {
     if member.is_gone { continue }
@@ -113,7 +114,7 @@ fn plain_parents(family: Family, dream: Species) -> Hint? {
 
 type Arrival = classic(Pattern) | posed(Pair) | born(left: u8, right: u8, nudge: Nudge?)
 
-test "the hint is as the ticket says, and leads to a baby" (
+test "the hint agrees with a slow, plain model, and leads to a baby" (
   arrivals: [Arrival; 3],
   goodbyes: [Bool; 3],
   dream: Species,

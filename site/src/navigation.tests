@@ -7,7 +7,10 @@ import ./rules/point { point }
 
 with test_tabs
 
-fn screen(tab: BrowserTab) -> Text { tab.texts(css("[role=tab][aria-selected=true]")).join(", ") }
+fn shown_screen(tab: BrowserTab) -> Text {
+  tab.texts(css("[role=tab][aria-selected=true]")).join(", ")
+}
+
 fn crumbs(tab: BrowserTab) -> List<Text> { tab.texts(css(".tasks li:first-child")) }
 
 test "after a click on Wall the arrow keys lead Clover, and another click leaves her where she was" {
@@ -15,7 +18,7 @@ test "after a click on Wall the arrow keys lead Clover, and another click leaves
   tab = open_bedroom()
   for button in ["Pose", "Wall"] { tab.click(button) }
   hold(tab, "right", 1500ms)
-  expect screen(tab) == "Wall" and crumbs(tab) == ["1 of 3 crumbs eaten"]
+  expect shown_screen(tab) == "Wall" and crumbs(tab) == ["1 of 3 crumbs eaten"]
 
   // Presses on the wall call her to a known place, by way of one where the view hasn't slid.
   for x in [100.0, 390.0] {
@@ -29,7 +32,7 @@ test "after a click on Wall the arrow keys lead Clover, and another click leaves
   expect crumbs(tab) == ["1 of 3 crumbs eaten"] and is_shadow(tab, 390.0, 385.0)
 
   hold(tab, "left", 1s)
-  expect screen(tab) == "Wall" and not is_shadow(tab, 390.0, 385.0)
+  expect shown_screen(tab) == "Wall" and not is_shadow(tab, 390.0, 385.0)
 }
 
 test "the arrow keys step past Wall, until Enter is pressed on it" {
@@ -37,12 +40,12 @@ test "the arrow keys step past Wall, until Enter is pressed on it" {
   tab.click("Pose")
   for (key, next) in [("left", "Wall"), ("left", "Album"), ("right", "Wall")] {
     tab.press(key)
-    expect screen(tab) == next
+    expect shown_screen(tab) == next
   }
 
   tab.press("enter")
   hold(tab, "right", 1500ms)
-  expect screen(tab) == "Wall" and crumbs(tab) == ["1 of 3 crumbs eaten"]
+  expect shown_screen(tab) == "Wall" and crumbs(tab) == ["1 of 3 crumbs eaten"]
 }
 
 test "however Wall is pressed, from any screen and in any light, the arrow keys move the lamp" {
@@ -61,12 +64,12 @@ test "however Wall is pressed, from any screen and in any light, the arrow keys 
       }
 
       hold(tab, "right", 1500ms)
-      expect screen(tab) == "Wall" and crumbs(tab) == ["1 of 3 crumbs eaten"]
+      expect shown_screen(tab) == "Wall" and crumbs(tab) == ["1 of 3 crumbs eaten"]
     }
   }
 }
 
-test "stepping through the tabs never stops at Wall, even where a sleeper's card takes the focus" {
+test "stepping through the screens never stops at Wall, even where a sleeper's card takes the focus" {
   set_time_limit(120s)
   tab = open_bedroom()
   if each(false, true) { finish_seven_oclock(tab) }
@@ -78,13 +81,13 @@ test "stepping through the tabs never stops at Wall, even where a sleeper's card
   ] {
     for stop in stops {
       hold(tab, key, 400ms)
-      expect screen(tab) == stop and tab.is_focused(stop)
+      expect shown_screen(tab) == stop and tab.is_focused(stop)
     }
   }
 
   for (key, stop) in [("end", "Album"), ("home", "Wall"), ("right", "Pose"), ("left", "Wall")] {
     tab.press(key)
-    expect screen(tab) == stop and tab.is_focused(stop)
+    expect shown_screen(tab) == stop and tab.is_focused(stop)
   }
 
   expect crumbs(tab) == before

@@ -1,5 +1,5 @@
 import test_tabs { css }
-import ./helpers { open_bedroom, rabbit_with }
+import ./helpers { open_bedroom, rabbit_with, shelf }
 
 with test_tabs
 
@@ -24,5 +24,5 @@ test "a new night is started only when the player agrees" {
   tab.click("Start again")
   expect tab.texts(css("h2")) == ["Seven o’clock"] and tab.is_disabled("Eight o’clock")
   tab.reload()
-  expect tab.texts(css(".shelf button")) == ["Clover Rabbit"]
+  expect shelf(tab) == ["Clover Rabbit"]
 }

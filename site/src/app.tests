@@ -1,6 +1,8 @@
 import json
 import test_tabs { BrowserTab, css, wait }
-import ./helpers { canvas, open_bedroom, rabbit_with, start_dream }
+import ./helpers {
+  canvas, introduce_pebble, make_baby, open_bedroom, open_nursery, rabbit_with, shelf, start_dream,
+}
 import ./rules/patterns { Pattern }
 
 with test_tabs
@@ -37,7 +39,7 @@ test "a goodbye and its question fit a phone" {
     expect not tab.overflows_horizontally(css("html"))
   }
 
-  expect tab.texts(css(".shelf button")) == ["Clover Rabbit"]
+  expect shelf(tab) == ["Clover Rabbit"]
 }
 
 test "a game that was saved before there were dreams loads as it was" {
@@ -74,7 +76,7 @@ test "a saved family that breaks a limit or a pedigree leaves the rabbit" {
     expect tab.count(css(".shelf button")) == 3
     tab.store(:local, "family", saved.replace(truth, lie))
     tab.reload()
-    expect tab.texts(css(".shelf button")) == ["Clover Rabbit"]
+    expect shelf(tab) == ["Clover Rabbit"]
   }
 }
 
@@ -104,8 +106,7 @@ test "however a saved family is damaged, it's either all there, or kept aside wi
     outcomes.add(is_lost)
     expect tab.is_visible(family_lost) == is_lost
     if is_lost {
-      tab.click("Pose")
-      tab.click("Introduce the Pebble")
+      introduce_pebble(tab)
       expect tab.stored(:local, "family.unread") == damaged and not tab.is_visible(family_lost)
     }
   }
@@ -117,14 +118,12 @@ test "the page goes on when the browser has no room to save" {
   tab = open_bedroom(family: rabbit_with([:goose]))
   tab.set_storage_full(true)
   tab.click("Nursery")
-  tab.click("Make a baby")
-  wait(2s)
+  make_baby(tab)
   expect tab.is_visible("Take Pip to the wall")
 }
 
 test "the music box can be muted in the middle of a tune, and stays muted" {
-  tab = open_bedroom(family: rabbit_with([:goose]))
-  tab.click("Nursery")
+  tab = open_nursery(rabbit_with([:goose]))
   tab.click("Make a baby")
   expect tab.attribute("Mute", "aria-pressed") == "false"
   tab.click("Mute")
@@ -160,8 +159,7 @@ test "a phone on its side can be scrolled on from the new baby's picture" {
   tab = open_bedroom(family: rabbit_with([:goose]))
   tab.resize(740, 360)
   tab.click("Nursery")
-  tab.click("Make a baby")
-  wait(2s)
+  make_baby(tab)
   expect scrolls_by_picture(tab)
 }
 

@@ -1,8 +1,8 @@
 import json
 import test_tabs { BrowserTab, css, wait }
 import ./helpers {
-  expect_shadow, family_with_pip, lead_through_dream, open_bedroom, point_at, press_at, rabbit_with,
-  saved_family, standing, start_dream,
+  drag, expect_shadow, family_with_pip, introduce_draft, lead_through_dream, make_baby, on_hands,
+  open_bedroom, parents, press_at, rabbit_with, saved_family, standing, start_dream,
 }
 import ./rules/bones
 import ./rules/hand { Finger, Pair }
@@ -33,18 +33,9 @@ fn offering(friend: Str) -> List<Text> {
   ]
 }
 
-fn parents(tab: BrowserTab) -> (Text, Text) {
-  (tab.value("Left hand from"), tab.value("Right hand from"))
-}
-
-fn make_baby(tab: BrowserTab) {
-  tab.click("Make a baby")
-  wait(2s)
-}
-
 fn finish_and_introduce(tab: BrowserTab) {
   tab.click("Finish the pose for me")
-  tab.click(css("button", showing: "Introduce"))
+  introduce_draft(tab)
 }
 
 test "the hint names a Jackalope's parents, and then their baby, who finishes the dream" {
@@ -111,7 +102,7 @@ test "two friends lead from Clover alone to a Dream Dragon, and my own pose is k
     tab.click("Finish the pose for me")
     expect not tab.has_text(css(".verdict"), "Dream Dragon")
     expect tab.is_visible("Bring back my pose")
-    tab.click(css("button", showing: "Introduce"))
+    introduce_draft(tab)
   }
 
   expect read_hint(tab) == naming("Barnaby", "Pip", "a Dream Dragon")
@@ -122,7 +113,7 @@ test "two friends lead from Clover alone to a Dream Dragon, and my own pose is k
   expect tab.is_visible("Sweet dreams, Tansy")
 
   for button in ["Pose", "Bring back my pose"] { tab.click(button) }
-  tab.click(css("button", showing: "Introduce"))
+  introduce_draft(tab)
   wolf = Pattern.wolf.hands()
   expect saved_family(tab).members[4].hands == Pair { ..wolf, right: wolf.right.moved(:turn, 40) }
 }
@@ -138,16 +129,13 @@ test "a hint's own friend is posed by dragging fingertips into rings, even after
   tab.click("Pose")
   for done, finger in [Finger.thumb, Finger.index, Finger.little] {
     expect tab.is_visible("Drag the green fingertips into their rings: {3 - done} to go.")
-    from = point(255.0, 300.0) + bones.fingertip(friend.unfinished().left, finger) * 1.15
-    to = point(259.0, 304.0) + bones.fingertip(friend.hands().left, finger) * 1.15
-    point_at(tab, from.x, from.y)
-    tab.pointer_down()
-    point_at(tab, to.x, to.y)
-    tab.pointer_up()
+    from = on_hands(bones.fingertip(friend.unfinished().left, finger))
+    to = on_hands(bones.fingertip(friend.hands().left, finger))
+    drag(tab, from, to + point(4.0, 4.0))
   }
 
   expect not tab.is_visible("Finish the pose for me")
-  tab.click(css("button", showing: "Introduce"))
+  introduce_draft(tab)
   expect saved_family(tab).members[1].hands == friend.hands()
 }
 

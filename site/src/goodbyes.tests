@@ -1,22 +1,15 @@
 import json
 import test_tabs { BrowserTab, css, wait }
 import ./helpers {
-  ask_to_let_go, expect_figure, expect_shadow, family_with_pip, introduce, say_goodbye,
-  open_bedroom, press_at, rabbit_with, saved_family, standing, start_dream, start_new_night,
-  without,
+  ask_to_let_go, expect_figure, expect_shadow, family_with_pip, introduce, make_baby,
+  names_on_shelf, open_bedroom, open_nursery, parents, press_at, rabbit_with, saved_family,
+  say_goodbye, standing, start_dream, start_new_night, without,
 }
 import ./rules/family { Id, Nudge }
 import ./rules/patterns { Pattern }
 import ./rules/point { point }
 
 with test_tabs
-
-fn shelf(tab: BrowserTab) -> List<Text> { tab.texts(css(".shelf button span")) }
-
-fn parents(tab: BrowserTab) -> List<Text> {
-  tab.click("Nursery")
-  [tab.value("Left hand from"), tab.value("Right hand from")]
-}
 
 // Saves a goodbye as another tab would.
 fn let_go_elsewhere(tab: BrowserTab, id: Id, is_heard: Bool = true) {
@@ -28,12 +21,13 @@ test "those who come after an animal that has gone are still themselves on every
   var family = rabbit_with([:goose, :spider])
   _ = family.breed("Tansy", 0, 2, none)
   tab = open_bedroom(family: without(family, [1]), walls_done: 7)
-  expect shelf(tab) == ["Clover", "Pip", "Tansy"]
+  expect names_on_shelf(tab) == ["Clover", "Pip", "Tansy"]
   tab.click("Pip the Spider")
   expect tab.texts(css(".nameplate h3")) == ["Pip the Spider"]
   for button in ["Pose", "Pip the Spider"] { tab.click(button) }
   expect tab.is_visible("Introduce the Spider")
-  expect parents(tab) == ["0", "2"]
+  tab.click("Nursery")
+  expect parents(tab) == ("0", "2")
 
   start_dream(tab, :jackalope)
   tab.click("A hint")
@@ -65,40 +59,32 @@ test "a birth record still names a parent who has gone" {
 
 test "the earliest who isn't chosen takes a parent's place in the nursery, and keeps it" {
   set_time_limit(120s)
-  tab = open_bedroom(family: rabbit_with([:spider, :crocodile, :dove, :wolf, :goose]))
-  tab.click("Nursery")
+  tab = open_nursery(rabbit_with([:spider, :crocodile, :dove, :wolf, :goose]))
   tab.type("Right hand from", "3")
   tab.type("Left hand from", "1")
   for (id, left, right) in [(4, "1", "3"), (3, "1", "0"), (1, "2", "0"), (2, "5", "0")] {
     let_go_elsewhere(tab, id)
-    expect [tab.value("Left hand from"), tab.value("Right hand from")] == [left, right]
+    expect parents(tab) == (left, right)
   }
 }
 
 test "a parent that another tab has only just let go has no baby, and doesn't come back" {
-  tab = open_bedroom(family: rabbit_with([:spider, :crocodile]))
-  tab.click("Nursery")
+  tab = open_nursery(rabbit_with([:spider, :crocodile]))
   let_go_elsewhere(tab, 1, is_heard: false)
-  tab.click("Make a baby")
-  wait(2s)
+  make_baby(tab)
   expect saved_family(tab) == without(rabbit_with([:spider, :crocodile]), [1])
 }
 
 test "a species is new again once it has gone, but an elder's goodbye doesn't make a baby new" {
   set_time_limit(120s)
-  tab = open_bedroom(family: rabbit_with([:crocodile]))
-  tab.click("Nursery")
-  for _ in 0..2 {
-    tab.click("Make a baby")
-    wait(2s)
-  }
+  tab = open_nursery(rabbit_with([:crocodile]))
+  for _ in 0..2 { make_baby(tab) }
 
   let_go_elsewhere(tab, 2)
   expect tab.texts(css(".caption")) == ["It’s a Snaphare!"]
   let_go_elsewhere(tab, 3)
   expect tab.texts(css(".caption, .record")) == ["What will these two hands make together?"]
-  tab.click("Make a baby")
-  wait(2s)
+  make_baby(tab)
   expect tab.has_text(css(".caption"), "It’s a Snaphare, a new species!")
 }
 
@@ -122,7 +108,7 @@ test "Barnaby goes only after a yes, and takes the Spider's page with him" {
     tab.press(key)
   }
 
-  expect shelf(tab) == ["Clover", "Barnaby", "Pip"]
+  expect names_on_shelf(tab) == ["Clover", "Barnaby", "Pip"]
   expect tab.texts(css("h2")) == ["How to make Barnaby the Spider"]
   expect saved_family(tab) == rabbit_with([:spider, :crocodile])
 
@@ -130,7 +116,7 @@ test "Barnaby goes only after a yes, and takes the Spider's page with him" {
   expect tab.texts(css("h2, .shelf [aria-pressed=true] span"))
     == ["How to make Clover the Rabbit", "Clover"]
   for _ in 0..2 {
-    expect shelf(tab) == ["Clover", "Pip"]
+    expect names_on_shelf(tab) == ["Clover", "Pip"]
     tab.click("Album")
     expect tab.texts(css("h2")) == ["2 of 32 species found"]
     expect tab.texts(css(".unknown")).has("? legs")
@@ -143,18 +129,18 @@ test "a name isn't given again until a new night" {
   tab = open_with_three()
   say_goodbye(tab, "Barnaby")
   introduce(tab, "Dove")
-  expect shelf(tab) == ["Clover", "Pip", "Tansy"]
+  expect names_on_shelf(tab) == ["Clover", "Pip", "Tansy"]
   say_goodbye(tab, "Tansy")
   tab.reload()
   introduce(tab, "Wolf")
-  expect shelf(tab) == ["Clover", "Pip", "Soot"]
+  expect names_on_shelf(tab) == ["Clover", "Pip", "Soot"]
   say_goodbye(tab, "Soot")
-  for button in ["Turn off the light", "Make a baby"] { tab.click(button) }
-  wait(2s)
-  expect shelf(tab) == ["Clover", "Pip", "Bramble"]
+  tab.click("Turn off the light")
+  make_baby(tab)
+  expect names_on_shelf(tab) == ["Clover", "Pip", "Bramble"]
   start_new_night(tab)
   introduce(tab, "Goose")
-  expect shelf(tab) == ["Clover", "Barnaby"]
+  expect names_on_shelf(tab) == ["Clover", "Barnaby"]
 }
 
 test "the album opens the next of a species, once the first has gone" {
@@ -189,8 +175,8 @@ test "Clover may be left all alone, and the hours, the dreams and the stars stay
   tab.type("Right hand from", "2")
   tab.type("Left hand from", "1")
   say_goodbye(tab, "Barnaby")
-  tab.click("Turn off the light")
-  expect parents(tab) == ["0", "2"]
+  for button in ["Turn off the light", "Nursery"] { tab.click(button) }
+  expect parents(tab) == ("0", "2")
   choices: List<Text> = ["Clover the Rabbit", "Pip the Crocodile"]
   expect tab.texts(css("option")) == choices + choices
 
@@ -215,7 +201,7 @@ test "a dreamer who's let go in another tab leaves Clover at the start of that d
   say_goodbye(open_bedroom(walls_done: 7), "Barnaby")
   wait(500ms)
   expect tab.texts(css("h2, h3")) == ["The Spider’s dream", "Clover the Rabbit"]
-  expect shelf(tab) == ["Clover", "Pip"]
+  expect names_on_shelf(tab) == ["Clover", "Pip"]
   expect_shadow(tab, standing(Pattern.rabbit.hands(), point(150.0, 433.0), 0.6))
 }
 
@@ -228,16 +214,16 @@ test "a question that another tab has made untrue is withdrawn, and nobody else 
   say_goodbye(other, "Soot")
   expect question(tab) == ["Let Barnaby go?", "This can’t be undone."]
   say_goodbye(other, "Tansy")
-  expect question(tab) == [] and shelf(tab) == ["Clover", "Barnaby", "Pip"]
+  expect question(tab) == [] and names_on_shelf(tab) == ["Clover", "Barnaby", "Pip"]
 
   tab.click("Let Barnaby go")
   say_goodbye(other, "Barnaby")
-  expect question(tab) == [] and shelf(tab) == ["Clover", "Pip"]
+  expect question(tab) == [] and names_on_shelf(tab) == ["Clover", "Pip"]
   expect tab.texts(css("h2")) == ["How to make Pip the Crocodile"]
 
   tab.click("Let Pip go")
   start_new_night(other)
-  expect question(tab) == [] and shelf(tab) == ["Clover"]
+  expect question(tab) == [] and names_on_shelf(tab) == ["Clover"]
 }
 
 test "a yes to last night's Barnaby doesn't send tonight's away" {
@@ -255,17 +241,17 @@ test "a tab that hasn't heard of a goodbye doesn't undo it, or give its name aga
   ask_to_let_go(tab, "Barnaby")
   let_go_elsewhere(tab, 2, is_heard: false)
   tab.click("Say goodbye")
-  expect shelf(tab) == ["Clover"]
+  expect names_on_shelf(tab) == ["Clover"]
 
   elsewhere = without(rabbit_with([:spider, :crocodile, :dove]), [1, 2, 3])
   tab.store(:local, "family", json.encode(elsewhere), is_heard: false)
   introduce(tab, "Wolf")
-  expect shelf(tab) == ["Clover", "Soot"] and parents(tab) == ["0", "4"]
+  expect names_on_shelf(tab) == ["Clover", "Soot"] and parents(tab) == ("0", "4")
 }
 
 test "a goodbye holds for now when the browser has no room to save" {
   tab = open_with_three()
   tab.set_storage_full(true)
   for name in ["Barnaby", "Pip"] { say_goodbye(tab, name) }
-  expect shelf(tab) == ["Clover"]
+  expect names_on_shelf(tab) == ["Clover"]
 }

@@ -47,6 +47,13 @@ pub fn press_at(tab: BrowserTab, x: F64, y: F64) {
   tab.pointer_up()
 }
 
+pub fn drag(tab: BrowserTab, from: Point, to: Point) {
+  point_at(tab, from.x, from.y)
+  tab.pointer_down()
+  point_at(tab, to.x, to.y)
+  tab.pointer_up()
+}
+
 pub fn color_at(tab: BrowserTab, x: F64, y: F64) -> (Int, Int, Int) {
   color = tab.color_at(css(canvas), x * pixels_per_unit(tab), y * pixels_per_unit(tab))
   if color.a < 255 { panic("nothing has been painted there") }
@@ -122,11 +129,17 @@ pub fn expect_shadow(tab: BrowserTab, figure: Figure) {
   expect_figure(tab, figure, is_ink, _ => false)
 }
 
+// Where a spot on the hands should be painted, under the light and in the studio.
+pub fn on_hands(spot: Point) -> Point { point(255.0, 300.0) + spot * 1.15 }
+
+pub fn shadow_beside(pair: Pair) -> Figure {
+  Figure { solids: bones.of_pair(pair), origin: point(715.0, 300.0), scale: 1.05 }
+}
+
 // Checks the picture of two hands beside their shadow, which the light and the studio both show.
 pub fn expect_hands_and_shadow(tab: BrowserTab, pair: Pair, front: Side) {
-  (solids, seen) = (bones.of_pair(pair), look.of(pair))
+  (shadow, seen) = (shadow_beside(pair), look.of(pair))
   labels = hands.labels(seen, 960.0)
-  shadow = Figure { solids, origin: point(715.0, 300.0), scale: 1.05 }
   dots = seen.marks.map(mark => shadow.place(mark.at))
   expect dots.all(dot => is_red(color_at(tab, dot.x, dot.y)))
   expect_figure(tab, shadow, is_ink, at => {
@@ -134,7 +147,6 @@ pub fn expect_hands_and_shadow(tab: BrowserTab, pair: Pair, front: Side) {
   })
 
   // Each hand has its own tone. A finger's second bone is clear of its nail and the studio's knobs.
-  flesh = Figure { solids, origin: point(255.0, 300.0), scale: 1.15 }
   for side in Side.all {
     tone = if side == :left { (246, 198, 162) } else { (185, 127, 87) }
     spots = Finger.all
@@ -142,7 +154,7 @@ pub fn expect_hands_and_shadow(tab: BrowserTab, pair: Pair, front: Side) {
       .map(bone => (bone.from + bone.to) / 2.0)
     in_view =
       spots.filter(spot => side == front or not reaches(bones.of_hand(pair.hand(front)), spot, 4.0))
-    painted = in_view.map(spot => flesh.place(spot)).map(at => (at, color_at(tab, at.x, at.y)))
+    painted = in_view.map(spot => on_hands(spot)).map(at => (at, color_at(tab, at.x, at.y)))
     expect painted.size >= 3
     expect painted.filter(((_, color)) => color != tone) == []
   }
@@ -159,11 +171,17 @@ pub fn hold(tab: BrowserTab, key: Str, time: Duration) {
   tab.key_up(key)
 }
 
-// Leads Clover from near the start of the first wall to its bed.
+// Leads the walker to the first crumb of seven o'clock. Halfway across the floor, the zoom is 360.
+pub fn eat_first_crumb(tab: BrowserTab) {
+  press_at(tab, 390.0, 517.0)
+  wait(2s)
+}
+
+// Leads the walker from near the start of the first wall to its bed.
 pub fn lead_to_first_bed(tab: BrowserTab) {
   press_at(tab, 590.0, 200.0)
   wait(3s)
-  for (key, time) in [("up", 1s), ("down", 2s), ("right", 6s)] { hold(tab, key, time) }
+  for (key, time) in [("up", 1s), ("down", 2s), ("right", 5s)] { hold(tab, key, time) }
 }
 
 pub fn finish_seven_oclock(tab: BrowserTab) {
@@ -213,6 +231,36 @@ pub fn introduce(tab: BrowserTab, classic: Str) {
     tab.click(button)
   }
 }
+
+// Introduces the pose that's being made, whatever it is.
+pub fn introduce_draft(tab: BrowserTab) { tab.click(css("button", showing: "Introduce")) }
+
+// Pose starts on an unfinished crocodile, which is a Pebble.
+pub fn introduce_pebble(tab: BrowserTab) {
+  for button in ["Pose", "Introduce the Pebble"] { tab.click(button) }
+}
+
+pub fn open_nursery(family: Family) -> BrowserTab {
+  tab = open_bedroom(family: family)
+  tab.click("Nursery")
+  tab
+}
+
+// The ids of the two whom the nursery's lists show, left and then right.
+pub fn parents(tab: BrowserTab) -> (Text, Text) {
+  (tab.value("Left hand from"), tab.value("Right hand from"))
+}
+
+// This waits until the baby has arrived.
+pub fn make_baby(tab: BrowserTab) {
+  tab.click("Make a baby")
+  wait(2s)
+}
+
+// Each animal's name and species, as in "Clover Rabbit".
+pub fn shelf(tab: BrowserTab) -> List<Text> { tab.texts(css(".shelf button")) }
+
+pub fn names_on_shelf(tab: BrowserTab) -> List<Text> { tab.texts(css(".shelf button span")) }
 
 // This leaves the light on, and the question open.
 pub fn ask_to_let_go(tab: BrowserTab, name: Str) {

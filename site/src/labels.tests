@@ -1,5 +1,5 @@
 import test_tabs { BrowserTab, css, wait }
-import ./helpers { canvas, color_at, open_bedroom, rabbit_with }
+import ./helpers { canvas, color_at, open_bedroom, parents, rabbit_with }
 import ./paint/hands { Label }
 import ./rules/family { Family }
 import ./rules/friends { Friend }

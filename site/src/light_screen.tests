@@ -1,7 +1,7 @@
 import test_tabs { BrowserTab, css, wait }
 import ./helpers {
-  Figure, clovers_height, color_at, expect_figure, is_ink, is_under, expect_hands_and_shadow, hold,
-  open_bedroom, point_at, rabbit_with,
+  Figure, clovers_height, color_at, expect_figure, expect_hands_and_shadow, hold, is_ink, is_under,
+  make_baby, on_hands, open_bedroom, point_at, rabbit_with,
 }
 import ./paint/hands { Label }
 import ./rules/bones
@@ -93,8 +93,7 @@ test "the light shows the walker at the wall, and elsewhere whoever was chosen l
     expect lit_on(tab, screen) == ["How to make Barnaby the Crocodile", "Barnaby"]
   }
 
-  tab.click("Make a baby")
-  wait(2s)
+  make_baby(tab)
   expect lit_on(tab, "Nursery") == ["How to make Pip the Snaphare", "Pip"]
   expect lit_on(tab, "Wall") == clover
   tab.click("Clover the Rabbit")
@@ -127,7 +126,7 @@ test "the light shows the chosen animal's own hands, each in its own tone" {
   wait(500ms)
   pair = Pattern.spider.hands()
   for (hand, nail) in [(pair.left, (253, 231, 216)), (pair.right, (227, 184, 151))] {
-    tip = point(255.0, 300.0) + bones.fingertip(hand, :middle) * 1.15
+    tip = on_hands(bones.fingertip(hand, :middle))
     expect color_at(tab, tip.x, tip.y) == nail
   }
 }

@@ -1,9 +1,10 @@
 import json
 import test_tabs { BrowserTab, css, open_blank_tab, wait }
 import ./helpers {
-  ask_to_let_go, clovers_height, expect_shadow, finish_seven_oclock, hold, introduce,
-  lead_to_first_bed, open_bedroom, press_at, rabbit_with, saved_family, say_goodbye, standing,
-  start_dream, start_new_night, visit_bedroom,
+  ask_to_let_go, clovers_height, eat_first_crumb, expect_shadow, finish_seven_oclock, hold,
+  introduce, introduce_pebble, lead_to_first_bed, make_baby, names_on_shelf, open_bedroom,
+  open_nursery, parents, rabbit_with, saved_family, say_goodbye, shelf, standing, start_dream,
+  start_new_night, visit_bedroom,
 }
 import ./rules/patterns { Pattern }
 import ./rules/point { point }
@@ -34,8 +35,6 @@ fn meanwhile(tab: BrowserTab, is_away: Bool, steps: fn(BrowserTab)) {
   wait(500ms)
 }
 
-fn shelf(tab: BrowserTab) -> List<Text> { tab.texts(css(".shelf button")) }
-
 fn expect_clover_at_seven(tab: BrowserTab, x: F64, scale: F64, crumbs: Int) {
   wait(500ms)
   expect tab.texts(css("h2, h3, .tasks li:first-child"))
@@ -45,9 +44,9 @@ fn expect_clover_at_seven(tab: BrowserTab, x: F64, scale: F64, crumbs: Int) {
 
 fn expect_fresh_walk(tab: BrowserTab) { expect_clover_at_seven(tab, 150.0, 0.6, 0) }
 
-fn eat_first_crumb(tab: BrowserTab) {
-  press_at(tab, 390.0, 517.0)
-  wait(2s)
+// Begins a walk, and makes sure of it, so that a test can tell whether it's started again.
+fn get_under_way(tab: BrowserTab) {
+  eat_first_crumb(tab)
   expect_clover_at_seven(tab, 390.0, 0.72, 1)
 }
 
@@ -68,9 +67,8 @@ test "last night's Barnaby doesn't hand the walk to tonight's, though they're ju
 
 test "a cradle that held last night's Pip doesn't announce tonight's" {
   set_time_limit(120s)
-  tab = open_bedroom(family: rabbit_with([:spider]))
-  for button in ["Nursery", "Make a baby"] { tab.click(button) }
-  wait(2s)
+  tab = open_nursery(rabbit_with([:spider]))
+  make_baby(tab)
   expect tab.is_visible("Take Pip to the wall")
   meanwhile(tab, true, other => {
     start_new_night(other)
@@ -78,14 +76,14 @@ test "a cradle that held last night's Pip doesn't announce tonight's" {
     other.click("Make a baby")
   })
 
-  expect tab.texts(css(".shelf button span")) == ["Clover", "Barnaby", "Pip"]
+  expect names_on_shelf(tab) == ["Clover", "Barnaby", "Pip"]
   expect tab.texts(css(".caption, .record")) == ["What will these two hands make together?"]
 }
 
 test "a new night starts Clover's walk again in another tab, even if she was alone at seven" {
   set_time_limit(120s)
   tab = open_bedroom()
-  if each(true, false) { finish_seven_oclock(tab) } else { eat_first_crumb(tab) }
+  if each(true, false) { finish_seven_oclock(tab) } else { get_under_way(tab) }
   meanwhile(tab, each(false, true), other => start_new_night(other))
   expect_fresh_walk(tab)
   expect not tab.is_visible("On to eight o’clock")
@@ -94,7 +92,7 @@ test "a new night starts Clover's walk again in another tab, even if she was alo
 test "a goodbye that leaves Clover alone, and then a newcomer, aren't taken for a new night" {
   set_time_limit(120s)
   tab = open_bedroom(family: rabbit_with([:spider]))
-  eat_first_crumb(tab)
+  get_under_way(tab)
   meanwhile(tab, each(false, true), other => {
     say_goodbye(other, "Barnaby")
     introduce(other, "Dove")
@@ -108,8 +106,7 @@ test "a goodbye that leaves Clover alone, and then a newcomer, aren't taken for 
 fn raise_family(tab: BrowserTab) {
   for classic in ["Spider", "Dove"] { introduce(tab, classic) }
   tab.type("Left hand from", "1")
-  tab.click("Make a baby")
-  wait(2s)
+  make_baby(tab)
 }
 
 // All that each screen and the light show, and then whom a pick from the shelf makes a parent.
@@ -135,8 +132,7 @@ test "whatever was chosen last night, and whatever has happened since, a tab is 
   tab = open_bedroom(walls_done: 7)
   raise_family(tab)
   for button in ["Wall", "Pip the Dove", "Nursery", "Pip the Dove"] { tab.click(button) }
-  tab.click("Make a baby")
-  wait(2s)
+  make_baby(tab)
   if is_dreaming { start_dream(tab, :dove) } else { tab.click("Wall") }
   hold(tab, "right", 1s)
   ask_to_let_go(tab, "Barnaby")
@@ -170,7 +166,7 @@ test "a tab that hasn't yet heard of a new night doesn't finish, breed or let go
   deed = each("finish", "breed", "let go")
   tab = open_bedroom(family: rabbit_with([:spider]))
   match deed {
-    "finish" => eat_first_crumb(tab)
+    "finish" => get_under_way(tab)
     "breed" => tab.click("Nursery")
     else => ask_to_let_go(tab, "Barnaby")
   }
@@ -195,7 +191,7 @@ test "after a new night, nothing else that another tab does starts the walk agai
   set_time_limit(120s)
   tab = open_bedroom()
   start_new_night(tab)
-  eat_first_crumb(tab)
+  get_under_way(tab)
   meanwhile(tab, each(false, true), other => {
     finish_seven_oclock(other)
     raise_family(other)
@@ -228,7 +224,7 @@ test "a family that was saved before nights were counted loads as it was, and he
   tab.reload()
   expect tab.texts(css("h2, .alert")) == ["Nine o’clock"] and tab.stored(:local, "family") == saved
   tab.click("Seven o’clock")
-  eat_first_crumb(tab)
+  get_under_way(tab)
   meanwhile(tab, true, other => start_new_night(other))
   expect_fresh_walk(tab)
 }
@@ -244,12 +240,6 @@ test "another tab follows when a new night is started" {
   expect other.is_visible("Pose a friend")
   other.click("Wall")
   expect other.texts(css(".panel :is(h2, h3)")) == ["Seven o’clock", "Clover the Rabbit"]
-}
-
-// Pose starts on an unfinished crocodile, which is a Pebble.
-fn introduce_pebble(tab: BrowserTab) {
-  tab.click("Pose")
-  tab.click("Introduce the Pebble")
 }
 
 test "after a new night, a stranger from another tab doesn't take over the walk" {
@@ -273,10 +263,8 @@ fn choices(tab: BrowserTab) -> List<Text> {
   tab.click("Turn on the light")
   lit = tab.texts(css("h2"))
   tab.click("Nursery")
-  walker
-    + lit
-    + [tab.value("Left hand from"), tab.value("Right hand from")]
-    + tab.texts(css(".record"))
+  (left, right) = parents(tab)
+  walker + lit + [left, right] + tab.texts(css(".record"))
 }
 
 test "nobody who joins in another tab changes this tab's choices, whatever they were last night" {
@@ -286,14 +274,12 @@ test "nobody who joins in another tab changes this tab's choices, whatever they 
   for left in ["0", "2"] {
     tab.click("Nursery")
     tab.type("Left hand from", left)
-    tab.click("Make a baby")
-    wait(2s)
+    make_baby(tab)
     tab.click(css("button", showing: "Take"))
     start_new_night(other)
     introduce_pebble(other)
     for _ in 0..3 {
-      other.click("Make a baby")
-      wait(2s)
+      make_baby(other)
       expect choices(tab) == ["Clover the Rabbit", "How to make Clover the Rabbit", "0", "1"]
     }
   }

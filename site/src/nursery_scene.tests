@@ -1,7 +1,7 @@
 import test_tabs { BrowserTab, wait }
 import ./helpers {
-  Figure, color_at, expect_figure, expect_shadow, is_ink, is_red, open_bedroom, rabbit_with,
-  reaches, saved_family, standing,
+  Figure, color_at, expect_figure, expect_shadow, is_ink, is_red, make_baby, open_bedroom,
+  rabbit_with, reaches, saved_family, standing,
 }
 import ./rules/bones { Bone }
 import ./rules/hand { Pair }
@@ -14,7 +14,7 @@ const cradle = point(465.0, 409.0)
 const baby_scale = 960.0 / 1700.0
 
 // The spider gives the left hand and the goose the right, so that nobody here is like the rabbit.
-fn open_nursery(tab: BrowserTab) {
+fn pair_spider_with_goose(tab: BrowserTab) {
   tab.click("Nursery")
   tab.type("Left hand from", "2")
   wait(500ms)
@@ -38,7 +38,7 @@ fn red_count(tab: BrowserTab, figure: Figure, spots: [Point]) -> Int {
 test "each parent is the shadow of its own hands, and just the one that it gives is outlined" {
   set_time_limit(120s)
   tab = open_bedroom(family: rabbit_with([:goose, :spider]))
-  open_nursery(tab)
+  pair_spider_with_goose(tab)
   for (pattern, side, x) in [
     (Pattern.spider, Side.left, 172.8),
     (Pattern.goose, Side.right, 787.2),
@@ -57,9 +57,8 @@ test "each parent is the shadow of its own hands, and just the one that it gives
 test "the baby in the cradle is the shadow of its own hands, whoever is chosen" {
   set_time_limit(120s)
   tab = open_bedroom(family: rabbit_with([:goose, :spider]))
-  open_nursery(tab)
-  tab.click("Make a baby")
-  wait(2s)
+  pair_spider_with_goose(tab)
+  make_baby(tab)
   tab.click("Wall")
   tab.click("Clover the Rabbit")
   tab.click("Nursery")
@@ -73,7 +72,7 @@ test "the two hands that fly to the cradle are the baby's" {
   tab.set_reduced_motion(false)
   tab.set_frame_rate(7)
   tab.reload()
-  open_nursery(tab)
+  pair_spider_with_goose(tab)
   tab.click("Make a baby")
 
   // The eleventh frame comes 30 ms before they land, and they're still outlined.

@@ -1,21 +1,15 @@
 import test_tabs { BrowserTab, css, wait }
-import ./helpers { is_shadow, open_bedroom, rabbit_with, saved_family }
-import ./rules/family { Change }
+import ./helpers {
+  is_shadow, make_baby, open_bedroom, open_nursery, parents, rabbit_with, saved_family,
+}
+import ./rules/family { Change, Family }
 import ./rules/hand { Side, all_joints }
 import ./rules/look
 import ./rules/recipe
 
 with test_tabs
 
-fn parents(tab: BrowserTab) -> (Text, Text) {
-  (tab.value("Left hand from"), tab.value("Right hand from"))
-}
-
-fn open_nursery() -> BrowserTab {
-  tab = open_bedroom(family: rabbit_with([:crocodile, :spider]))
-  tab.click("Nursery")
-  tab
-}
+fn three_grown_ups() -> Family { rabbit_with([:crocodile, :spider]) }
 
 test "the rabbit is sent to find a friend, and then meets that friend in the nursery" {
   tab = open_bedroom()
@@ -29,12 +23,11 @@ test "the rabbit is sent to find a friend, and then meets that friend in the nur
 
 test "each baby has the hands that were chosen, and the page tells of any difference" {
   set_time_limit(120s)
-  tab = open_nursery()
+  tab = open_nursery(three_grown_ups())
   tab.type("Left hand from", "2")
   var changed = 0
   for _ in 0..9 {
-    tab.click("Make a baby")
-    wait(2s)
+    make_baby(tab)
     members = saved_family(tab).members
     baby = members[members.size - 1]
     var differences = List<Text>()
@@ -58,11 +51,10 @@ test "each baby has the hands that were chosen, and the page tells of any differ
 // A fair page would leave one hand alone for 40 births less than once in five million runs.
 test "either of a baby's hands may be the one that changes" {
   set_time_limit(120s)
-  tab = open_nursery()
+  tab = open_nursery(three_grown_ups())
   var nudged = Set<Side>(), births = 0
   while nudged.size < 2 and births < 40 {
-    tab.click("Make a baby")
-    wait(2s)
+    make_baby(tab)
     births += 1
     if saved_family(tab).members.last()?.birth?.change is some(change) { nudged.add(change.side) }
   }
@@ -71,19 +63,17 @@ test "either of a baby's hands may be the one that changes" {
 }
 
 test "only the first of a species is called new" {
-  tab = open_nursery()
-  tab.click("Make a baby")
-  wait(2s)
+  tab = open_nursery(three_grown_ups())
+  make_baby(tab)
   expect tab.has_text(css(".caption"), "It’s a Snaphare, a new species!")
-  tab.click("Make a baby")
-  wait(2s)
+  make_baby(tab)
   expect tab.texts(css(".caption")) == ["It’s a Snaphare!"]
   tab.click("Take Soot to the wall")
   expect tab.texts(css(".nameplate :is(h3, li)")) == ["Soot the Snaphare", "ears", "eye", "jaws"]
 }
 
 test "one animal can't be made both parents" {
-  tab = open_nursery()
+  tab = open_nursery(three_grown_ups())
   tab.type("Left hand from", "1")
   expect parents(tab) == ("1", "0")
   tab.click("Swap")
@@ -95,7 +85,7 @@ test "one animal can't be made both parents" {
 }
 
 test "a double click makes one baby, which is kept even if the page is reloaded at once" {
-  tab = open_nursery()
+  tab = open_nursery(three_grown_ups())
   tab.double_click("Make a baby")
   tab.reload()
   expect tab.count(css(".shelf button")) == 4
@@ -103,12 +93,11 @@ test "a double click makes one baby, which is kept even if the page is reloaded 
 
 test "two tabs add to one family" {
   set_time_limit(120s)
-  first = open_nursery()
-  second = open_nursery()
+  first = open_nursery(three_grown_ups())
+  second = open_nursery(three_grown_ups())
   first.click("Make a baby")
   second.click("Swap")
-  second.click("Make a baby")
-  wait(2s)
+  make_baby(second)
   expect saved_family(first).members.map(member => member.birth?.left_from)
     == [none, none, none, 0, 1]
   expect first.is_visible("Take Tansy to the wall") and second.is_visible("Take Soot to the wall")
@@ -132,10 +121,9 @@ test "the nursery gives the height for a wall that wants no feature" {
 }
 
 test "a newborn's nameplate has its own height, and the walker's has the walker's" {
-  tab = open_nursery()
+  tab = open_nursery(three_grown_ups())
   tab.type("Left hand from", "2")
-  tab.click("Make a baby")
-  wait(2s)
+  make_baby(tab)
   height = look.of(saved_family(tab).members[3].hands).height
   expect height != 290 and tab.texts(css(".nameplate .height")) == ["{height} mm tall"]
   tab.click("Wall")
@@ -143,9 +131,8 @@ test "a newborn's nameplate has its own height, and the walker's has the walker'
 }
 
 test "the light shows the baby in the cradle, whoever was walking" {
-  tab = open_nursery()
-  tab.click("Make a baby")
-  wait(2s)
+  tab = open_nursery(three_grown_ups())
+  make_baby(tab)
   tab.click("Wall")
   tab.click("Clover the Rabbit")
   tab.click("Nursery")
@@ -155,7 +142,7 @@ test "the light shows the baby in the cradle, whoever was walking" {
 
 // At this height, the picture cuts through the rabbit's head and passes over the crocodile.
 test "the parent that gives the left hand stands on the left" {
-  tab = open_nursery()
+  tab = open_nursery(three_grown_ups())
   wait(500ms)
   expect is_shadow(tab, 183.0, 305.0) and not is_shadow(tab, 777.0, 305.0)
   tab.click("Swap")

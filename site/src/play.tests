@@ -1,17 +1,12 @@
 import test_tabs { BrowserTab, css, wait }
 import ./helpers {
-  expect_shadow, is_shadow, say_goodbye, open_bedroom, press_at, rabbit_with, standing,
+  eat_first_crumb, expect_shadow, introduce, is_shadow, make_baby, open_bedroom, open_nursery,
+  press_at, rabbit_with, say_goodbye, standing,
 }
 import ./rules/patterns { Pattern }
 import ./rules/point { point }
 
 with test_tabs
-
-// Leads the walker to the first crumb of seven o'clock. Halfway across the floor, the zoom is 360.
-fn eat_first_crumb(tab: BrowserTab) {
-  press_at(tab, 390.0, 517.0)
-  wait(2s)
-}
 
 fn progress(tab: BrowserTab) -> List<Text> {
   tab.texts(css(".nameplate h3, .tasks li:first-child"))
@@ -41,15 +36,11 @@ test "the walk is as it was after the album, the light, a new friend and a baby"
   tab.click("Turn off the light")
   expect_clover_at_first_crumb(tab)
 
-  for button in ["Pose", "Goose", "Finish the pose for me", "Introduce the Goose"] {
-    tab.click(button)
-  }
-
+  introduce(tab, "Goose")
   expect_clover_at_first_crumb(tab)
 
   tab.click("Nursery")
-  tab.click("Make a baby")
-  wait(2s)
+  make_baby(tab)
   expect tab.is_visible("Take Tansy to the wall")
   expect_clover_at_first_crumb(tab)
 }
@@ -75,9 +66,8 @@ test "an animal that's taken from under the light starts the wall again" {
 }
 
 test "taking a baby to the wall when it's already there doesn't start the wall again" {
-  tab = open_bedroom(family: rabbit_with([:spider]))
-  for button in ["Nursery", "Make a baby"] { tab.click(button) }
-  wait(2s)
+  tab = open_nursery(rabbit_with([:spider]))
+  make_baby(tab)
   tab.click("Take Pip to the wall")
   eat_first_crumb(tab)
   for button in ["Nursery", "Take Pip to the wall"] { tab.click(button) }

@@ -1,5 +1,5 @@
 import test_tabs { BrowserTab, css, wait }
-import ./helpers { open_bedroom, rabbit_with, saved_family }
+import ./helpers { make_baby, open_bedroom, open_nursery, rabbit_with, saved_family }
 import ./rules/family { Family, Nudge }
 import ./rules/hand { Finger, Pair }
 import ./rules/patterns { Pattern }
@@ -87,15 +87,13 @@ test "each pose to copy has its own portrait" {
 }
 
 test "the nursery's panel shows the hand that each parent gives, and then the baby" {
-  tab = open_bedroom(family: family_of_five())
-  tab.click("Nursery")
+  tab = open_nursery(family_of_five())
   tab.type("Left hand from", "2")
   (left, right) = (".parent:nth-child(1 of .parent)", ".parent:nth-child(2 of .parent)")
   expect has_hand(tab, left, Pattern.spider.hands().left, fair)
   expect has_hand(tab, right, Pattern.crocodile.hands().right, brown)
 
-  tab.click("Make a baby")
-  wait(2s)
+  make_baby(tab)
   tab.click("Wall")
   tab.click("Clover the Rabbit")
   tab.click("Nursery")

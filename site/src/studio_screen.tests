@@ -1,8 +1,8 @@
 import json
 import test_tabs { BrowserTab, css, wait }
 import ./helpers {
-  canvas, color_at, expect_hands_and_shadow, is_shadow, open_bedroom, point_at, rabbit_with,
-  saved_family,
+  canvas, color_at, drag, expect_hands_and_shadow, introduce_draft, is_shadow, on_hands,
+  open_bedroom, rabbit_with, saved_family, shadow_beside, shelf,
 }
 import ./rules/bench { Bench, Pose }
 import ./rules/bones
@@ -15,16 +15,7 @@ import ./rules/posing
 
 with test_tabs
 
-fn point_at_hands(tab: BrowserTab, spot: Point) {
-  point_at(tab, 255.0 + spot.x * 1.15, 300.0 + spot.y * 1.15)
-}
-
-fn pull(tab: BrowserTab, from: Point, to: Point) {
-  point_at_hands(tab, from)
-  tab.pointer_down()
-  point_at_hands(tab, to)
-  tab.pointer_up()
-}
+fn pull(tab: BrowserTab, from: Point, to: Point) { drag(tab, on_hands(from), on_hands(to)) }
 
 fn verdict(tab: BrowserTab) -> List<Text> { tab.texts(css(".verdict :is(h3, li)")) }
 
@@ -42,7 +33,7 @@ test "dragging the fingertips into their rings makes a crocodile, who then joins
   expect not tab.is_visible("Finish the pose for me")
   tab.click("Introduce the Crocodile")
   tab.reload()
-  expect tab.texts(css(".shelf button")) == ["Clover Rabbit", "Barnaby Crocodile"]
+  expect shelf(tab) == ["Clover Rabbit", "Barnaby Crocodile"]
 }
 
 test "the sliders bend one joint, and the shadow and its verdict follow" {
@@ -51,9 +42,8 @@ test "the sliders bend one joint, and the shadow and its verdict follow" {
   tab.click("Wolf")
   tab.click("Finish the pose for me")
   wait(500ms)
-  ear = point(715.0, 300.0)
-    + bones.fingertip(Pattern.wolf.hands().left, :thumb) * 1.05
-    + point(0.0, 16.0)
+  wolf = Pattern.wolf.hands()
+  ear = shadow_beside(wolf).place(bones.fingertip(wolf.left, :thumb)) + point(0.0, 16.0)
   expect verdict(tab) == ["This shadow is a Wolf", "ears", "jaws"] and is_shadow(tab, ear.x, ear.y)
 
   tab.click("Move one joint at a time")
@@ -111,7 +101,7 @@ test "the hands, their shadow and the animal that's introduced all have the pose
   spider = Pattern.spider.hands()
   posed = Pair { ..spider, right: Hand { ..spider.right, is_flipped: true, turn: -120 } }
   expect_hands_and_shadow(tab, posed, :right)
-  tab.click(css("button", showing: "Introduce"))
+  introduce_draft(tab)
   expect saved_family(tab).members[1] == Creature { name: "Barnaby", hands: posed }
 }
 
@@ -126,8 +116,8 @@ fn make_own_pose(tab: BrowserTab, turn: Int) -> Pair {
   Pair { ..wolf, right: wolf.right.moved(:turn, turn) }
 }
 
-fn introduce_shown(tab: BrowserTab) -> Pair? {
-  tab.click(css("button", showing: "Introduce"))
+fn hands_when_introduced(tab: BrowserTab) -> Pair? {
+  introduce_draft(tab)
   saved_family(tab).members.last()?.hands
 }
 
@@ -136,7 +126,7 @@ test "a half-made pose survives a reload" {
   own = make_own_pose(tab, 40)
   tab.reload()
   tab.click("Pose")
-  expect introduce_shown(tab) == own
+  expect hands_when_introduced(tab) == own
 }
 
 test "a half-made pose can be brought back after a press on the shelf" {
@@ -146,7 +136,7 @@ test "a half-made pose can be brought back after a press on the shelf" {
   tab.click("Clover the Rabbit")
   tab.click("Bring back my pose")
   expect not tab.is_visible("Bring back my pose")
-  expect introduce_shown(tab) == own
+  expect hands_when_introduced(tab) == own
 }
 
 test "no button of the studio's loses the player's pose, even with a reload after it" {
@@ -162,7 +152,7 @@ test "no button of the studio's loses the player's pose, even with a reload afte
     tab.reload()
     tab.click("Pose")
     if not label.starts_with("Introduce") { tab.click("Bring back my pose") }
-    expect introduce_shown(tab) == own
+    expect hands_when_introduced(tab) == own
   }
 }
 
@@ -207,7 +197,8 @@ test "either half of the crocodile's front wrist slides that hand, with a mouse 
 
 // The wrist or the green fingertip that's painted here, going only by the canvas's color.
 fn painted_at(tab: BrowserTab, spot: Point) -> Text? {
-  match color_at(tab, 255.0 + spot.x * 1.15, 300.0 + spot.y * 1.15) {
+  at = on_hands(spot)
+  match color_at(tab, at.x, at.y) {
     (185, 118, 79) => "left wrist"
     (116, 70, 42) => "right wrist"
     (142, 240, 208) => "finger"

@@ -1,7 +1,7 @@
 import test_tabs { BoundingBox, BrowserTab, css, wait }
 import ./helpers {
-  clovers_height, color_at, expect_figure, expect_shadow, hold, is_alike, is_shadow, open_bedroom,
-  point_at, press_at, rabbit_with, standing, without,
+  clovers_height, color_at, expect_figure, expect_shadow, hold, is_alike, is_shadow,
+  lead_to_first_bed, make_baby, open_bedroom, point_at, press_at, rabbit_with, standing, without,
 }
 import ./rules/bones
 import ./rules/family { Family, Id }
@@ -253,8 +253,7 @@ test "an animal that can't finish a wall is pointed to the nursery" {
   tab.click("Barnaby the Wolf")
   expect tab.texts(css(".tasks li:not(.met)")) == ["0 of 3 crumbs eaten", "A baby, for the cradle"]
   tab.click("Visit the nursery")
-  tab.click("Make a baby")
-  wait(2s)
+  make_baby(tab)
   tab.click("Take Pip to the wall")
   expect tab.texts(css(".tasks li:not(.met)")) == ["0 of 3 crumbs eaten"]
   expect not tab.is_visible("Visit the nursery") and tab.is_focused(css("#stage"))
@@ -304,11 +303,7 @@ test "a baby of 225 mm can finish seven o'clock, but is too short for eight" {
   tab.click(css(".shelf button", showing: "Tansy"))
   expect tab.texts(css(".tasks li.met")) == ["At least 221 mm tall (Tansy is 225 mm)"]
   expect not offers_help(tab)
-  press_at(tab, 590.0, 200.0)
-  wait(3s)
-  hold(tab, "up", 1s)
-  hold(tab, "down", 2s)
-  hold(tab, "right", 5s)
+  lead_to_first_bed(tab)
   tab.click("On to eight o’clock")
   expect tab.texts(css(".tasks li.met"))
     == ["Ears, to hear when the cat’s asleep", "An eye, to see in the dark"]
@@ -333,10 +328,6 @@ test "a doorway and a crumb are painted at the heights that the rules use" {
 test "going back to an earlier wall loses no progress" {
   tab = open_bedroom(walls_done: 3)
   tab.click("Seven o’clock")
-  press_at(tab, 590.0, 200.0)
-  wait(3s)
-  hold(tab, "up", 1s)
-  hold(tab, "down", 2s)
-  hold(tab, "right", 5s)
+  lead_to_first_bed(tab)
   expect tab.is_visible("Goodnight, Clover") and tab.count(css(".hours .done")) == 3
 }

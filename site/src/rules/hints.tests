@@ -76,8 +76,7 @@ test "from Clover alone, the hint leads to a baby that can finish each dream" {
   }
 }
 
-// README.md's rule for a hint, with no help from the walls. It tries each classic by introducing
-// it.
+// README.md's rule, with no help from the walls. It tries each classic by introducing it.
 fn plain_hint(family: Family, dream: Species) -> Hint? {
   for id, member in family.members {
     if member.is_gone { continue }

@@ -1,7 +1,8 @@
 import json
 import test_tabs { BrowserTab, css, wait }
 import ./helpers {
-  canvas, introduce_pebble, make_baby, open_bedroom, open_nursery, rabbit_with, shelf, start_dream,
+  canvas, introduce_pebble, make_baby, names_on_shelf, open_bedroom, open_nursery, rabbit_with,
+  shelf, start_dream,
 }
 import ./rules/patterns { Pattern }
 
@@ -112,6 +113,25 @@ test "however a saved family is damaged, it's either all there, or kept aside wi
   }
 
   expect outcomes.size == 2
+}
+
+test "damaged hours or a damaged pose start afresh, without a notice" {
+  tab = open_bedroom(family: rabbit_with([:spider]))
+  tab.store(:local, "walls_done", "7x")
+  tab.store(:local, "bench", "nonsense")
+  tab.reload()
+  expect tab.texts(css("h2, .alert")) == ["Seven o’clock"]
+  expect names_on_shelf(tab) == ["Clover", "Barnaby"]
+  tab.click("Pose")
+  expect tab.texts(css(".patterns [aria-pressed=true], .alert")) == ["Crocodile"]
+  expect tab.is_visible("Drag the green fingertips into their rings: 3 to go.")
+}
+
+test "more saved hours than the night has count as all seven" {
+  tab = open_bedroom(family: rabbit_with([:spider]), walls_done: 99)
+  expect tab.texts(css("h2")) == ["Just before dawn"] and tab.count(css(".hours .done")) == 7
+  tab.click("Album")
+  expect tab.count(css(".album .dream")) == 32
 }
 
 test "the page goes on when the browser has no room to save" {

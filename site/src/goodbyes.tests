@@ -2,8 +2,8 @@ import json
 import test_tabs { BrowserTab, css, wait }
 import ./helpers {
   ask_to_let_go, expect_figure, expect_shadow, family_with_pip, introduce, make_baby,
-  names_on_shelf, open_bedroom, open_nursery, parents, press_at, rabbit_with, saved_family,
-  say_goodbye, standing, start_dream, start_new_night, without,
+  names_on_shelf, open_bedroom, open_nursery, open_with_three, parents, press_at, rabbit_with,
+  saved_family, say_goodbye, standing, start_dream, start_new_night, without,
 }
 import ./rules/family { Id, Nudge }
 import ./rules/patterns { Pattern }
@@ -86,11 +86,6 @@ test "a species is new again once it has gone, but an elder's goodbye doesn't ma
   expect tab.texts(css(".caption, .record")) == ["What will these two hands make together?"]
   make_baby(tab)
   expect tab.has_text(css(".caption"), "It’s a Snaphare, a new species!")
-}
-
-// Clover, Barnaby the Spider and Pip the Crocodile.
-fn open_with_three(walls_done: Int = 0) -> BrowserTab {
-  open_bedroom(family: rabbit_with([:spider, :crocodile]), walls_done: walls_done)
 }
 
 fn question(tab: BrowserTab) -> List<Text> { tab.texts(css("dialog :is(h2, p)")) }

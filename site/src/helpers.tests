@@ -35,7 +35,7 @@ pub fn saved_family(tab: BrowserTab) -> Family {
 }
 
 // Tests give places in the picture's units, in which the stage is 960 wide.
-fn pixels_per_unit(tab: BrowserTab) -> F64 { tab.bounding_box(css(canvas)).width / 960.0 }
+pub fn pixels_per_unit(tab: BrowserTab) -> F64 { tab.bounding_box(css(canvas)).width / 960.0 }
 
 pub fn point_at(tab: BrowserTab, x: F64, y: F64) {
   tab.point_at(css(canvas), x * pixels_per_unit(tab), y * pixels_per_unit(tab))
@@ -171,6 +171,8 @@ pub fn hold(tab: BrowserTab, key: Str, time: Duration) {
   tab.key_up(key)
 }
 
+pub fn crumbs(tab: BrowserTab) -> List<Text> { tab.texts(css(".tasks li:first-child")) }
+
 // Leads the walker to the first crumb of seven o'clock. Halfway across the floor, the zoom is 360.
 pub fn eat_first_crumb(tab: BrowserTab) {
   press_at(tab, 390.0, 517.0)
@@ -198,6 +200,11 @@ pub fn rabbit_with(friends: [Pattern]) -> Family {
   for i, friend in friends { _ = family.introduce(name_for(i + 1), friend.hands()) }
 
   family
+}
+
+// Clover, Barnaby the Spider and Pip the Crocodile.
+pub fn open_with_three(walls_done: Int = 0) -> BrowserTab {
+  open_bedroom(family: rabbit_with([:spider, :crocodile]), walls_done: walls_done)
 }
 
 // The family after these goodbyes.

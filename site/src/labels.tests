@@ -7,7 +7,7 @@ import ./rules/hand { Pair }
 import ./rules/hints
 import ./rules/look
 import ./rules/names { name_for }
-import ./rules/patterns { posed }
+import ./rules/patterns { Pattern, posed }
 import ./rules/point { Point, point }
 import ./rules/species { Species }
 
@@ -36,10 +36,28 @@ fn expect_whole_and_apart(labels: [Label], width: F64) {
   }
 }
 
+fn donors_baby(species: Species) -> Pair {
+  (left, right) = (Friend.donor(species, :left).hands(), Friend.donor(species, :right).hands())
+  Pair { left: left.left, right: right.right }
+}
+
+// Each label's word and its middle, to the nearest unit.
+fn middles(pair: Pair, width: F64) -> List<Text> {
+  hands.labels(look.of(pair), width)
+    .map(it => "{it.text} {it.at.x.to_fixed(0)} {it.at.y.to_fixed(0)}")
+}
+
+test "labels have these places, in the wide picture and the narrow one" {
+  expect middles(Pattern.rabbit.hands(), 960.0) == ["ears 687 84", "eye 829 184"]
+  expect middles(donors_baby(:cockatrice), 960.0)
+    == ["eye 867 274", "jaws 871 235", "legs 757 468", "wing 709 134"]
+  expect middles(donors_baby(:dream_dragon), 640.0)
+    == ["ears 498 64", "eye 597 101", "jaws 608 159", "legs 575 222", "wing 596 45"]
+}
+
 test "the labels of the baby of each dream's two donors are whole and apart, at both sizes" {
   for species in Species.all {
-    (left, right) = (Friend.donor(species, :left).hands(), Friend.donor(species, :right).hands())
-    baby = look.of(Pair { left: left.left, right: right.right })
+    baby = look.of(donors_baby(species))
     for width in [960.0, 640.0] {
       expect_whole_and_apart(hands.labels(baby, width), width)
       expect_clear_lines(hands.labels(baby, width))

@@ -1,6 +1,6 @@
 import test_tabs { BrowserTab, css, wait }
 import ./helpers {
-  expect_shadow, finish_seven_oclock, hold, is_shadow, open_bedroom, press_at, standing,
+  crumbs, expect_shadow, finish_seven_oclock, hold, is_shadow, open_bedroom, press_at, standing,
 }
 import ./rules/patterns { Pattern }
 import ./rules/point { point }
@@ -10,8 +10,6 @@ with test_tabs
 fn shown_screen(tab: BrowserTab) -> Text {
   tab.texts(css("[role=tab][aria-selected=true]")).join(", ")
 }
-
-fn crumbs(tab: BrowserTab) -> List<Text> { tab.texts(css(".tasks li:first-child")) }
 
 test "after a click on Wall the arrow keys lead Clover, and another click leaves her where she was" {
   set_time_limit(120s)

@@ -1,10 +1,10 @@
 import json
 import test_tabs { BrowserTab, css, open_blank_tab, wait }
 import ./helpers {
-  ask_to_let_go, clovers_height, eat_first_crumb, expect_shadow, finish_seven_oclock, hold,
+  ask_to_let_go, clovers_height, crumbs, eat_first_crumb, expect_shadow, finish_seven_oclock, hold,
   introduce, introduce_pebble, lead_to_first_bed, make_baby, names_on_shelf, open_bedroom,
-  open_nursery, parents, rabbit_with, saved_family, say_goodbye, shelf, standing, start_dream,
-  start_new_night, visit_bedroom,
+  open_nursery, open_with_three, parents, rabbit_with, saved_family, say_goodbye, shelf, standing,
+  start_dream, start_new_night, visit_bedroom,
 }
 import ./rules/patterns { Pattern }
 import ./rules/point { point }
@@ -283,4 +283,47 @@ test "nobody who joins in another tab changes this tab's choices, whatever they 
       expect choices(tab) == ["Clover the Rabbit", "How to make Clover the Rabbit", "0", "1"]
     }
   }
+}
+
+// Barnaby is walking, and Pip gives the left hand.
+fn open_with_choices() -> BrowserTab {
+  tab = open_with_three(walls_done: 2)
+  for button in ["Barnaby the Spider", "Nursery"] { tab.click(button) }
+  tab.type("Left hand from", "2")
+  tab.click("Wall")
+  tab
+}
+
+test "when the saved family is removed, its choices don't pass to the newcomers" {
+  set_time_limit(120s)
+  tab = open_with_choices()
+  tab.store(:local, "family", none)
+  expect tab.texts(css("h2, h3, .alert")) == ["Nine o’clock", "Clover the Rabbit"]
+  other = open_bedroom(walls_done: 2)
+  for classic in ["Dove", "Wolf"] { introduce(other, classic) }
+  expect shelf(tab) == ["Clover Rabbit", "Barnaby Dove", "Pip Wolf"]
+  expect choices(tab) == ["Clover the Rabbit", "How to make Clover the Rabbit", "0", "1"]
+  tab.click("Turn on the light")
+  expect tab.texts(css("h2")) == ["How to make Clover the Rabbit"]
+}
+
+// This is one of README.md's limits.
+test "an open tab keeps a family that's damaged, and its choices can pass to the newcomers" {
+  set_time_limit(120s)
+  tab = open_with_choices()
+  tab.store(:local, "family", "nonsense")
+  expect tab.count(css(".alert")) == 1
+  expect shelf(tab) == ["Clover Rabbit", "Barnaby Spider", "Pip Crocodile"]
+  introduce(open_bedroom(walls_done: 2), "Dove")
+  expect tab.texts(css("h3, .alert")) == ["Barnaby the Dove"]
+}
+
+test "when the saved hours go back with no new night, the same walker starts the latest open wall" {
+  tab = open_with_three(walls_done: 3)
+  tab.click("Barnaby the Spider")
+  hold(tab, "right", 1s)
+  expect tab.texts(css("h2")) == ["Ten o’clock"]
+  tab.store(:local, "walls_done", "1")
+  expect tab.texts(css("h2, h3")) == ["Eight o’clock", "Barnaby the Spider"]
+  expect crumbs(tab) == ["0 of 3 crumbs eaten"]
 }

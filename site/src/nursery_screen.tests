@@ -84,6 +84,15 @@ test "one animal can't be made both parents" {
   expect parents(tab) == ("2", "0")
 }
 
+test "stepping through a parent's list past the other parent swaps them" {
+  tab = open_nursery(rabbit_with([:spider, :crocodile]))
+  expect parents(tab) == ("0", "1")
+  for pair in [("1", "0"), ("2", "0")] {
+    tab.press_in("Left hand from", "down")
+    expect parents(tab) == pair
+  }
+}
+
 test "a double click makes one baby, which is kept even if the page is reloaded at once" {
   tab = open_nursery(three_grown_ups())
   tab.double_click("Make a baby")

@@ -1,7 +1,8 @@
 import test_tabs { BrowserTab, css, wait }
 import ./helpers {
-  eat_first_crumb, expect_shadow, introduce, is_shadow, make_baby, open_bedroom, open_nursery,
-  press_at, rabbit_with, say_goodbye, standing,
+  canvas, crumbs, eat_first_crumb, expect_shadow, hold, introduce, is_shadow, make_baby,
+  open_bedroom, open_nursery, pixels_per_unit, point_at, press_at, rabbit_with, say_goodbye,
+  standing,
 }
 import ./rules/patterns { Pattern }
 import ./rules/point { point }
@@ -137,4 +138,51 @@ test "away from the wall or under the light, only a Take button changes the walk
       expect cross_section(tab) == before
     }
   }
+}
+
+test "an arrow key doesn't move the lamp while Ctrl is held" {
+  tab = open_bedroom()
+  tab.click("Wall")
+  tab.key_down("ctrl")
+  hold(tab, "right", 1500ms)
+  tab.key_up("ctrl")
+  expect crumbs(tab) == ["0 of 3 crumbs eaten"]
+  hold(tab, "right", 1500ms)
+  expect crumbs(tab) == ["1 of 3 crumbs eaten"]
+}
+
+test "a right click doesn't fetch the lamp" {
+  tab = open_bedroom()
+  point_at(tab, 390.0, 517.0)
+  tab.right_click(css(canvas))
+  wait(2s)
+  expect crumbs(tab) == ["0 of 3 crumbs eaten"]
+  eat_first_crumb(tab)
+  expect crumbs(tab) == ["1 of 3 crumbs eaten"]
+}
+
+test "a second finger doesn't take the lamp from the first" {
+  tab = open_bedroom()
+  unit = pixels_per_unit(tab)
+  (under_clover, under_crumb, floor) = (150.0 * unit, 390.0 * unit, 517.0 * unit)
+  tab.finger_down(css(canvas), under_clover, floor)
+  tab.finger_down(css(canvas), under_crumb, floor, finger: 2)
+  wait(2s)
+  expect crumbs(tab) == ["0 of 3 crumbs eaten"]
+  tab.finger_up(finger: 2)
+  tab.finger_move(css(canvas), under_crumb, floor)
+  tab.finger_up()
+  wait(2s)
+  expect crumbs(tab) == ["1 of 3 crumbs eaten"]
+}
+
+test "a key that was down when the tab was left doesn't go on leading Clover" {
+  tab = open_bedroom()
+  tab.click("Wall")
+  tab.key_down("right")
+  wait(200ms)
+  tab.hide()
+  tab.show()
+  wait(3s)
+  expect crumbs(tab) == ["0 of 3 crumbs eaten"]
 }

@@ -6,7 +6,7 @@ import ./rules/family { Id }
 import ./rules/species { Species }
 import ./words
 
-pub view AlbumScreen(on.open: Id, on.dream: Species, on.start_again) {
+pub view AlbumScreen(on.open: Id, on.dream: Species, on.new_night) {
   <div class="album">
     <header>
       <hgroup>
@@ -15,7 +15,7 @@ pub view AlbumScreen(on.open: Id, on.dream: Species, on.start_again) {
           "Each mix of features is a species. Choose one that you’ve found to see how it’s posed."
         </p>
       </hgroup>
-      <button class="ghost" on.click={on.start_again()}>"Start a new night"</button>
+      <button class="ghost" on.click={on.new_night()}>"Start a new night"</button>
     </header>
     <p class="dreams">
       if home.are_dreams_open {

@@ -10,7 +10,7 @@ import ./nursery
 import ./nursery_screen { NurseryScreen }
 import ./play
 import ./portrait { Shelf }
-import ./rules/family { Family, Id }
+import ./rules/family { Family, Id, rabbit_id }
 import ./rules/friends { Friend }
 import ./rules/hand { Side }
 import ./rules/names { name_for }
@@ -58,7 +58,7 @@ fn take_to_wall(id: Id) {
 }
 
 fn go_dreaming(species: Species) {
-  play.start(:dream(species))
+  play.start_walk(:dream(species))
   go_walking()
 }
 
@@ -66,7 +66,7 @@ fn go_dreaming(species: Species) {
 fn introduce() {
   friend = home.introduce(studio.draft)
   home.choose(friend)
-  pair_up(0, friend)
+  pair_up(rabbit_id, friend)
 }
 
 fn pair_up(left: Id, right: Id) {
@@ -108,9 +108,9 @@ claim before play.walk_with(_) { go_walking called or (@screen == :wall and not 
 // night.
 claim never uses play.advance except [WallScreen]
 
-claim never uses play.start except [
+claim never uses play.start_walk except [
   WallScreen,
-  play.start_over,
+  play.restart_walk,
   go_dreaming,
   play.forget_last_night,
 ]
@@ -119,9 +119,9 @@ claim never uses play.start except [
 claim never uses home.finish_dream except [play.record_success]
 
 // A new night can't be undone, so no screen starts one without a yes.
-claim before home.start_again() { dialog.confirm returned true }
+claim before home.start_new_night() { dialog.confirm returned true }
 
-action ask_to_start_again() {
+action ask_to_start_new_night() {
   skip if running
 
   is_sure = await dialog.confirm(
@@ -132,7 +132,7 @@ action ask_to_start_again() {
   )
 
   if not is_sure { return }
-  home.start_again()
+  home.start_new_night()
   go_walking()
 }
 
@@ -225,7 +225,7 @@ view Page() {
     </header>
     if home.is_family_unreadable {
       <p class="alert warning" role="alert">
-        "The saved family couldn’t be read, so {home.animals[0].name} is starting again alone."
+        "The saved family couldn’t be read, so {home.rabbit.name} is starting again alone."
       </p>
     }
     <tabs.Panel id="screens">
@@ -238,7 +238,7 @@ view Page() {
         :wall => <WallScreen
           on.pose={show(:studio)}
           on.breed={show(:nursery)}
-          on.finish={show(:album)}
+          on.open_album={show(:album)}
           on.walk={take_to_wall(value)}
           on.pair_up={pair_up(value.0, value.1)}
           on.pose_friend={pose_friend(value)}
@@ -248,7 +248,7 @@ view Page() {
         :album => <AlbumScreen
           on.open={reveal_hands(value)}
           on.dream={go_dreaming(value)}
-          on.start_again={ask_to_start_again()}
+          on.new_night={ask_to_start_new_night()}
         />
       }
     </tabs.Panel>

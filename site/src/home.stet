@@ -1,6 +1,6 @@
 // What the browser remembers: the family, how much of the night has gone by, and the stars.
 import storage
-import ./rules/family { Birth, Creature, Family, Id, Nudge }
+import ./rules/family { Birth, Creature, Family, Id, Nudge, rabbit_id }
 import ./rules/hand { Pair }
 import ./rules/look { Look }
 import ./rules/names { name_for }
@@ -13,7 +13,9 @@ import ./rules/walls
 // A member of the family, with what can be seen in its shadow. The look is never saved.
 pub data Animal { key id: Id, name: Text, hands: Pair, birth: Birth?, look: Look }
 
-fn first_family(night: Int) -> Family { Family(name_for(0), Pattern.rabbit.hands(), night: night) }
+fn first_family(night: Int) -> Family {
+  Family(name_for(rabbit_id), Pattern.rabbit.hands(), night: night)
+}
 
 live saved_family = storage.slot("family", first_family(0))
 live saved_progress = storage.slot("walls_done", 0)
@@ -41,6 +43,7 @@ fn still_here(everyone: [Creature]) -> List<Animal> {
 
 pub fn find(id: Id) -> Animal? { @animals.first_where(animal => animal.id == id) }
 
+pub live rabbit = find(rabbit_id) else panic("the rabbit never leaves")
 pub live is_family_unreadable = @saved_family.is_unreadable
 pub live species_found = Set.of(@animals.map(animal => animal.look.species)).size
 pub live walls_done = @saved_progress.value.clamp(0, walls.all.size)
@@ -49,7 +52,7 @@ pub live stars = @saved_stars.value
 pub live are_stars_unreadable = @saved_stars.is_unreadable
 
 // The animal that was last introduced, born, looked at or chosen to walk. It needn't be the walker.
-var chosen_id: Id = 0
+var chosen_id = rabbit_id
 
 // This is none if it has been let go, or another tab has started the night again.
 pub live chosen = find(@chosen_id)
@@ -57,7 +60,7 @@ pub live chosen = find(@chosen_id)
 task forget_last_night {
   restart on @night
 
-  @chosen_id = 0
+  @chosen_id = rabbit_id
 }
 
 // A family that's lost or damaged gives out the same ids again, maybe without a new night.
@@ -66,7 +69,7 @@ pub live is_rabbit_alone = @animals.size == 1
 task forget_the_others {
   run while @is_rabbit_alone
 
-  @chosen_id = 0
+  @chosen_id = rabbit_id
 }
 
 pub fn choose(id: Id) { @chosen_id = id }
@@ -117,7 +120,7 @@ pub fn finish_dream(trip: Walk, name: Str) -> Bool {
   @are_dreams_open and @saved_stars.change(it => it.award(trip, name) and it.are_all_lit())
 }
 
-pub fn start_again() {
+pub fn start_new_night() {
   @saved_family.change(it => it = first_family(it.night + 1))
   @saved_progress.set(0)
   @saved_stars.set(Stars())

@@ -5,7 +5,7 @@ import ./paint/hands
 import ./paint/room
 import ./play
 import ./portrait { HandPicture }
-import ./rules/family { Birth, Id }
+import ./rules/family { Birth, Id, rabbit_id }
 import ./rules/hand { Side }
 import ./rules/recipe
 import ./stage { Frame, Stage }
@@ -32,7 +32,7 @@ pub view LightScreen(animal: Animal, on.walk: Id, on.let_go) {
         }
       />
       <p class="caption">"It was two hands all along. Try it on your own wall!"</p>
-      if animal.id != 0 {
+      if animal.id != rabbit_id {
         <button class="goodbye" on.click={on.let_go()}>"Let {animal.name} go"</button>
       }
     </div>

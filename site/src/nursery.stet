@@ -1,11 +1,13 @@
 // The choice of parents, and the birth that's under way.
 import ./chimes
 import ./home { Animal }
-import ./rules/family { Id, Nudge, largest_change }
+import ./rules/family { Id, Nudge, largest_change, rabbit_id }
 import ./rules/hand { Side, all_joints }
 
 // The two hands take this long to meet.
 pub const birth_time = 1600ms
+
+const first_friend_id = rabbit_id + 1
 
 pub data Parents { left: Animal, right: Animal }
 
@@ -14,8 +16,8 @@ pub fn Parents.giver(self, side: Side) -> Animal {
 }
 
 // These may be out of date, if an animal has been let go or another tab has started a new night.
-var left_id: Id = 0
-var right_id: Id = 1
+var left_id = rabbit_id
+var right_id = first_friend_id
 var baby_id: Id? = none
 
 // Whether the baby was the only one of its species when it was born.
@@ -34,14 +36,14 @@ pub live arriving = if give_birth.running { @baby?.id } else { none }
 task forget_last_night {
   restart on home.night
 
-  pair_up(0, 1)
+  pair_up(rabbit_id, first_friend_id)
   @next_side = :right
 }
 
 task forget_the_others {
   run while home.is_rabbit_alone
 
-  pair_up(0, 1)
+  pair_up(rabbit_id, first_friend_id)
 }
 
 // Whoever takes a parent's place keeps it, even if the other parent goes too.

@@ -21,7 +21,7 @@ pub fn paint(frame: Frame, age: F64) {
   if nursery.parents is some(parents) {
     for side in Side.all { parent(frame, parents.giver(side), side) }
   } else {
-    parent(frame, home.animals[0], :left)
+    parent(frame, home.rabbit, :left)
   }
 
   brush.within(pen, point(middle, room.ground_y + 8.0), () => furniture.bed(pen, :cradle))

@@ -63,7 +63,7 @@ pub view NurseryScreen(on.pose, on.walk: Id) {
         }
       } else {
         <p>
-          "A baby takes one hand from each of two parents, and {home.animals[0].name} is all alone."
+          "A baby takes one hand from each of two parents, and {home.rabbit.name} is all alone."
         </p>
         <button class="primary" on.click={on.pose()}>"Pose a friend"</button>
       }

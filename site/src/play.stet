@@ -3,7 +3,7 @@ import ./chimes
 import ./home
 import ./paint/room
 import ./rules/dreams
-import ./rules/family { Id }
+import ./rules/family { Id, rabbit_id }
 import ./rules/lamp { Lamp, greatest_zoom, least_zoom }
 import ./rules/point { Point }
 import ./rules/species { Species }
@@ -22,11 +22,10 @@ const lamp_margin = 40.0
 // The keys keep the lamp this close to the animal, so that it stops soon after they're let go.
 const leash = 50.0
 
-var walker_id: Id = 0
+var walker_id = rabbit_id
 
-// The walker may have been let go, or lost to a new night. The rabbit is the one who's always
-// there.
-pub live walker = home.find(@walker_id) else home.animals[0]
+// The rabbit stands in for a walker who has gone.
+pub live walker = home.find(@walker_id) else home.rabbit
 
 // The hours of the night are numbered from 0.
 pub type Place = hour(Int) | dream(Species)
@@ -82,7 +81,7 @@ fn new_trip() -> Walk {
   Walk(@wall, body_of(@walker.look, @walker.birth is not none))
 }
 
-pub fn start(next: Place) {
+pub fn start_walk(next: Place) {
   @place = next
   @trip = new_trip()
   @aim = Lamp { x: @trip.x, zoom: @trip.zoom }
@@ -90,7 +89,7 @@ pub fn start(next: Place) {
   @furthest_x = 0
   @last_bite = none
   @faces_left = false
-  let_go()
+  drop_lamp()
 }
 
 pub fn walk_with(id: Id) {
@@ -104,23 +103,23 @@ var night = home.night
 task forget_last_night {
   run while @night != home.night
 
-  @walker_id = 0
-  start(:hour(0))
+  @walker_id = rabbit_id
+  start_walk(:hour(0))
   @night = home.night
 }
 
 task forget_the_others {
   run while home.is_rabbit_alone
 
-  @walker_id = 0
+  @walker_id = rabbit_id
 }
 
 // Each animal has to go the whole way by itself. A wall or a dream is locked again if the saved
 // hours go back.
-task start_over {
+task restart_walk {
   restart on @walker, @is_locked
 
-  start(if @is_locked { :hour(home.walls_done) } else { @place })
+  start_walk(if @is_locked { :hour(home.walls_done) } else { @place })
 }
 
 task record_success {
@@ -157,16 +156,16 @@ pub fn release(event: PointerEvent) {
 pub fn hold_key(key: Str) { @held_keys.add(key) }
 pub fn release_key(key: Str) { _ = @held_keys.swap_remove(key) }
 
-pub fn let_go() {
+pub fn drop_lamp() {
   @grip = none
   @held_keys = Set<Text>()
 }
 
 // A key that's let go in another window is never reported.
-task let_go_on_leaving {
+task drop_lamp_on_leaving {
   loop {
     await Window.wait_for(["blur"])
-    let_go()
+    drop_lamp()
   }
 }
 

@@ -42,12 +42,12 @@ pub fn begin_copy(pair: Pair) { start_from(Pose { hands: pair, pattern: none }) 
 
 fn start_from(pose: Pose) {
   @saved_bench.change(it => it.start_from(pose))
-  let_go()
+  drop_grip()
 }
 
 pub fn bring_back() {
   @saved_bench.change(it => it.bring_back())
-  let_go()
+  drop_grip()
 }
 
 pub fn finish_pose() {
@@ -56,7 +56,7 @@ pub fn finish_pose() {
 
 pub fn select(chosen: Side) {
   @side = chosen
-  let_go()
+  drop_grip()
 }
 
 fn set_hand(side: Side, hand: Hand) { @saved_bench.change(it => it.set_hand(side, hand)) }
@@ -87,7 +87,7 @@ pub fn drag(event: PointerEvent) {
 }
 
 pub fn release(event: PointerEvent) {
-  if @grip?.pointer == event.id { let_go() }
+  if @grip?.pointer == event.id { drop_grip() }
 }
 
-pub fn let_go() { @grip = none }
+pub fn drop_grip() { @grip = none }

@@ -10,7 +10,7 @@ import ./studio_scene
 
 pub view StudioScreen(on.introduce) {
   // A pull that was under way when this screen last went never heard its own end.
-  task forget_old_gestures { studio.let_go() }
+  task forget_old_gestures { studio.drop_grip() }
 
   <div class="screen">
     <div class="stage dragged">

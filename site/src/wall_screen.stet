@@ -15,7 +15,7 @@ import ./words
 pub view WallScreen(
   on.pose,
   on.breed,
-  on.finish,
+  on.open_album,
   on.walk: Id,
   on.pair_up: (Id, Id),
   on.pose_friend: Friend,
@@ -23,7 +23,7 @@ pub view WallScreen(
   live scene = if play.is_dreaming { play.trip.wall.title } else { "The bedroom wall" }
 
   // A drag that was under way when this screen last went never heard its own end.
-  task forget_old_gestures { play.let_go() }
+  task forget_old_gestures { play.drop_lamp() }
 
   <div class="screen">
     <div class="stage dragged">
@@ -44,10 +44,10 @@ pub view WallScreen(
       </p>
       if play.trip.is_over() {
         match play.place {
-          _ if play.is_morning => <Morning on.finish={on.finish()}/>
+          _ if play.is_morning => <Morning on.open_album={on.open_album()}/>
           :hour(number) => <Goodnight number={number}/>
-          :dream(_) if play.has_lit_last_star => <LastStar on.finish={on.finish()}/>
-          :dream(species) => <SweetDreams species={species} on.finish={on.finish()}/>
+          :dream(_) if play.has_lit_last_star => <LastStar on.open_album={on.open_album()}/>
+          :dream(species) => <SweetDreams species={species} on.open_album={on.open_album()}/>
         }
       }
     </div>
@@ -80,7 +80,7 @@ pub view WallScreen(
 }
 
 fn visit(number: Int) {
-  play.start(:hour(number))
+  play.start_walk(:hour(number))
   Window.focus("stage")
 }
 
@@ -113,7 +113,7 @@ view Goodnight(number: Int) {
   </div>
 }
 
-view Morning(on.finish) {
+view Morning(on.open_album) {
   live babies = home.animals.count(animal => animal.birth is not none)
 
   <div class="goodnight">
@@ -123,26 +123,26 @@ view Morning(on.finish) {
       "with {@babies.with_noun("baby", "babies")} among them, and every one is just two hands."
     </p>
     <p>"Every page of the album now has a dream."</p>
-    <button class="primary" autofocus on.click={on.finish()}>"Open the album"</button>
+    <button class="primary" autofocus on.click={on.open_album()}>"Open the album"</button>
   </div>
 }
 
-view SweetDreams(species: Species, on.finish) {
+view SweetDreams(species: Species, on.open_album) {
   <div class="goodnight">
     <h2>"Sweet dreams, {play.walker.name}"</h2>
     <p>"The {species.title}’s page has its star. That’s {words.tally(home.stars)}."</p>
-    <button class="primary" autofocus on.click={on.finish()}>"Open the album"</button>
+    <button class="primary" autofocus on.click={on.open_album()}>"Open the album"</button>
   </div>
 }
 
-view LastStar(on.finish) {
+view LastStar(on.open_album) {
   <div class="goodnight">
     <h2>"Every star is lit"</h2>
     <p>
       "{play.walker.name} has dreamed the last of the {Species.all.size} dreams. All of the rabbit’s "
       "children are asleep, and two tired hands can rest at last."
     </p>
-    <button class="primary" autofocus on.click={on.finish()}>"Open the album"</button>
+    <button class="primary" autofocus on.click={on.open_album()}>"Open the album"</button>
   </div>
 }
 

@@ -8,6 +8,9 @@ pub const largest_change = 12
 // An animal's place in the family's list. Those who have gone keep theirs, so it doesn't change.
 pub type Id = Int
 
+// Every family begins with Clover, the rabbit.
+pub const rabbit_id: Id = 0
+
 // One joint of one hand, before and after.
 pub data Change { side: Side, joint: Joint, from: Int, to: Int }
 
@@ -139,7 +142,7 @@ pub fn Family.say_goodbye(edit self, id: Id, meant: Creature) {
     @members[other] == if is_leaving { Creature { ..was, is_gone: true } } else { was }
   }
 
-  if id != 0 and @members.get(id) == meant { @members[id].is_gone = true }
+  if id != rabbit_id and @members.get(id) == meant { @members[id].is_gone = true }
 }
 
 // A nudge against a joint's limit moves nothing, and so leaves no record.

@@ -110,12 +110,12 @@ pub fn Hand.moved(self, joint: Joint, wanted: Int) -> Hand {
     :turn => Hand { ..self, turn: value }
     :reach => Hand { ..self, reach: value }
     :shift => Hand { ..self, shift: value }
-    :knuckle(finger) => @bent(finger, Bend { ..@bend(finger), knuckle: value })
-    :curl(finger) => @bent(finger, Bend { ..@bend(finger), curl: value })
+    :knuckle(finger) => @with_bend(finger, Bend { ..@bend(finger), knuckle: value })
+    :curl(finger) => @with_bend(finger, Bend { ..@bend(finger), curl: value })
   }
 }
 
-fn Hand.bent(self, finger: Finger, bend: Bend) -> Hand {
+fn Hand.with_bend(self, finger: Finger, bend: Bend) -> Hand {
   require can_bend(finger, bend)
 
   match finger {

@@ -37,7 +37,7 @@ pub fn Pattern.hands(self) -> Pair {
 pub fn Pattern.unfinished(self) -> Pair {
   var pair = @hands()
   for (side, finger, knuckle, curl) in @loose_fingers() {
-    pair = pair.with_hand(side, posing.bent(pair.hand(side), finger, Bend { knuckle, curl }))
+    pair = pair.with_hand(side, posing.bent_toward(pair.hand(side), finger, Bend { knuckle, curl }))
   }
 
   pair

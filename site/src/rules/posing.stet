@@ -90,7 +90,7 @@ pub fn pulled(hand: Hand, handle: Handle, from: Point, to: Point, guide: Hand) -
     :tip(finger) => {
       target = bones.fingertip(hand, finger) + (to - from)
       is_close = target.distance(tip_if_bent(hand, finger, guide.bend(finger))) <= snapping_distance
-      bent(
+      bent_toward(
         hand,
         finger,
         if is_close { guide.bend(finger) } else { nearest_bend(hand, finger, target) },
@@ -113,7 +113,8 @@ pub fn tip_if_bent(hand: Hand, finger: Finger, bend: Bend) -> Point {
   bones.joints(hand, finger, bend)[3]
 }
 
-pub fn bent(hand: Hand, finger: Finger, bend: Bend) -> Hand {
+// Bends one finger as near to `bend` as its limits allow.
+pub fn bent_toward(hand: Hand, finger: Finger, bend: Bend) -> Hand {
   claim every other: Finger { other == finger or result.bend(other) == hand.bend(other) }
 
   hand.moved(:knuckle(finger), bend.knuckle).moved(:curl(finger), bend.curl)

@@ -4,6 +4,7 @@ import widgets/dialog
 import widgets/tabs
 import ./album_screen { AlbumScreen }
 import ./chimes
+import ./forgetting
 import ./home { Animal }
 import ./light_screen { LightScreen }
 import ./nursery
@@ -98,8 +99,14 @@ claim before home.breed(left, right, _) {
 claim before Family.introduce(family, name, _) { name == name_for(family.members.size) }
 claim before Family.breed(family, name, _, _, _) { name == name_for(family.members.size) }
 
-// Only the shelf and the buttons that take an animal to the wall change who is walking.
+// Only the shelf and the buttons that take an animal to the wall change who is walking, unless
+// the night is new or the rabbit is alone.
 claim never uses play.walk_with except [pick, take_to_wall]
+
+claim never uses play.forget_walker except [
+  forgetting.forget_last_night,
+  forgetting.forget_lost_family,
+]
 
 // They do that at the wall with the light off, or on the way there.
 claim before play.walk_with(_) { go_walking called or (@screen == :wall and not @is_light_on) }
@@ -110,9 +117,9 @@ claim never uses play.advance except [WallScreen]
 
 claim never uses play.start_walk except [
   WallScreen,
-  play.restart_walk,
+  forgetting.forget_the_walk,
   go_dreaming,
-  play.forget_last_night,
+  forgetting.forget_last_night,
 ]
 
 // A star is only ever asked for by the end of a walk.

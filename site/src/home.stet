@@ -21,7 +21,7 @@ live saved_family = storage.slot("family", first_family(0))
 live saved_progress = storage.slot("walls_done", 0)
 live saved_stars = storage.slot("stars", Stars())
 
-// This changes when any tab starts a new night, and whatever was chosen before is then forgotten.
+// This changes when any tab starts a new night.
 pub live night = @saved_family.value.night
 
 // Everyone who has joined tonight, by id, including those who have gone.
@@ -44,6 +44,7 @@ fn still_here(everyone: [Creature]) -> List<Animal> {
 pub fn find(id: Id) -> Animal? { @animals.first_where(animal => animal.id == id) }
 
 pub live rabbit = find(rabbit_id) else panic("the rabbit never leaves")
+pub live is_rabbit_alone = @animals.size == 1
 pub live is_family_unreadable = @saved_family.is_unreadable
 pub live species_found = Set.of(@animals.map(animal => animal.look.species)).size
 pub live walls_done = @saved_progress.value.clamp(0, walls.all.size)
@@ -54,31 +55,18 @@ pub live are_stars_unreadable = @saved_stars.is_unreadable
 // The animal that was last introduced, born, looked at or chosen to walk. It needn't be the walker.
 var chosen_id = rabbit_id
 
-// This is none if it has been let go, or another tab has started the night again.
+// This is none if it has gone.
 pub live chosen = find(@chosen_id)
 
-task forget_last_night {
-  restart on @night
-
-  @chosen_id = rabbit_id
-}
-
-// A family that's lost or damaged gives out the same ids again, maybe without a new night.
-pub live is_rabbit_alone = @animals.size == 1
-
-task forget_the_others {
-  run while @is_rabbit_alone
-
-  @chosen_id = rabbit_id
-}
-
 pub fn choose(id: Id) { @chosen_id = id }
+pub fn forget_chosen() { @chosen_id = rabbit_id }
 
-// Another tab may have only just started a new night, in which last night's deeds don't count.
-fn is_same_night() -> Bool {
+// Reads the saved family again, and returns whether another tab has only just started a new night,
+// in which last night's deeds don't count.
+fn reread_finds_new_night() -> Bool {
   known = copy @night
   @saved_family.read_again()
-  @night == known
+  @night != known
 }
 
 pub fn introduce(hands: Pair) -> Id {
@@ -87,7 +75,7 @@ pub fn introduce(hands: Pair) -> Id {
 
 // This is none if a parent has gone, because another tab has just let it go or started a new night.
 pub fn breed(left_from: Id, right_from: Id, nudge: Nudge?) -> Id? {
-  if not is_same_night() { return none }
+  if reread_finds_new_night() { return none }
   @saved_family.change(
     it => it.breed(name_for(it.members.size), left_from, right_from, nudge)
   ) catch _ {
@@ -96,7 +84,7 @@ pub fn breed(left_from: Id, right_from: Id, nudge: Nudge?) -> Id? {
 }
 
 pub fn say_goodbye(animal: Animal) {
-  if not is_same_night() { return }
+  if reread_finds_new_night() { return }
   meant = Creature { name: animal.name, hands: animal.hands, birth: animal.birth }
   @saved_family.change(it => it.say_goodbye(animal.id, meant))
 }
@@ -110,12 +98,13 @@ pub fn is_only_one(animal: Animal) -> Bool {
 }
 
 pub fn finish_wall(number: Int) {
-  if is_same_night() { @saved_progress.change(done => done = max(done, number + 1)) }
+  if reread_finds_new_night() { return }
+  @saved_progress.change(done => done = max(done, number + 1))
 }
 
 // Returns whether this earned the last star of all.
 pub fn finish_dream(trip: Walk, name: Str) -> Bool {
-  if not is_same_night() { return false }
+  if reread_finds_new_night() { return false }
   @saved_progress.read_again()
   @are_dreams_open and @saved_stars.change(it => it.award(trip, name) and it.are_all_lit())
 }

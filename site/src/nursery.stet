@@ -15,7 +15,7 @@ pub fn Parents.giver(self, side: Side) -> Animal {
   if side == :left { @left } else { @right }
 }
 
-// These may be out of date, if an animal has been let go or another tab has started a new night.
+// These may name animals who have gone.
 var left_id = rabbit_id
 var right_id = first_friend_id
 var baby_id: Id? = none
@@ -32,28 +32,6 @@ pub live baby = their_baby()
 
 // The baby stays off the shelf until its hands have met, to keep the surprise.
 pub live arriving = if give_birth.running { @baby?.id } else { none }
-
-task forget_last_night {
-  restart on home.night
-
-  pair_up(rabbit_id, first_friend_id)
-  @next_side = :right
-}
-
-task forget_the_others {
-  run while home.is_rabbit_alone
-
-  pair_up(rabbit_id, first_friend_id)
-}
-
-// Whoever takes a parent's place keeps it, even if the other parent goes too.
-task keep_stand_ins {
-  restart on @parents
-
-  now = @parents else return
-  @left_id = now.left.id
-  @right_id = now.right.id
-}
 
 // The place of a parent who has gone is taken by the earliest who isn't chosen.
 fn chosen_parents() -> Parents? {
@@ -92,6 +70,16 @@ pub fn pair_up(left: Id, right: Id) {
   @left_id = left
   @right_id = right
   @baby_id = none
+}
+
+pub fn forget_parents() { pair_up(rabbit_id, first_friend_id) }
+pub fn forget_whose_turn() { @next_side = :right }
+
+// Makes the present parents the chosen ones, without emptying the cradle.
+pub fn keep_stand_ins() {
+  now = @parents else return
+  @left_id = now.left.id
+  @right_id = now.right.id
 }
 
 // The baby is saved at once, so leaving in the middle of a birth loses nothing.

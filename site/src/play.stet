@@ -42,7 +42,7 @@ pub var trip = new_trip()
 // Where the player wants the lamp. A doorway may hold its zoom back.
 pub var aim = Lamp { x: @trip.x, zoom: @trip.zoom }
 
-live is_locked = match @place {
+pub live is_locked = match @place {
   :hour(number) => number > home.walls_done
   :dream(_) => not home.are_dreams_open
 }
@@ -97,30 +97,7 @@ pub fn walk_with(id: Id) {
   home.choose(id)
 }
 
-// The night that this walk belongs to.
-var night = home.night
-
-task forget_last_night {
-  run while @night != home.night
-
-  @walker_id = rabbit_id
-  start_walk(:hour(0))
-  @night = home.night
-}
-
-task forget_the_others {
-  run while home.is_rabbit_alone
-
-  @walker_id = rabbit_id
-}
-
-// Each animal has to go the whole way by itself. A wall or a dream is locked again if the saved
-// hours go back.
-task restart_walk {
-  restart on @walker, @is_locked
-
-  start_walk(if @is_locked { :hour(home.walls_done) } else { @place })
-}
+pub fn forget_walker() { @walker_id = rabbit_id }
 
 task record_success {
   run while @trip.is_over()

@@ -6,89 +6,19 @@ import ./album_screen { AlbumScreen }
 import ./chimes
 import ./forgetting
 import ./home { Animal }
+import ./light
 import ./light_screen { LightScreen }
+import ./navigation { Screen }
 import ./nursery
 import ./nursery_screen { NurseryScreen }
 import ./play
 import ./portrait { Shelf }
-import ./rules/family { Family, Id, rabbit_id }
-import ./rules/friends { Friend }
+import ./rules/family { Family, Id }
 import ./rules/hand { Side }
 import ./rules/names { name_for }
-import ./rules/species { Species }
 import ./studio
 import ./studio_screen { StudioScreen }
 import ./wall_screen { WallScreen }
-
-table Screen | title: Str | icon: icons.Drawing {
-  wall       | "Wall"     | icons.lamp
-  studio     | "Pose"     | icons.hand
-  nursery    | "Nursery"  | icons.baby
-  album      | "Album"    | icons.book_open
-}
-
-type Light = off | on_walker | on_chosen
-
-var screen = Screen.wall
-var light = Light.off
-
-live is_light_on = @light != :off
-live under_light = if @light == :on_walker { play.walker } else { home.chosen else play.walker }
-live is_last_of_its_kind = home.is_only_one(@under_light)
-
-fn show(next: Screen) {
-  @screen = next
-  @light = :off
-  Window.scroll_into_view("masthead")
-}
-
-// At the wall, the light is for looking at the walker, and in the nursery, at the new baby.
-fn switch_light() {
-  @light = if @is_light_on { :off } else if @screen == :wall { :on_walker } else { :on_chosen }
-  if @is_light_on and @screen == :nursery and nursery.baby is some(baby) { home.choose(baby.id) }
-}
-
-fn go_walking() {
-  show(:wall)
-  Window.focus("stage")
-}
-
-fn take_to_wall(id: Id) {
-  go_walking()
-  play.walk_with(id)
-}
-
-fn go_dreaming(species: Species) {
-  play.start_walk(:dream(species))
-  go_walking()
-}
-
-// A new friend is taken to meet the rabbit.
-fn introduce() {
-  friend = home.introduce(studio.draft)
-  home.choose(friend)
-  pair_up(rabbit_id, friend)
-}
-
-fn pair_up(left: Id, right: Id) {
-  nursery.pair_up(left, right)
-  show(:nursery)
-}
-
-fn pose_friend(friend: Friend) {
-  studio.begin_friend(friend)
-  show(:studio)
-}
-
-fn look_at(id: Id) {
-  home.choose(id)
-  @light = :on_chosen
-}
-
-fn reveal_hands(id: Id) {
-  look_at(id)
-  Window.scroll_into_view("masthead")
-}
 
 // A baby's parents are the two that the nursery shows, each on its own side.
 claim before home.breed(left, right, _) {
@@ -101,7 +31,7 @@ claim before Family.breed(family, name, _, _, _) { name == name_for(family.membe
 
 // Only the shelf and the buttons that take an animal to the wall change who is walking, unless
 // the night is new or the rabbit is alone.
-claim never uses play.walk_with except [pick, take_to_wall]
+claim never uses play.walk_with except [pick, navigation.take_to_wall]
 
 claim never uses play.forget_walker except [
   forgetting.forget_last_night,
@@ -109,7 +39,9 @@ claim never uses play.forget_walker except [
 ]
 
 // They do that at the wall with the light off, or on the way there.
-claim before play.walk_with(_) { go_walking called or (@screen == :wall and not @is_light_on) }
+claim before play.walk_with(_) {
+  navigation.go_walking called or (navigation.screen == :wall and not light.is_on)
+}
 
 // No other screen moves the walker, or sends it back to the start, except for a dream or a new
 // night.
@@ -118,7 +50,7 @@ claim never uses play.advance except [WallScreen]
 claim never uses play.start_walk except [
   WallScreen,
   forgetting.forget_the_walk,
-  go_dreaming,
+  navigation.go_dreaming,
   forgetting.forget_last_night,
 ]
 
@@ -140,7 +72,7 @@ action ask_to_start_new_night() {
 
   if not is_sure { return }
   home.start_new_night()
-  go_walking()
+  navigation.go_walking()
 }
 
 // Nor can a goodbye, so each one takes a yes to a question that names the animal.
@@ -168,34 +100,36 @@ action ask_to_let_go(animal: Animal) {
   if is_sure { home.say_goodbye(animal) }
 }
 
+live is_last_of_its_kind = home.is_only_one(light.animal)
+
 // Another tab may let that animal go, start a new night, or change whether it's the only one.
 task withdraw_stale_question {
-  restart on @under_light, @is_last_of_its_kind
+  restart on light.animal, @is_last_of_its_kind
 
   ask_to_let_go.stop()
 }
 
 // What the shelf is for depends on the screen.
 fn pick(id: Id) {
-  match @screen {
-    :wall if not @is_light_on => play.walk_with(id)
-    :studio if not @is_light_on => studio.begin_copy(home.members[id].hands)
-    :nursery if not @is_light_on => nursery.choose_next(id)
-    else => look_at(id)
+  match navigation.screen {
+    :wall if not light.is_on => play.walk_with(id)
+    :studio if not light.is_on => studio.begin_copy(home.members[id].hands)
+    :nursery if not light.is_on => nursery.choose_next(id)
+    else => light.look_at(id)
   }
 }
 
 fn picked() -> List<Id> {
-  match @screen {
-    :wall if not @is_light_on => [play.walker.id]
-    :studio if not @is_light_on => []
-    :nursery if not @is_light_on => Side.all.filter_map(side => nursery.parents?.giver(side).id)
-    else => [@under_light.id]
+  match navigation.screen {
+    :wall if not light.is_on => [play.walker.id]
+    :studio if not light.is_on => []
+    :nursery if not light.is_on => Side.all.filter_map(side => nursery.parents?.giver(side).id)
+    else => [light.animal.id]
   }
 }
 
 fn press(event: KeyEvent) {
-  if @screen != :wall or @is_light_on { return }
+  if navigation.screen != :wall or light.is_on { return }
   if event.key.starts_with("Arrow") and not (event.alt or event.ctrl or event.meta) {
     event.prevent_default()
     play.hold_key(event.key)
@@ -208,7 +142,7 @@ fn press(event: KeyEvent) {
 fn walk_when_wall_is_pressed(nav: HTMLElement) {
   nav.on_click(event => {
     pressed = event.target?.as<Element>()?.closest("[role=tab]") else return
-    if pressed.text_content == Screen.wall.title { go_walking() }
+    if pressed.text_content == Screen.wall.title { navigation.go_walking() }
   }, capture: true)
 }
 
@@ -222,8 +156,8 @@ view Page() {
           id="screens"
           aria-label="Screens"
           items={Screen.all}
-          selected={@screen}
-          on.select={show(value)}
+          selected={navigation.screen}
+          on.select={navigation.show(value)}
         >
           view label(tab) { <Icon name={tab.icon}/>{tab.title} }
         </tabs.Tabs>
@@ -236,30 +170,33 @@ view Page() {
       </p>
     }
     <tabs.Panel id="screens">
-      match @screen {
-        _ if @is_light_on => <LightScreen
-          animal={@under_light}
-          on.walk={take_to_wall(value)}
-          on.let_go={ask_to_let_go(@under_light)}
+      match navigation.screen {
+        _ if light.is_on => <LightScreen
+          animal={light.animal}
+          on.walk={navigation.take_to_wall(value)}
+          on.let_go={ask_to_let_go(light.animal)}
         />
         :wall => <WallScreen
-          on.pose={show(:studio)}
-          on.breed={show(:nursery)}
-          on.open_album={show(:album)}
-          on.walk={take_to_wall(value)}
-          on.pair_up={pair_up(value.0, value.1)}
-          on.pose_friend={pose_friend(value)}
+          on.pose={navigation.show(:studio)}
+          on.breed={navigation.show(:nursery)}
+          on.open_album={navigation.show(:album)}
+          on.walk={navigation.take_to_wall(value)}
+          on.pair_up={navigation.pair_up(value.0, value.1)}
+          on.pose_friend={navigation.pose_friend(value)}
         />
-        :studio => <StudioScreen on.introduce={introduce()}/>
-        :nursery => <NurseryScreen on.pose={show(:studio)} on.walk={take_to_wall(value)}/>
+        :studio => <StudioScreen on.introduce={navigation.introduce()}/>
+        :nursery => <NurseryScreen
+          on.pose={navigation.show(:studio)}
+          on.walk={navigation.take_to_wall(value)}
+        />
         :album => <AlbumScreen
-          on.open={reveal_hands(value)}
-          on.dream={go_dreaming(value)}
+          on.open={navigation.reveal_hands(value)}
+          on.dream={navigation.go_dreaming(value)}
           on.new_night={ask_to_start_new_night()}
         />
       }
     </tabs.Panel>
-    if @screen != :album or @is_light_on {
+    if navigation.screen != :album or light.is_on {
       <Shelf picked={picked()} hidden={nursery.arriving} on.pick={pick(value)}/>
     }
     <dialog.ConfirmDialog/>
@@ -267,10 +204,10 @@ view Page() {
 }
 
 view LightSwitch() {
-  <button class="light-switch" class.on={@is_light_on} on.click={switch_light()}>
+  <button class="light-switch" class.on={light.is_on} on.click={navigation.switch_light()}>
     <Icon name={icons.lightbulb}/>
     <span>
-      if @is_light_on { "Turn off the light" } else { "Turn on the light" }
+      if light.is_on { "Turn off the light" } else { "Turn on the light" }
     </span>
   </button>
 }

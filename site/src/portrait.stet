@@ -1,10 +1,9 @@
-// Small pictures of animals, and the shelf on which the family waits.
+// Small pictures of animals and their hands, and what's written beside them.
 import icons { Icon }
 import ./home { Animal }
 import ./paint/hands
 import ./rules/anatomy { Feature }
 import ./rules/bones
-import ./rules/family { Id }
 import ./rules/hand { Hand, Side }
 import ./rules/look { Look }
 
@@ -66,23 +65,5 @@ pub view Nameplate(animal: Animal) {
       <h3>"{animal.name} the {animal.look.species.title}"</h3>
       <Traits look={animal.look}/>
     </div>
-  </div>
-}
-
-pub view Shelf(picked: [Id], hidden: Id?, on.pick: Id) {
-  <div class="shelf" role="group" aria-label="The family">
-    for animal in home.animals {
-      if animal.id == hidden { continue }
-      <button
-        class="plain tile"
-        aria-label="{animal.name} the {animal.look.species.title}"
-        aria-pressed={picked.has(animal.id)}
-        on.click={on.pick(animal.id)}
-      >
-        <Portrait look={animal.look}/>
-        <span>{animal.name}</span>
-        <small>{animal.look.species.title}</small>
-      </button>
-    }
   </div>
 }

@@ -1,6 +1,6 @@
 import json
 import test_tabs { BrowserTab, css, open_blank_tab, wait }
-import ./paint/hands { Label }
+import ./paint/labels { Label }
 import ./rules/bones { Bone }
 import ./rules/dreams
 import ./rules/family { Family, Id }
@@ -139,11 +139,11 @@ pub fn shadow_beside(pair: Pair) -> Figure {
 // Checks the picture of two hands beside their shadow, which the light and the studio both show.
 pub fn expect_hands_and_shadow(tab: BrowserTab, pair: Pair, front: Side) {
   (shadow, seen) = (shadow_beside(pair), look.of(pair))
-  labels = hands.labels(seen, 960.0)
+  placed = labels.of(seen, :wide)
   dots = seen.marks.map(mark => shadow.place(mark.at))
   expect dots.all(dot => is_red(color_at(tab, dot.x, dot.y)))
   expect_figure(tab, shadow, is_ink, at => {
-    dots.any(dot => dot.distance(at) < 6.0) or labels.any(label => is_under(label, at))
+    dots.any(dot => dot.distance(at) < 6.0) or placed.any(label => is_under(label, at))
   })
 
   // Each hand has its own tone. A finger's second bone is clear of its nail and the studio's knobs.

@@ -1,6 +1,7 @@
 // The room with the light on, which shows the hands behind an animal.
 import ./home { Animal }
 import ./paint/brush
+import ./paint/diagram
 import ./paint/hands
 import ./paint/room
 import ./play
@@ -53,14 +54,14 @@ pub view LightScreen(animal: Animal, on.walk: Id, on.let_go) {
 fn paint(frame: Frame, animal: Animal, progress: F64) {
   pen = frame.pen
   room.wallpaper(pen, 0.0, frame.width)
-  (from, to) = (hands.shadow_placement(frame.width), hands.hands_placement(frame.width))
-  hands.paint_shadow(pen, animal.look, frame.width)
+  (from, to) = (frame.layout.shadow(), frame.layout.hands())
+  diagram.paint_shadow(pen, animal.look, frame.layout)
 
   share = 1.0 - (1.0 - min(progress, 1.0)).powi(3)
   origin = from.origin + (to.origin - from.origin) * share
   scale = from.scale + (to.scale - from.scale) * share
   brush.within(pen, origin, scale: scale, draw: () => hands.paint_pair(pen, animal.hands, :left))
-  hands.paint_labels(pen, animal.look, frame.width)
+  diagram.paint_labels(pen, animal.look, frame.layout)
 }
 
 view Recipe(animal: Animal, side: Side) {

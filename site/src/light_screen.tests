@@ -3,7 +3,7 @@ import ./helpers {
   Figure, clovers_height, color_at, expect_figure, expect_hands_and_shadow, hold, is_ink, is_under,
   make_baby, on_hands, open_bedroom, point_at, rabbit_with,
 }
-import ./paint/hands { Label }
+import ./paint/labels { Label }
 import ./rules/bones
 import ./rules/family { Nudge }
 import ./rules/look
@@ -160,10 +160,10 @@ test "a narrow screen shows the same shadow, smaller and in its corner" {
     scale: 0.52 * 1.5,
   }
 
-  (marks, labels) = (look.of(pair).marks, hands.labels(look.of(pair), 640.0))
+  (marks, placed) = (look.of(pair).marks, labels.of(look.of(pair), :narrow))
   expect_figure(tab, shadow, is_ink, at => {
     marks.any(mark => shadow.place(mark.at).distance(at) < 9.0)
-      or labels.any(label => is_under(label, at / 1.5))
+      or placed.any(label => is_under(label, at / 1.5))
   })
 }
 
@@ -196,7 +196,7 @@ test "each label on a shadow names the feature that it points to" {
   for id, pattern in patterns {
     tab.click(css(".shelf button", showing: name_for(id)))
     wait(500ms)
-    for label in hands.labels(look.of(pattern.hands()), 960.0) { tails.push(tail_of(tab, label)) }
+    for label in labels.of(look.of(pattern.hands()), :wide) { tails.push(tail_of(tab, label)) }
   }
 
   [ears, some(eye), some(goose_eye), some(jaws), some(legs), some(wing)] = tails else panic(

@@ -1,5 +1,6 @@
 // The canvas that each screen paints on. Pictures use their own units, whatever the canvas's size.
 import browser
+import ./paint/layout { Layout }
 import ./rules/point { Point, point }
 
 pub const height = 620.0
@@ -10,7 +11,8 @@ var pixel_ratio = 1.0
 pub var is_motion_reduced = Window.matches_media("(prefers-reduced-motion: reduce)")
 
 // A phone sees a narrower stretch of the wall, so that the animals aren't tiny.
-pub live width = if @window_width < 640 { 640.0 } else { 960.0 }
+pub live layout = if @window_width < 640 { Layout.narrow } else { Layout.wide }
+pub live width = @layout.width
 
 // This is about how wide the style sheet makes the stage, which has a panel beside it if there's
 // room.
@@ -27,7 +29,13 @@ task follow_window {
 
 // `elapsed` is the time since the frame before. `sway` is the clock for idle movement, and stands
 // still for someone who asks for less motion. Both are in seconds.
-pub data Frame { pen: CanvasRenderingContext2D, width: F64, elapsed: F64, sway: F64 }
+pub data Frame {
+  pen: CanvasRenderingContext2D,
+  layout: Layout,
+  width: F64,
+  elapsed: F64,
+  sway: F64,
+}
 
 pub fn locate(event: PointerEvent) -> Point { point(event.x, event.y) * (@width / event.width) }
 
@@ -43,7 +51,7 @@ pub view Stage(on.frame: Frame, ...canvas) {
       last_frame = now
       pen.set_transform(@pixels_per_unit, 0, 0, @pixels_per_unit, 0, 0)
       sway = if @is_motion_reduced { 0.0 } else { now / 1000.0 }
-      await on.frame(Frame { pen, width: @width, elapsed, sway })
+      await on.frame(Frame { pen, layout: @layout, width: @width, elapsed, sway })
     }
   }
 

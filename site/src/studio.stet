@@ -1,6 +1,5 @@
 // The hands that the player is posing. They're saved in the browser as they move.
 import storage
-import ./paint/hands
 import ./rules/bench { Bench, Pose }
 import ./rules/friends { Friend }
 import ./rules/hand { Hand, Joint, Pair, Side }
@@ -68,9 +67,7 @@ pub fn flip() {
   set_hand(@side, Hand { ..held, is_flipped: not held.is_flipped })
 }
 
-fn locate(event: PointerEvent) -> Point {
-  hands.hands_placement(stage.width).locate(stage.locate(event))
-}
+fn locate(event: PointerEvent) -> Point { stage.layout.hands().locate(stage.locate(event)) }
 
 pub fn grab(event: PointerEvent) {
   if @grip is not none or event.button != 0 { return }

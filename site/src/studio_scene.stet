@@ -2,6 +2,7 @@
 import browser
 import math { tau }
 import ./paint/brush { Pen }
+import ./paint/diagram
 import ./paint/hands
 import ./paint/room
 import ./rules/bones
@@ -15,10 +16,10 @@ const guide_color = "#8ef0d0"
 
 pub fn paint(frame: Frame) {
   pen = frame.pen
-  (near, far) = (hands.hands_placement(frame.width), hands.shadow_placement(frame.width))
+  (near, far) = (frame.layout.hands(), frame.layout.shadow())
   room.wallpaper(pen, 0.0, frame.width)
   room.nightfall(pen, 0.0, frame.width, far.origin, 440.0 * far.scale)
-  hands.paint_shadow(pen, studio.seen, frame.width)
+  diagram.paint_shadow(pen, studio.seen, frame.layout)
   brush.within(pen, near.origin, scale: near.scale, draw: () => {
     hands.paint_pair(pen, studio.draft, studio.side)
     for side in [studio.side.other(), studio.side] { knobs(pen, side) }
@@ -26,7 +27,7 @@ pub fn paint(frame: Frame) {
     for (side, finger) in studio.strays { guide(pen, side, finger, frame.sway) }
   })
 
-  hands.paint_labels(pen, studio.seen, frame.width)
+  diagram.paint_labels(pen, studio.seen, frame.layout)
 }
 
 fn knobs(pen: Pen, side: Side) {

@@ -1,15 +1,14 @@
 import test_tabs { BrowserTab, css, wait }
-import ./helpers { canvas, color_at, open_bedroom, parents, rabbit_with }
-import ./paint/hands { Label }
-import ./rules/family { Family }
-import ./rules/friends { Friend }
-import ./rules/hand { Pair }
-import ./rules/hints
-import ./rules/look
-import ./rules/names { name_for }
-import ./rules/patterns { Pattern, posed }
-import ./rules/point { Point, point }
-import ./rules/species { Species }
+import ../helpers { canvas, color_at, open_bedroom, parents, rabbit_with }
+import ../rules/family { Family }
+import ../rules/friends { Friend }
+import ../rules/hand { Pair }
+import ../rules/hints
+import ../rules/names { name_for }
+import ../rules/patterns { Pattern, posed }
+import ../rules/species { Species }
+
+const widths = [(Layout.wide, 960.0), (Layout.narrow, 640.0)]
 
 // The family once a dream's hint has been followed from Clover alone, with its baby last.
 fn after_hint(dream: Species) -> Family {
@@ -42,25 +41,24 @@ fn donors_baby(species: Species) -> Pair {
 }
 
 // Each label's word and its middle, to the nearest unit.
-fn middles(pair: Pair, width: F64) -> List<Text> {
-  hands.labels(look.of(pair), width)
-    .map(it => "{it.text} {it.at.x.to_fixed(0)} {it.at.y.to_fixed(0)}")
+fn middles(pair: Pair, layout: Layout) -> List<Text> {
+  of(look.of(pair), layout).map(it => "{it.text} {it.at.x.to_fixed(0)} {it.at.y.to_fixed(0)}")
 }
 
 test "labels have these places, in the wide picture and the narrow one" {
-  expect middles(Pattern.rabbit.hands(), 960.0) == ["ears 687 84", "eye 829 184"]
-  expect middles(donors_baby(:cockatrice), 960.0)
+  expect middles(Pattern.rabbit.hands(), :wide) == ["ears 687 84", "eye 829 184"]
+  expect middles(donors_baby(:cockatrice), :wide)
     == ["eye 867 274", "jaws 871 235", "legs 757 468", "wing 709 134"]
-  expect middles(donors_baby(:dream_dragon), 640.0)
+  expect middles(donors_baby(:dream_dragon), :narrow)
     == ["ears 498 64", "eye 597 101", "jaws 608 159", "legs 575 222", "wing 596 45"]
 }
 
 test "the labels of the baby of each dream's two donors are whole and apart, at both sizes" {
   for species in Species.all {
     baby = look.of(donors_baby(species))
-    for width in [960.0, 640.0] {
-      expect_whole_and_apart(hands.labels(baby, width), width)
-      expect_clear_lines(hands.labels(baby, width))
+    for (layout, width) in widths {
+      expect_whole_and_apart(of(baby, layout), width)
+      expect_clear_lines(of(baby, layout))
     }
   }
 }
@@ -81,9 +79,17 @@ fn expect_clear_lines(labels: [Label]) {
 test "for any pose, the labels are whole and apart, and each line can be followed" (pair: Pair) {
   set_time_limit(120s)
   seen = look.of(pair)
-  for width in [960.0, 640.0] {
-    expect_whole_and_apart(hands.labels(seen, width), width)
-    expect_clear_lines(hands.labels(seen, width))
+  for (layout, width) in widths {
+    expect_whole_and_apart(of(seen, layout), width)
+    expect_clear_lines(of(seen, layout))
+  }
+}
+
+test "five labels that all want one spot find room, even in a corner" {
+  for (layout, width) in widths {
+    for at in [point(width - 32.0, top(layout)), point(width - 32.0, 550.0), point(500.0, 200.0)] {
+      expect spread(List.filled(5, Label { text: "eye", target: at, at }), layout).size == 5
+    }
   }
 }
 
@@ -100,10 +106,13 @@ fn expect_painted(tab: BrowserTab, labels: [Label], width: F64) {
 
 test "a hint's baby has whole labels, under the light and in Pose" with test_tabs {
   set_time_limit(120s)
-  (dream, window, width) =
-    each((Species.cockatrice, 1280, 960.0), (Species.dream_dragon, 390, 640.0))
+  (dream, window, layout, width) = each(
+    (Species.cockatrice, 1280, Layout.wide, 960.0),
+    (Species.dream_dragon, 390, Layout.narrow, 640.0),
+  )
+
   family = after_hint(dream)
-  labels = hands.labels(look.of(family.members[3].hands), width)
+  labels = of(look.of(family.members[3].hands), layout)
   expect labels.size == dream.features.size
   expect_whole_and_apart(labels, width)
 
@@ -130,7 +139,7 @@ test "the goodbye's button doesn't cover the label of a tall ear" with test_tabs
     tab.click(button)
   }
 
-  labels = hands.labels(look.of(tall), 960.0)
+  labels = of(look.of(tall), :wide)
   expect_painted(tab, labels, 960.0)
   [picture, button] = tab.bounding_boxes(css("{canvas}, .goodbye")) else panic("one is missing")
   for label in labels {

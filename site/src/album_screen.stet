@@ -4,7 +4,6 @@ import ./home
 import ./portrait { Portrait }
 import ./rules/family { Id }
 import ./rules/species { Species }
-import ./words
 
 pub view AlbumScreen(on.open: Id, on.dream: Species, on.new_night) {
   <div class="album">
@@ -19,7 +18,7 @@ pub view AlbumScreen(on.open: Id, on.dream: Species, on.new_night) {
     </header>
     <p class="dreams">
       if home.are_dreams_open {
-        <Icon name={icons.star}/>{words.tally(home.stars)}
+        <Icon name={icons.star}/>{home.stars.tally()}
       } else {
         "Dreams open in the morning, once all seven walls are done."
       }

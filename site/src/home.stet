@@ -13,6 +13,9 @@ import ./rules/walls
 // A member of the family, with what can be seen in its shadow. The look is never saved.
 pub data Animal { key id: Id, name: Text, hands: Pair, birth: Birth?, look: Look }
 
+// As in "Barnaby the Spider".
+pub fn Animal.title(self) -> Text { "{@name} the {@look.species.title}" }
+
 fn first_family(night: Int) -> Family {
   Family(name_for(rabbit_id), Pattern.rabbit.hands(), night: night)
 }

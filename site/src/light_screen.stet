@@ -5,9 +5,10 @@ import ./paint/diagram
 import ./paint/hands
 import ./paint/room
 import ./play
-import ./portrait { HandPicture }
-import ./rules/family { Birth, Id, rabbit_id }
+import ./portrait { BirthRecord, HandPicture }
+import ./rules/family { Id, rabbit_id }
 import ./rules/hand { Side }
+import ./rules/prose { capitalized }
 import ./rules/recipe
 import ./stage { Frame, Stage }
 
@@ -17,7 +18,7 @@ const unveiling_time = 0.9
 pub view LightScreen(animal: Animal, on.walk: Id, on.let_go) {
   var seconds_shown = 0.0
 
-  live title = "{animal.name} the {animal.look.species.title}"
+  live title = animal.title()
 
   <div class="screen bright">
     <div class="stage">
@@ -67,21 +68,9 @@ fn paint(frame: Frame, animal: Animal, progress: F64) {
 view Recipe(animal: Animal, side: Side) {
   <div class="recipe {side.name}">
     <HandPicture hand={animal.hands.hand(side)} side={side}/>
-    <h3>"{recipe.capitalized(side.name)} hand"</h3>
+    <h3>"{capitalized(side.name)} hand"</h3>
     <ul>
       for step in recipe.steps(animal.hands.hand(side)) { <li>{step}</li> }
     </ul>
   </div>
-}
-
-pub view BirthRecord(birth: Birth) {
-  <p class="record">
-    "Left hand from {home.members[birth.left_from].name}, and right hand from "
-    "{home.members[birth.right_from].name}. "
-    if birth.change is some(change) {
-      {recipe.describe(change)}
-    } else {
-      "Nothing changed at birth."
-    }
-  </p>
 }

@@ -1,15 +1,14 @@
 // Where two animals each give a hand to a baby.
 import icons { Icon }
 import ./home { Animal }
-import ./light_screen { BirthRecord }
 import ./nursery { Parents }
 import ./nursery_scene
 import ./play
-import ./portrait { Features, HandPicture, Nameplate }
+import ./portrait { BirthRecord, Features, HandPicture, Nameplate }
 import ./rules/anatomy { Feature }
 import ./rules/family { Id }
 import ./rules/hand { Side }
-import ./rules/recipe { capitalized }
+import ./rules/prose { capitalized }
 import ./stage { Stage }
 import ./words
 
@@ -101,7 +100,7 @@ view ParentChoice(parents: Parents, side: Side) {
       "{capitalized(side.name)} hand from"
       <select value={parents.giver(side).id} on.change={nursery.choose(side, value)}>
         for animal in home.animals {
-          <option value={animal.id}>"{animal.name} the {animal.look.species.title}"</option>
+          <option value={animal.id}>{animal.title()}</option>
         }
       </select>
     </label>

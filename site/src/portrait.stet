@@ -4,8 +4,10 @@ import ./home { Animal }
 import ./paint/hands
 import ./rules/anatomy { Feature }
 import ./rules/bones
+import ./rules/family { Birth }
 import ./rules/hand { Hand, Side }
 import ./rules/look { Look }
+import ./rules/recipe
 
 pub view Portrait(look: Look) {
   live box = look.bounds
@@ -62,8 +64,20 @@ pub view Nameplate(animal: Animal) {
   <div class="nameplate">
     <Portrait look={animal.look}/>
     <div>
-      <h3>"{animal.name} the {animal.look.species.title}"</h3>
+      <h3>{animal.title()}</h3>
       <Traits look={animal.look}/>
     </div>
   </div>
+}
+
+pub view BirthRecord(birth: Birth) {
+  <p class="record">
+    "Left hand from {home.members[birth.left_from].name}, and right hand from "
+    "{home.members[birth.right_from].name}. "
+    if birth.change is some(change) {
+      {recipe.describe(change)}
+    } else {
+      "Nothing changed at birth."
+    }
+  </p>
 }

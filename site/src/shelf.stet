@@ -42,7 +42,7 @@ pub view Shelf() {
       if animal.id == nursery.arriving { continue }
       <button
         class="plain tile"
-        aria-label="{animal.name} the {animal.look.species.title}"
+        aria-label={animal.title()}
         aria-pressed={@picked.has(animal.id)}
         on.click={pick(animal.id)}
       >

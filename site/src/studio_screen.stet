@@ -3,7 +3,7 @@ import ./portrait { Portrait, Traits }
 import ./rules/hand { Finger, Joint, Side, limits }
 import ./rules/look
 import ./rules/patterns { Pattern }
-import ./rules/recipe { capitalized }
+import ./rules/prose { capitalized }
 import ./stage { Stage }
 import ./studio
 import ./studio_scene

@@ -102,48 +102,56 @@ view Hours() {
   </div>
 }
 
-view Goodnight(number: Int) {
+// What's said when a walk is over.
+view Card(title: Str, children: view()) {
   <div class="goodnight">
-    <h2>"Goodnight, {play.walker.name}"</h2>
+    <h2>{title}</h2>
+    children()
+  </div>
+}
+
+view AlbumCard(title: Str, children: view(), on.open_album) {
+  <Card title={title}>
+    children()
+    <button class="primary" autofocus on.click={on.open_album()}>"Open the album"</button>
+  </Card>
+}
+
+view Goodnight(number: Int) {
+  <Card title="Goodnight, {play.walker.name}">
     if walls.all.get(number + 1) is some(next) {
       <button class="primary" autofocus on.click={visit(number + 1)}>
         "On to {next.title.lower_ascii()}"
       </button>
     }
-  </div>
+  </Card>
 }
 
 view Morning(on.open_album) {
   live babies = home.animals.count(animal => animal.birth is not none)
 
-  <div class="goodnight">
-    <h2>"Good morning"</h2>
+  <AlbumCard title="Good morning" on.open_album={on.open_album()}>
     <p>
       "One rabbit slipped away last night. Now there are {home.animals.size} shadows on the wall, "
       "with {@babies.with_noun("baby", "babies")} among them, and every one is just two hands."
     </p>
     <p>"Every page of the album now has a dream."</p>
-    <button class="primary" autofocus on.click={on.open_album()}>"Open the album"</button>
-  </div>
+  </AlbumCard>
 }
 
 view SweetDreams(species: Species, on.open_album) {
-  <div class="goodnight">
-    <h2>"Sweet dreams, {play.walker.name}"</h2>
-    <p>"The {species.title}’s page has its star. That’s {words.tally(home.stars)}."</p>
-    <button class="primary" autofocus on.click={on.open_album()}>"Open the album"</button>
-  </div>
+  <AlbumCard title="Sweet dreams, {play.walker.name}" on.open_album={on.open_album()}>
+    <p>"The {species.title}’s page has its star. That’s {home.stars.tally()}."</p>
+  </AlbumCard>
 }
 
 view LastStar(on.open_album) {
-  <div class="goodnight">
-    <h2>"Every star is lit"</h2>
+  <AlbumCard title="Every star is lit" on.open_album={on.open_album()}>
     <p>
       "{play.walker.name} has dreamed the last of the {Species.all.size} dreams. All of the rabbit’s "
       "children are asleep, and two tired hands can rest at last."
     </p>
-    <button class="primary" autofocus on.click={on.open_album()}>"Open the album"</button>
-  </div>
+  </AlbumCard>
 }
 
 // What this wall asks for, and how much of it the animal has.

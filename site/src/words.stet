@@ -1,6 +1,5 @@
 // What the page says about a walk.
-import ./rules/species { Species }
-import ./rules/stars { Stars }
+import ./rules/species
 import ./rules/walk { Trouble, Walk }
 import ./rules/walls { Hazard, Wall }
 
@@ -27,8 +26,6 @@ pub fn sleeper(wall: Wall) -> Text {
 
 // A title as it's written in the middle of a sentence.
 pub fn mention(wall: Wall) -> Text { wall.title[..1].lower_ascii() + wall.title[1..] }
-
-pub fn tally(stars: Stars) -> Text { "{stars.count()} of {Species.all.size} dreams" }
 
 pub fn narration(name: Str, trip: Walk, trouble: Trouble?) -> Text {
   if trip.is_over() { return "{name} is fed and fast asleep." }

@@ -2,6 +2,7 @@
 import ./family { Change }
 import ./hand { Bend, Finger, Hand, Joint, Pair }
 import ./posing
+import ./prose { capitalized, listed }
 
 const compass: List<Text> = [
   "to the right", "down and to the right", "down", "down and to the left",
@@ -71,13 +72,6 @@ fn lean(knuckle: Int) -> Str {
   if knuckle <= 15 { return "" }
   if knuckle < 55 { ", leaning toward the thumb" } else { ", folded at the knuckle" }
 }
-
-fn listed(items: [Text]) -> Text {
-  last = items.last() else return ""
-  if items.size == 1 { last } else { "{items[..items.size - 1].join(", ")} and {last}" }
-}
-
-pub fn capitalized(text: Str) -> Text { text[..1].upper_ascii() + text[1..] }
 
 pub fn describe(change: Change) -> Text {
   unit = if change.joint is :reach | :shift { " mm" } else { "°" }

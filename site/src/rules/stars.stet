@@ -21,6 +21,7 @@ pub fn Stars.new() -> Stars {
 pub fn Stars.dreamer(self, species: Species) -> Text? { @dreamers.get(species) }
 pub fn Stars.count(self) -> Int { @dreamers.size }
 pub fn Stars.are_all_lit(self) -> Bool { @count() == Species.all.size }
+pub fn Stars.tally(self) -> Text { "{@count()} of {Species.all.size} dreams" }
 
 // Gives a finished dream its star, and returns whether that's a new one.
 pub fn Stars.award(edit self, trip: Walk, name: Str) -> Bool {

@@ -8,6 +8,20 @@ import ./rules/patterns { Pattern }
 
 with test_tabs
 
+test "README.md's example leads from a new game to a first baby" {
+  tab = open_bedroom()
+  expect tab.texts(css("h2")) == ["Seven o’clock"] and shelf(tab) == ["Clover Rabbit"]
+  for button in ["Pose", "Spider"] { tab.click(button) }
+  expect tab.is_visible("Drag the green fingertips into their rings: 3 to go.")
+  for button in ["Finish the pose for me", "Introduce the Spider"] { tab.click(button) }
+  expect tab.texts(css("option:checked")) == ["Clover the Rabbit", "Barnaby the Spider"]
+  make_baby(tab)
+  expect tab.has_text(css(".caption"), "It’s a Jackalope, a new species!")
+  tab.click("Turn on the light")
+  expect tab.texts(css("h2")) == ["How to make Pip the Jackalope"]
+  expect tab.has_text(css(".record"), "Left hand from Clover, and right hand from Barnaby.")
+}
+
 test "every screen fits a phone" {
   tab = open_bedroom(
     family: rabbit_with([:goose, :dove, :wolf, :spider, :crocodile]),

@@ -62,11 +62,11 @@ screen, only the walker's is seen to happen.
 
 ### Posing
 
-In "Pose", you copy one of six classic poses or make up your own, by dragging the hands or with the
-sliders. A press on a wrist's disc takes that wrist, even inside a fingertip's white ring, unless the
-front hand's disc or a green fingertip covers the spot. Such a finger can be taken from just beside the
-disc. Where the discs overlap, a near miss never takes the lower one. A friend that you introduce is
-taken to meet Clover in the nursery, even if a hint asked for it.
+In "Pose", you copy one of six classic poses or make up your own, by dragging the hands, or from the
+keyboard with the sliders. A press on a wrist's disc takes that wrist, unless the front hand's disc or a
+green fingertip covers the spot. That's so even inside a fingertip's white ring, so take that finger
+from just beside the disc. Where the discs overlap, a near miss never takes the lower one. A friend that
+you introduce is taken to meet Clover in the nursery, even if a hint asked for it.
 
 **A pose of your own isn't lost by starting on another.** It's put aside until you press "Bring back my
 pose", or a newer one of yours takes its place.
@@ -109,7 +109,8 @@ crumbs' can finish that wall, and one that lacks any other tick can't.** That on
 friend or the nursery, where "Wanted" gives the wall's features and least height.
 
 **A sleeper fits its bed.** Once a walk is over, the lamp draws back until the sleeper is at most 140 of
-the picture's units wide and 100 tall. The card is to its left, or in a narrow window under the picture.
+the picture's units wide and 100 tall. The goodnight card is to its left, or in a narrow window under
+the picture.
 
 The rules of a walk are *proved*.
 
@@ -126,9 +127,10 @@ The rules of a walk are *proved*.
 
 It's *only tested* that the night's cradles take only babies, that the list and the offers of help
 follow these rules, and that the pointer and the keys lead an animal to bed. Tests also show that each
-hazard has its own picture and gives way to its own feature, that the animal in each hour's hint can
-finish that wall, and that every wall takes the tallest possible animal, of 413 mm. The size that counts
-as fitting a bed is only tested too, as is that any sleeper can shrink to it, clear of the card.
+hazard has its own picture and gives way to its own feature, that the ribbon is painted whole or bitten,
+that an eye shines in the dark, that the animal in each hour's hint can finish that wall, and that every
+wall takes the tallest possible animal, of 413 mm. The size that counts as fitting a bed is only tested
+too, as is that any sleeper can shrink to it, clear of the card.
 
 ### Who is walking
 
@@ -150,10 +152,10 @@ joint, of at most 12 degrees or millimeters, which can gain or lose them a featu
 new species if no other of that species was here when it was born. Any change of parents empties the
 cradle, and the baby stays on the shelf.
 
-The rule in bold is *proved*: every baby has two different, older parents, and its record has the nudged
-joint's true value before and after. A nudge moves just that joint, by its full amount or as far as the
-limit. Any two different animals who are still here can have a baby, and no others. Every screen asks
-for one only from the nursery's two parents, each on its own side.
+The rule in bold and the limit of 12 are *proved*. Every baby has two different, older parents, and its
+record has the nudged joint's true value before and after. A nudge moves just that joint, by its full
+amount or as far as the limit. Any two different animals who are still here can have a baby, and no
+others. Every screen asks for one only from the nursery's two parents, each on its own side.
 
 It's *only tested* that those parents are the ones who were picked, that the record is printed rightly,
 how often a nudge comes, and that each hand, joint and amount is as likely as another.
@@ -169,7 +171,8 @@ change whom it shows.
 It's *proved* that a shadow has one label for each of its features, which names it and points to a place
 where it was found. That each label is inside the picture and clear of the others is *checked on every
 call*. It's *only tested* that there's always room for that, that the labels reach the canvas, that none
-hides a line or a dot, that nothing else covers one, and that the words agree with the hands.
+hides a line or a dot, that nothing else covers one, and that the words for each hand's direction and
+for the wrists are true.
 
 ### Dreams
 
@@ -274,8 +277,8 @@ wall, breed or let anyone go in it. Chromium's own Back and freezing were tried 
   given again, so a newcomer may seem to have earned a star.
 - **If the family is damaged while a tab is open,** that tab shows the notice but keeps the family that
   it had. If another tab then starts a family afresh, the first tab's choices can pass to the newcomers.
-- **Damaged stars, hours or a damaged pose start afresh.** The album says so of the stars, which are set
-  aside whole, and the others get no notice.
+- **Damaged stars are set aside whole,** and the album says so.
+- **Damaged hours or a damaged pose start afresh without a notice.**
 - **If the browser has no room, a change is lost at the next reload,** even a goodbye. The page says that
   it couldn't save.
 - **If two tabs save at the same instant,** one change can be lost without warning.
